@@ -1,9 +1,11 @@
 // Finds the largest payload that a route can carry.
+import json { Json }
 import ./flight { Route, fly, needed }
 import ./units { Mass }
 
 // `tank` is the propellant that the tanks hold, and `launch` is the most that the launcher takes.
 pub data Limits { tank: Mass, launch: Mass }
+pub Limits is Json
 
 pub spec fn is_within(route: Route, limits: Limits, payload: Size) -> Bool {
   propellant = needed(route, payload, 0)

@@ -1,0 +1,67 @@
+// The phases have the ids 1 to 3, and the tank has 4.
+fn three_phases() -> Lander {
+  var lander = Lander("Test")
+  for name in ["Cruise", "Capture", "Descent"] { lander.add_phase(Phase { id: 0, name }) }
+  lander.add_part(Part { id: 0, name: "Tank", leaves_after: 2 })
+  lander.release_payload_after(2)
+  lander
+}
+
+test "a removed phase's releases pass to the one before, or else to the next" {
+  var lander = three_phases()
+  lander.remove_phase(2)
+  expect lander.parts[0].leaves_after == some(1) and lander.payload_leaves_after == some(1)
+  lander.remove_phase(1)
+  expect lander.parts[0].leaves_after == some(3) and lander.payload_leaves_after == some(3)
+  lander.remove_phase(3)
+  expect lander.parts[0].leaves_after is none and lander.payload_leaves_after is none
+}
+
+test "a phase moves with its releases, and stops at the ends" {
+  var lander = three_phases()
+  lander.move_phase(2, -1)
+  lander.move_phase(2, -1)
+  lander.move_phase(3, 1)
+  expect lander.phases.map(phase => phase.id) == [2, 1, 3]
+  expect lander.parts[0].leaves_after == some(2)
+}
+
+test "nothing can leave after a phase that isn't there" {
+  var lander = three_phases()
+  stray = Part { id: 4, name: "Stray", leaves_after: 9 }
+  expect lander.add_part(stray) fails Refusal.no_such_phase
+  expect lander.replace_part(stray) fails Refusal.no_such_phase
+  expect lander.release_payload_after(9) fails Refusal.no_such_phase
+}
+
+test "a part that has gone isn't brought back by a late edit" {
+  var lander = three_phases()
+  lander.remove_part(4)
+  lander.replace_part(Part { id: 4, name: "Tank" })
+  expect lander.parts.is_empty()
+}
+
+test "there are at most thirty phases" {
+  var lander = Lander("Test")
+  for _ in 0..30 { lander.add_phase(Phase { id: 0, name: "Hop" }) }
+  expect lander.add_phase(Phase { id: 0, name: "Hop" }) fails Refusal.too_many_phases
+}
+
+test "a saved lander reads back, unless it breaks a rule" {
+  saved = json.encode(three_phases())
+  expect json.try_decode<Lander>(saved) == some(three_phases())
+  for (sound, broken) in [
+    (`"leaves_after":2`, `"leaves_after":9`),
+    (`"id":3`, `"id":1`),
+    (`"layout":15`, `"layout":30`),
+    (`"quantity":1`, `"quantity":-1`),
+  ] {
+    expect json.try_decode<Lander>(saved.replace(sound, broken)) is none
+  }
+}
+
+test "there are at most two thousand parts" {
+  var lander = Lander("Test")
+  for _ in 0..2000 { lander.add_part(Part { id: 0, name: "Bolt" }) }
+  expect lander.add_part(Part { id: 0, name: "Bolt" }) fails Refusal.too_many_parts
+}
