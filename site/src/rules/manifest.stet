@@ -1,0 +1,80 @@
+// Works out what's aboard for each of a lander's burns.
+import ./flight { Leg, Route, needed }
+import ./lander { Lander, Phase }
+import ./parts { Part, totals }
+import ./rocket
+
+// A thing is aboard for the burn of the phase that it leaves after, and for none that's later.
+pub fn is_aboard(phases: [Phase], leaves_after: Int?, at: Size) -> Bool {
+  require at <= phases.size
+
+  claim result == every earlier in 0..at { leaves_after != some(phases[earlier].id) }
+
+  not phases[..at].any(phase => leaves_after == some(phase.id))
+}
+
+// The parts that are aboard for the phase at this place. One past the last is the mission's end.
+pub fn parts_aboard(lander: Lander, at: Size) -> List<Part> {
+  lander.parts.filter(part => is_aboard(lander.phases, part.leaves_after, at))
+}
+
+spec fn is_leg_at(leg: Leg, lander: Lander, at: Size) -> Bool {
+  if at >= lander.phases.size { return false }
+  phase = lander.phases[at]
+  aboard = lander.parts.filter(part => is_aboard(lander.phases, part.leaves_after, at))
+  leg.hardware == aboard.sum(part => part.predicted(lander.terms.allowances))
+    and leg.has_payload == is_aboard(lander.phases, lander.payload_leaves_after, at)
+    and leg.ratio == rocket.mass_ratio(phase.delta_v, phase.isp, lander.terms.reserve)
+}
+
+fn leg_at(lander: Lander, at: Size) -> Leg {
+  claim is_leg_at(result, lander, at)
+
+  phase = lander.phases[at]
+  Leg {
+    ratio: rocket.mass_ratio(phase.delta_v, phase.isp, lander.terms.reserve),
+    hardware: totals(parts_aboard(lander, at), lander.terms.allowances).predicted,
+    has_payload: is_aboard(lander.phases, lander.payload_leaves_after, at),
+  }
+}
+
+pub fn route_of(lander: Lander) -> Route {
+  claim result.dry == lander.parts.sum(part => part.predicted(lander.terms.allowances))
+  claim result.residual == lander.terms.residual.units
+  claim result.legs.size == lander.phases.size
+  claim every at, leg in result.legs { is_leg_at(leg, lander, at) }
+
+  Route {
+    dry: totals(lander.parts, lander.terms.allowances).predicted,
+    residual: lander.terms.residual.units,
+    legs: List.filled_by(lander.phases.size, at => leg_at(lander, at)),
+  }
+}
+
+// Once a part has left, the later burns need just the propellant that they would if the lander had
+// never had it.
+pub proof fn released_parts_weigh_nothing(
+  full: Lander,
+  bare: Lander,
+  part: Size,
+  release: Size,
+  later: Size,
+  payload: Size,
+) {
+  require part < full.parts.size and release < later <= full.phases.size
+  require full.parts[part].leaves_after == some(full.phases[release].id)
+  require bare.parts == full.parts.without(part)
+  require bare.phases == full.phases and bare.terms == full.terms
+  require bare.payload_leaves_after == full.payload_leaves_after
+  require route_of(full) returns _ and route_of(bare) returns _
+
+  claim needed(route_of(full), payload, later) == needed(route_of(bare), payload, later)
+
+  prove every at in later..full.phases.size {
+    route_of(full).legs[at] == route_of(bare).legs[at]
+  } by {
+    prove not is_aboard(full.phases, full.parts[part].leaves_after, at)
+  }
+
+  flight.earlier_legs_are_ignored(route_of(full), route_of(bare), payload, later)
+}
