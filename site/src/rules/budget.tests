@@ -1,0 +1,67 @@
+import ./flight { Leg }
+import ./lander { Lander, Phase }
+import ./manifest { route_of }
+import ./parts { Part }
+import ./units
+
+const doubling = Route {
+  dry: 100_000,
+  residual: 0,
+  legs: [Leg { ratio: 2_000_000_000, hardware: 100_000, has_payload: true }],
+}
+
+test "the margins are those of the booked payload" {
+  budget = budget_of(doubling, Terms { limits: Limits { tank: 130, launch: 300 }, payload: 40 })
+  expect budget.loaded?.tank_margin == some(-10_000)
+  expect budget.loaded?.launch_margin == some(20_000)
+  expect budget.capacity == some(Capacity { payload: 30_000, margin: -10_000, bottleneck: :tank })
+}
+
+test "the bottleneck is the limit that one more gram would break" {
+  expect capacity_of(doubling, Terms { limits: Limits { tank: 130, launch: 250 } })?.bottleneck
+    == some(:launch)
+  expect capacity_of(doubling, Terms { limits: Limits { tank: 130, launch: 260 } })?.bottleneck
+    == some(:both)
+}
+
+// A burn in tens of m/s and tens of seconds over 200, and the kilograms that are dropped after it.
+data Step { speed: u8, isp: u8, dropped: u8 }
+
+// This flies forward, with logarithms, so it shares no arithmetic with the code.
+test "the propellant that's loaded gives each speed change" (drawn: List<Step>, payload: u8) {
+  steps = drawn[..min(drawn.size, 8)]
+  var lander = Lander("Test", terms: Terms {
+    payload: units.Kg.units(Int(payload) * 1000),
+    residual: 7,
+    reserve: 2,
+  })
+
+  lander.add_part(Part { id: 0, name: "Core", unit_mass: 400 })
+  for step in steps {
+    id = lander.add_phase(Phase {
+      id: 0,
+      name: "Burn",
+      delta_v: units.Tenths.units(Int(step.speed) * 100),
+      isp: units.Tenths.units(2000 + Int(step.isp) * 100),
+    })
+
+    lander.add_part(Part {
+      id: 0,
+      name: "Ballast",
+      quantity: step.dropped,
+      unit_mass: 1,
+      leaves_after: id,
+    })
+  }
+
+  loaded = budget_of(route_of(lander), lander.terms).loaded else panic("it's on the scale")
+  var mass = F64(loaded.flight.launch_mass)
+  for at, step in steps {
+    after = mass - F64(loaded.flight.burns[at].burned)
+    gained = (200.0 + F64(step.isp) * 10.0) * 9.80665 * (mass / after).ln()
+    expect -1e-6 <= gained - F64(step.speed) * 10.2 <= 0.06  // A gram is worth up to 0.054 m/s.
+    mass = after - F64(step.dropped) * 1250.0
+  }
+
+  expect mass == 507_000.0 + F64(payload) * 1000.0
+}
