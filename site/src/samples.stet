@@ -1,0 +1,60 @@
+// Landers to start from. Their figures are plausible, but they aren't those of any real vehicle.
+import ./rules/capacity { Limits }
+import ./rules/growth { Maturity }
+import ./rules/lander { Lander, Phase, Terms }
+import ./rules/parts { Part, Quantity, Subsystem }
+import ./rules/rocket { DeltaV, Isp }
+import ./rules/units { Mass, Name }
+
+pub const cargo: Lander = cargo_lander()
+
+fn phase(take name: Name, delta_v: DeltaV, isp: Isp) -> Phase {
+  Phase { id: 0, name, delta_v, isp }
+}
+
+fn part(
+  take name: Name,
+  subsystem: Subsystem,
+  quantity: Quantity,
+  unit_mass: Mass,
+  maturity: Maturity,
+  until: Int? = none,
+) -> Part {
+  Part { id: 0, name, subsystem, quantity, unit_mass, maturity, leaves_after: until }
+}
+
+fn cargo_lander() -> Lander {
+  limits = Limits { tank: 900, launch: 1500 }
+  terms = Terms { limits, payload: 110, residual: 14, reserve: 2 }
+  var lander = Lander("Kittiwake cargo lander", terms: terms)
+  separation = lander.add_phase(phase("Separation", 0, 318))
+  cruise = lander.add_phase(phase("Course trims", 60, 290))
+  capture = lander.add_phase(phase("Orbit capture", 860, 318))
+  lander.add_phase(phase("Deorbit", 25, 318))
+  braking = lander.add_phase(phase("Braking", 1690, 318))
+  touchdown = lander.add_phase(phase("Touchdown", 230, 300))
+  lander.release_payload_after(touchdown)
+
+  for each in [
+    part("Primary structure", :structure, 1, 78, :detailed),
+    part("Landing leg", :structure, 4, 9.6, :layout),
+    part("Launch adapter", :structure, 1, 32, :existing, until: separation),
+    part("Main engine", :propulsion, 1, 24.35, :weighed),
+    part("Propellant tank", :propulsion, 4, 15.2, :detailed),
+    part("Helium and feed lines", :propulsion, 1, 36, :layout),
+    part("Attitude thruster", :propulsion, 12, 0.655, :existing),
+    part("Battery", :power, 2, 11.4, :existing),
+    part("Cruise solar wing", :power, 2, 9, :layout, until: cruise),
+    part("Flight computer", :avionics, 2, 4.215, :weighed),
+    part("Harness", :avionics, 1, 21, :estimated),
+    part("Landing lidar", :guidance, 1, 12.5, :layout),
+    part("Radio and antennas", :comms, 1, 7.8, :existing),
+    part("Blankets and heaters", :thermal, 1, 16, :estimated),
+    part("Relay satellite", :other, 1, 48, :layout, until: capture),
+    part("Drop camera", :other, 1, 2.4, :estimated, until: braking),
+  ] {
+    lander.add_part(each)
+  }
+
+  lander
+}

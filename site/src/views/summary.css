@@ -1,0 +1,51 @@
+.summary {
+  display: grid;
+  border: 1px solid var(--border);
+  border-radius: var(--panel-radius);
+  background: var(--border);
+  gap: 1px;
+  overflow: hidden;
+}
+
+section { display: grid; gap: 0.4rem; align-content: start; padding: 0.9rem 1.1rem; background: var(--card) }
+
+h2 {
+  font-size: 0.72rem;
+  letter-spacing: 0.08em;
+  text-transform: uppercase;
+  color: var(--muted-foreground);
+}
+
+.figure { font-size: 1.6rem; font-weight: 650; line-height: 1.1 }
+.figure small, .figure :global(.grams) { font-size: 0.58em }
+.headline { font-size: 2.8rem }
+
+.verdict {
+  --tone: var(--good);
+  display: flex;
+  align-items: center;
+  gap: 0.5rem;
+  margin-top: 0.2rem;
+  padding: 0.45rem 0.6rem;
+  border-radius: var(--radius);
+  font-size: 0.82rem;
+  font-weight: 600;
+  color: var(--tone);
+  background: color-mix(in srgb, var(--tone) 11%, transparent);
+}
+.verdict.over { --tone: var(--bad) }
+
+#tank { --fill: var(--propellant) }
+#launch { --fill: var(--hardware) }
+.gauge { height: 0.5rem; border-radius: 1rem; background: var(--border); overflow: hidden }
+.gauge.over { background: var(--bad) }
+.gauge div { height: 100%; background: var(--fill); transition: width var(--glide) }
+
+@media (min-width: 641px) and (max-width: 1100px) {
+  .summary { grid-template-columns: 1fr 1fr }
+}
+
+/* It only stays in view where the window has room for all of it. */
+@media (min-width: 1101px) and (min-height: 760px) {
+  .summary { position: sticky; top: 1rem }
+}

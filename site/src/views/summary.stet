@@ -1,0 +1,96 @@
+// The answers that stay in view while the lander is edited, each beside the limit that it's about.
+import icons { Icon }
+import ../design
+import ../rules/budget { Bottleneck, Budget }
+import ../rules/units { Grams }
+import ../wording { exact_kg, share }
+import ./numbers { Kilograms, MassField }
+
+pub view Summary() {
+  terms = design.current.terms
+  loaded = design.figures.loaded
+
+  <aside class="summary" aria-label="Margins">
+    <section id="capacity">
+      <Capacity/>
+      <MassField
+        label="Booked payload"
+        mass={terms.payload}
+        on.change={design.change(it => it.terms.payload = value)}
+      />
+      <Verdict/>
+    </section>
+    <section id="tank">
+      <Margin
+        title="Tank margin"
+        limit={terms.limits.tank.units}
+        spare={loaded?.tank_margin}
+        what="of propellant"
+      />
+      <MassField
+        label="Tank size"
+        mass={terms.limits.tank}
+        on.change={design.change(it => it.terms.limits.tank = value)}
+      />
+    </section>
+    <section id="launch">
+      <Margin
+        title="Launch margin"
+        limit={terms.limits.launch.units}
+        spare={loaded?.launch_margin}
+        what="at launch"
+      />
+      <MassField
+        label="Launch limit"
+        mass={terms.limits.launch}
+        on.change={design.change(it => it.terms.limits.launch = value)}
+      />
+    </section>
+  </aside>
+}
+
+table describe(bottleneck: Bottleneck) -> Str {
+  :tank   => "The tank fills up first."
+  :launch => "The launch limit is reached first."
+  :both   => "Both limits are reached together."
+}
+
+view Capacity() {
+  <h2>"Largest payload that fits"</h2>
+  if design.figures.capacity is some(capacity) {
+    <p class="figure headline"><Kilograms grams={capacity.payload}/><small>" kg"</small></p>
+    <p class="note">{describe(capacity.bottleneck)}</p>
+  } else {
+    <p class="figure headline negative">"None"</p>
+    <p class="note">"Even an empty lander is too heavy."</p>
+  }
+}
+
+fn verdict(budget: Budget) -> Text {
+  capacity = budget.capacity else return "Cut mass or Δv, or raise a limit"
+  if capacity.margin < 0 { return "Overbooked by {exact_kg(-capacity.margin)}" }
+  "Fits, with {exact_kg(capacity.margin)} to spare"
+}
+
+view Verdict() {
+  does_fit = design.figures.capacity is some(capacity) and capacity.margin >= 0
+
+  <p class="verdict" class.over={not does_fit} role="status">
+    <Icon name={if does_fit { icons.circle_check } else { icons.triangle_alert }}/>
+    {verdict(design.figures)}
+  </p>
+}
+
+view Margin(title: Str, limit: Grams, spare: Grams?, what: Str) {
+  <h2>{title}</h2>
+  if spare is some(margin) {
+    used = limit - margin
+    <p class="figure"><Kilograms grams={margin}/><small>" kg"</small></p>
+    <div class="gauge" class.over={margin < 0} aria-hidden="true">
+      <div style.width="{share(min(used, limit), max(used, limit))}%"></div>
+    </div>
+    <p class="note">"{exact_kg(used)} {what}"</p>
+  } else {
+    <p class="figure negative">"Off the scale"</p>
+  }
+}

@@ -1,0 +1,34 @@
+// How numbers are written on the page.
+import ./rules/units { Grams }
+
+// The kilograms and the grams, as in ("−1,250", ".040").
+pub fn split_kg(grams: Grams) -> (Text, Text) {
+  sign = if grams < 0 { "−" } else { "" }
+  ("{sign}{(grams.abs() / 1000).with_commas()}", ".{(grams.abs() % 1000).zero_pad(3)}")
+}
+
+pub fn exact_kg(grams: Grams) -> Text {
+  (whole, fraction) = split_kg(grams)
+  "{whole}{fraction} kg"
+}
+
+expect exact_kg(1_250_040) == "1,250.040 kg"
+expect exact_kg(-1) == "−0.001 kg"
+
+// Drops a decimal's trailing zeros.
+pub fn trimmed(number: Str) -> Text {
+  var text: Text = number
+  while text.has('.') and (text.ends_with("0") or text.ends_with(".")) {
+    text.truncate(text.size - 1)
+  }
+
+  text
+}
+
+expect ["100.000", "0.650", "0.0", "100"].map(number => trimmed(number))
+  == ["100", "0.65", "0", "100"]
+
+// A part of a whole, in percent, for the length of a bar.
+pub fn share(part: Int, whole: Int) -> F64 {
+  if whole == 0 { 0.0 } else { 100.0 * F64(part) / F64(whole) }
+}
