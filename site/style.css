@@ -20,11 +20,12 @@
   :root { --glide: 0s }
 }
 
+p { margin: 0 }
 body { background: light-dark(#eff1f6, #07090f) }
 
 .page {
   display: grid;
-  grid-template-columns: 18.5rem minmax(0, 1fr);
+  grid-template-columns: 18rem minmax(0, 1fr);
   align-items: start;
   gap: 1rem;
   max-width: 100rem;
@@ -43,5 +44,35 @@ body { background: light-dark(#eff1f6, #07090f) }
 .negative, .negative .grams { color: var(--bad) }
 .note { font-size: 0.82rem; color: var(--muted-foreground) }
 
-.field { grid-template-columns: 1fr 8.25rem; align-items: center; font-size: 0.85rem }
+.field { display: grid; grid-template-columns: 1fr 8.25rem; align-items: center; font-size: 0.85rem }
 .field input { min-width: 0; text-align: end; font-variant-numeric: tabular-nums }
+
+main { display: grid; grid-template-columns: minmax(0, 1fr); gap: 1rem }
+
+.panel, [role=tabpanel] {
+  display: grid;
+  grid-template-columns: minmax(0, 1fr);
+  align-content: start;
+  gap: 0.7rem;
+}
+.panel {
+  padding: 1rem 1.1rem;
+  border: 1px solid var(--border);
+  border-radius: var(--panel-radius);
+  background: var(--card);
+}
+.panel h2 { font-size: 1.1rem }
+
+.toolbar { display: flex; flex-wrap: wrap; align-items: center; gap: 0.5rem }
+.toolbar .end { margin-inline-start: auto }
+.toolbar select { width: auto }
+
+.sheet { --background: var(--card); font-size: 0.84rem }
+.sheet :is(th, td) { padding-inline: 0.45rem }
+
+@media screen {
+  .sheet { max-height: max(20rem, 66vh) }
+}
+
+/* These cells are worked out, and can't be typed in. */
+.sheet td.derived { background-image: linear-gradient(#7c93c914 0 0) }

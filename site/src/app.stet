@@ -1,6 +1,7 @@
 import widgets/shortcuts
 import widgets/toasts
 import ./design
+import ./views/parts_grid { PartsGrid }
 import ./views/summary { Summary }
 import ./views/top_bar { TopBar }
 
@@ -29,6 +30,9 @@ view Page() {
       </p>
     }
     <Summary/>
+    <main>
+      <section class="panel"><PartsGrid/></section>
+    </main>
     <toasts.ToastList/>
   </div>
 }

@@ -6,6 +6,7 @@ import ./rules/budget { budget_of }
 import ./rules/lander { Lander, Refusal, most_parts, most_phases }
 import ./rules/manifest { route_of }
 import ./rules/parts { totals }
+import ./releases { releases_of }
 import ./samples
 
 var history = undo.History<Lander>.new(max_steps: 200)
@@ -17,6 +18,7 @@ live saved =
 pub live current: Lander = @saved.value
 pub live is_unreadable = @saved.is_unreadable
 pub live dry = totals(@current.parts, @current.terms.allowances)
+pub live choices = releases_of(@current.phases)
 pub live route = route_of(@current)
 pub live figures = budget_of(@route, @current.terms)
 

@@ -11,3 +11,18 @@ pub fn enter(tab: BrowserTab, field: Str, text: Str) {
   tab.type(field, text)
   tab.press("tab")
 }
+
+// A cell of the grid that's showing. Lines and columns count from 1, as in CSS.
+pub fn cell(line: Int, column: Int) -> Text {
+  css(".sheet tr[aria-rowindex='{line + 1}'] td:nth-child({column})")
+}
+
+pub fn line_text(tab: BrowserTab, line: Int) -> Text {
+  tab.texts(css(".sheet tr[aria-rowindex='{line + 1}']")).join("")
+}
+
+pub fn enter_cell(tab: BrowserTab, line: Int, column: Int, text: Str) {
+  tab.double_click(cell(line, column))
+  tab.type(css(".sheet :is(select, input:not([type=checkbox]))"), text)
+  if tab.count(css(".sheet :is(select, input:not([type=checkbox]))")) > 0 { tab.press("enter") }
+}

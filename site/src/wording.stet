@@ -15,6 +15,15 @@ pub fn exact_kg(grams: Grams) -> Text {
 expect exact_kg(1_250_040) == "1,250.040 kg"
 expect exact_kg(-1) == "−0.001 kg"
 
+// Kilograms to the nearest in the last place, for where the grams would be clutter.
+pub fn rounded(grams: Grams, places: Int = 1) -> Text {
+  step = 10.pow(3 - places)
+  (whole, fraction) = split_kg((grams + step / 2).floor_div(step) * step)
+  if places == 0 { whole } else { "{whole}{fraction.first_bytes(places + 1)}" }
+}
+
+expect [rounded(999_950), rounded(2_564, 2), rounded(1_499, 0)] == ["1,000.0", "2.56", "1"]
+
 // Drops a decimal's trailing zeros.
 pub fn trimmed(number: Str) -> Text {
   var text: Text = number

@@ -15,6 +15,10 @@ test "a kilogram costs the product of the ratios that it's aboard for" {
   expect cost_of(two_legs, 0, 1000, 2) == some(Cost { burned: [1500, 500], launch_mass: 3000 })
 }
 
+test "taking hardware off saves its propellant too" {
+  expect saved_without(two_legs, 0, 10_000, 2) == some(30_000)
+}
+
 test "hardware that leaves early takes less than its own mass from the payload" {
   // The capacity is 20 kg, since 30 kg is 90 kg at launch.
   limits = Limits { tank: 1000, launch: 90 }

@@ -1,6 +1,7 @@
 // The answers that stay in view while the lander is edited, each beside the limit that it's about.
 import icons { Icon }
 import ../design
+import ../releases { release_after }
 import ../rules/budget { Bottleneck, Budget }
 import ../rules/units { Grams }
 import ../wording { exact_kg, share }
@@ -18,6 +19,7 @@ pub view Summary() {
         mass={terms.payload}
         on.change={design.change(it => it.terms.payload = value)}
       />
+      <PayloadRelease/>
       <Verdict/>
     </section>
     <section id="tank">
@@ -64,6 +66,22 @@ view Capacity() {
     <p class="figure headline negative">"None"</p>
     <p class="note">"Even an empty lander is too heavy."</p>
   }
+}
+
+view PayloadRelease() {
+  fn choose(label: Str) {
+    chosen = design.choices.first_where(release => release.label == label) else return
+    design.change(lander => lander.release_payload_after(chosen.phase_id))
+  }
+
+  current = release_after(design.choices, design.current.payload_leaves_after)
+
+  <label class="field">
+    "It leaves after"
+    <select value={current.label} on.change={choose(value)}>
+      for release in design.choices { <option value={release.label}>{release.label}</option> }
+    </select>
+  </label>
 }
 
 fn verdict(budget: Budget) -> Text {

@@ -1,0 +1,173 @@
+// The first grid: every part, with its allowance and what it comes to at launch.
+import fields
+import icons { Icon }
+import extra/data_table { Column, FilterOption, column }
+import extra/data_table/grid
+import ../design
+import ../releases { release_after }
+import ../rules/cost { saved_without }
+import ../rules/growth { Maturity }
+import ../rules/parts { Part, Quantity, Subsystem, totals }
+import ../rules/units { Kg, Mass, Name }
+import ../wording { rounded, trimmed }
+import ./new_row { name_last_row }
+import ./numbers { Kilograms }
+
+// `release` is the label of one of `design.choices`.
+data PartRow is fields.Fields {
+  id: Int,
+  name: Name,
+  subsystem: Subsystem,
+  maturity: Maturity,
+  release: Text,
+  quantity: Quantity,
+  unit_mass: Mass,
+  growth: Kg,
+  predicted: Kg,
+  at_launch: Kg?,
+}
+
+fn row_of(part: Part) -> PartRow {
+  terms = design.current.terms
+  release = release_after(design.choices, part.leaves_after)
+  predicted = part.predicted(terms.allowances)
+  saved = saved_without(design.route, terms.payload.units, predicted, release.leg_count)
+  PartRow {
+    id: part.id,
+    name: part.name,
+    subsystem: part.subsystem,
+    maturity: part.maturity,
+    release: release.label,
+    quantity: part.quantity,
+    unit_mass: part.unit_mass,
+    growth: Kg.units(part.growth(terms.allowances)),
+    predicted: Kg.units(predicted),
+    at_launch: saved.map(grams => Kg.units(grams)),
+  }
+}
+
+fn part_of(row: PartRow) -> Part {
+  release = design.choices.first_where(choice => choice.label == row.release)
+  Part {
+    id: row.id,
+    name: row.name,
+    subsystem: row.subsystem,
+    quantity: row.quantity,
+    unit_mass: row.unit_mass,
+    maturity: row.maturity,
+    leaves_after: release?.phase_id,  // A cell that's been cleared means that it stays aboard.
+  }
+}
+
+fn save(edits: [grid.Edit<PartRow>]) {
+  edited = edits.map(each => part_of(each.after))
+  design.change(lander => for part in edited { lander.replace_part(part) })
+}
+
+const subsystems = Subsystem.all.map(each => FilterOption { value: each.name, label: each.label })
+const maturities = Maturity.all.map(each => FilterOption { value: each.name, label: each.label })
+
+live release_options =
+  design.choices.map(each => FilterOption { value: each.label, label: each.label })
+
+live columns: List<Column> = [
+  column("name", "Part", width: 164),
+  column("subsystem", "Subsystem", options: subsystems, width: 104),
+  column("maturity", "Maturity", options: maturities, width: 138),
+  column("release", "Leaves after", options: @release_options, width: 116),
+  column("quantity", "Qty", width: 56),
+  column("unit_mass", "Each, kg", width: 88),
+  column("growth", "Growth", width: 80, cell_class: "derived"),
+  column("predicted", "Dry mass", width: 92, cell_class: "derived"),
+  column("at_launch", "True cost", width: 92, cell_class: "derived"),
+]
+
+// These outlast a visit to another tab of the page.
+var group_by = "subsystem"
+live rows = design.current.parts.map(part => row_of(part))
+live table = data_table.table(@rows, row => "{row.id}", @columns, is_paged: false, selectable: true)
+
+pub view PartsGrid() {
+  live cursor = grid.cursor(
+    @table,
+    can_edit: (_, field) => field is not "growth" | "predicted" | "at_launch",
+    group_by: @group_by,
+    on.edit: save(value),
+  )
+
+  // The new part is named straight away, so it mustn't be hidden by a search or in a folded group.
+  fn add_part() {
+    if not design.change(lander => { lander.add_part(Part { id: 0, name: "New part" }) }) { return }
+    @table.show(@table.shown_query.unfiltered())
+    for group in @cursor.groups { @cursor.set_folded(group, false) }
+    await name_last_row(@cursor, @rows.size)
+  }
+
+  fn remove_ticked() {
+    ticked = @table.selected_rows()
+    design.change(lander => for row in ticked { lander.remove_part(row.id) })
+    @table.clear_selection()
+  }
+
+  <div class="toolbar">
+    <button class="primary" on.click={await add_part()}><Icon name={icons.plus}/>"Add part"</button>
+    ticked = @table.selected_rows().size
+    if ticked > 0 {
+      <button class="danger" on.click={remove_ticked()}>
+        "Remove {ticked.with_noun("part", "parts")}"
+      </button>
+    }
+    <div class="end"><data_table.Search table={@table} label="Search parts"/></div>
+    <select aria-label="Subtotals" value={edit @group_by}>
+      <option value="subsystem">"By subsystem"</option>
+      <option value="maturity">"By maturity"</option>
+      <option value="release">"By release"</option>
+      <option value="">"No subtotals"</option>
+    </select>
+  </div>
+  <DrySum/>
+  <grid.Grid
+    table={@table}
+    cursor={@cursor}
+    label="Parts"
+    class="sheet"
+    empty="There are no parts yet. Add one to begin."
+  >
+    view cell(row, field) { <PartCell row={row} field={field}/> }
+    view subtotal(group, field) {
+      members = @table.rows_at(group.positions).map(row => part_of(row))
+      sum = totals(members, design.current.terms.allowances)
+      if field == "growth" { <Kilograms grams={sum.growth}/> }
+      if field == "predicted" { <Kilograms grams={sum.predicted}/> }
+    }
+  </grid.Grid>
+  <p class="note">
+    "Double-click a cell or just type, as in a spreadsheet. "
+    "True cost is a line's dry mass plus all the propellant that it takes to carry it, in kg. Subtotals cover the rows that a search finds."
+  </p>
+}
+
+view DrySum() {
+  <p class="dry-sum">
+    <b><Kilograms grams={design.dry.basic}/></b>" kg as typed + "
+    <b><Kilograms grams={design.dry.growth}/></b>" kg of growth = "
+    <b><Kilograms grams={design.dry.predicted}/></b>" kg dry"
+  </p>
+}
+
+view PartCell(row: PartRow, field: Str) {
+  match field {
+    "maturity" => {
+      percent = design.current.terms.allowances.percent(row.maturity)
+      <span class="maturity {row.maturity.name}">
+        "{row.maturity.label} "<small>"+{trimmed("{percent}")}%"</small>
+      </span>
+    }
+    "release" => <span class.muted={row.release == releases.stays_aboard}>{row.release}</span>
+    "unit_mass" => <Kilograms grams={row.unit_mass.units}/>
+    "growth" => <Kilograms grams={row.growth.units}/>
+    "predicted" => <Kilograms grams={row.predicted.units}/>
+    "at_launch" => if row.at_launch is some(mass) { "{rounded(mass.units, 2)}" } else { "–" }
+    else => "{@table.cell_text(row, field)}"
+  }
+}

@@ -1,0 +1,90 @@
+import test_tabs { BrowserTab, css, open_tab }
+import ../reading { cell, enter_cell, example_headlines, headlines, line_text }
+
+with test_tabs
+
+fn dry_sum(tab: BrowserTab) -> Text { tab.texts(css(".dry-sum")).join("") }
+
+test "each line, its subtotal and the whole are shown to the gram" {
+  tab = open_tab("/")
+  expect [1, 2, 3, 4].map(line => line_text(tab, line)) == [
+    "Structure 3 12.960 161.360",
+    "Primary structure Structure Detailed +8% Stays aboard 1 78.000 6.240 84.240 216.41",
+    "Landing leg Structure Layout +15% Stays aboard 4 9.600 5.760 44.160 113.44",
+    "Launch adapter Structure Existing +3% Separation 1 32.000 0.960 32.960 32.96",
+  ]
+  expect dry_sum(tab) == "434.340 kg as typed + 46.003 kg of growth = 480.343 kg dry"
+  tab.type("Subtotals", "By maturity")
+  expect line_text(tab, 1) == "Estimated 3 9.850 49.250"
+}
+
+test "a heavier part eats every margin, and entering it again adds no more growth" {
+  tab = open_tab("/")
+  for _ in 0..2 {
+    enter_cell(tab, 3, 7, "12")
+    expect headlines(tab) == ["137.456 kg", "71.916 kg", "70.533 kg"]
+  }
+}
+
+test "a new maturity replaces the allowance" {
+  tab = open_tab("/")
+  enter_cell(tab, 3, 4, "Estimated")
+  expect dry_sum(tab) == "434.340 kg as typed + 49.843 kg of growth = 484.183 kg dry"
+  enter_cell(tab, 3, 4, "Layout")
+  expect headlines(tab) == example_headlines
+}
+
+test "a part or the payload costs more the longer it's kept" {
+  tab = open_tab("/")
+  tab.type("Search parts", "relay")
+  enter_cell(tab, 2, 5, "Braking")
+  expect headlines(tab) == ["126.614 kg", "33.023 kg", "42.680 kg"]
+  tab.click("Undo")
+  tab.type("It leaves after", "Orbit capture")
+  expect headlines(tab)[0] == "281.813 kg"
+}
+
+test "a cell that isn't valid changes nothing" {
+  tab = open_tab("/")
+  for (column, text) in [(7, "-1"), (7, "heavy"), (7, "0.0001"), (6, "1.5"), (2, " ")] {
+    enter_cell(tab, 3, column, text)
+    expect tab.count(css(".sheet [aria-invalid=true]")) == 1
+    tab.press("escape")
+    expect tab.is_disabled("Undo")
+  }
+}
+
+test "a pasted block is one step, and a bad one is refused whole" {
+  tab = open_tab("/")
+  tab.click(cell(2, 6))
+  tab.paste(css("[role=grid]"), "1\t100\n3\tx")
+  expect tab.is_disabled("Undo")
+  tab.paste(css("[role=grid]"), "1\t100\n3\t10")
+  expect line_text(tab, 1) == "Structure 3 13.460 175.460"
+  tab.press("control+z")
+  expect headlines(tab) == example_headlines
+}
+
+test "a new part is ready to be named, even during a search" {
+  tab = open_tab("/")
+  tab.type("Search parts", "relay")
+  tab.click("Add part")
+  expect tab.is_focused(css(".sheet input:not([type=checkbox])"))
+  tab.type(css(".sheet input:not([type=checkbox])"), "Ladder")
+  tab.press("enter")
+  enter_cell(tab, 5, 7, "4")
+  expect line_text(tab, 5)
+    == "Ladder Structure Estimated +25% Stays aboard 1 4.000 1.000 5.000 12.84"
+}
+
+test "ticked parts are removed together, and Undo brings them back" {
+  tab = open_tab("/")
+  tab.click("Select Landing leg")
+  tab.click("Remove 1 part")
+  expect line_text(tab, 1) == "Structure 2 7.200 117.200"
+  tab.click("Select all rows shown")
+  tab.click("Remove 15 parts")
+  expect tab.is_visible("There are no parts yet. Add one to begin.")
+  for _ in 0..2 { tab.click("Undo") }
+  expect headlines(tab) == example_headlines
+}
