@@ -1,9 +1,9 @@
 import widgets/shortcuts
 import widgets/toasts
 import ./design
-import ./views/parts_grid { PartsGrid }
 import ./views/summary { Summary }
 import ./views/top_bar { TopBar }
+import ./views/workbook { Workbook }
 
 type Command = undo | redo
 
@@ -31,7 +31,7 @@ view Page() {
     }
     <Summary/>
     <main>
-      <section class="panel"><PartsGrid/></section>
+      <Workbook/>
     </main>
     <toasts.ToastList/>
   </div>

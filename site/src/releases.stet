@@ -1,6 +1,7 @@
 // The choices for when something leaves the lander: after each phase in turn, and then never.
 import unicode
-import ./rules/lander { Phase }
+import ./rules/lander { Lander, Phase }
+import ./rules/units { Grams }
 
 // `leg_count` is how many burns it's aboard for.
 pub data Release { key place: Size, label: Text, phase_id: Int?, leg_count: Size }
@@ -34,6 +35,20 @@ pub fn releases_of(phases: [Phase]) -> List<Release> {
 pub fn release_after(releases: [Release], phase_id: Int?) -> Release {
   releases.first_where(release => release.phase_id == phase_id)
     else panic("a lander only refers to phases that it has")
+}
+
+pub data Departure { name: Text, mass: Grams }
+
+// What leaves the lander after one phase's burn.
+pub fn departures(lander: Lander, phase_id: Int) -> List<Departure> {
+  var found = lander.parts
+    .filter(part => part.leaves_after == some(phase_id))
+    .map(part => Departure { name: part.name, mass: part.predicted(lander.terms.allowances) })
+  if lander.payload_leaves_after == some(phase_id) {
+    found.push(Departure { name: "Customer payload", mass: lander.terms.payload.units })
+  }
+
+  found
 }
 
 test "phases are numbered only if their names don't tell them apart" {

@@ -1,0 +1,1 @@
+.reserves { display: flex; flex-wrap: wrap; gap: 0.5rem 2rem }

@@ -1,0 +1,171 @@
+// The second grid: each phase's speed change and engine, and the propellant that those take.
+import fields
+import icons { Icon }
+import extra/data_table { Column, column }
+import extra/data_table/grid
+import widgets/toasts
+import ../design
+import ../releases { departures }
+import ../rules/lander { Phase }
+import ../rules/rocket { DeltaV, Isp, Reserve }
+import ../rules/units { Kg, Name, Tenths }
+import ./new_row { name_last_row }
+import ./numbers { Field, Kilograms, MassField }
+
+// The masses that depend on the propellant are none if that's off the scale.
+data BurnRow is fields.Fields {
+  id: Int,
+  name: Name,
+  delta_v: DeltaV,
+  isp: Isp,
+  ratio: Text,
+  ignition: Kg?,
+  burned: Kg?,
+  left: Kg?,
+  released: Kg,
+}
+
+fn row_at(at: Size) -> BurnRow {
+  phase = design.current.phases[at]
+  burn = design.figures.loaded.map(loaded => loaded.flight.burns[at])
+  BurnRow {
+    id: phase.id,
+    name: phase.name,
+    delta_v: phase.delta_v,
+    isp: phase.isp,
+    ratio: (F64(design.route.legs[at].ratio) / 1e9).to_fixed(4),
+    ignition: burn.map(it => Kg.units(it.mass_before())),
+    burned: burn.map(it => Kg.units(it.burned)),
+    left: burn.map(it => Kg.units(it.left)),
+    released: Kg.units(departures(design.current, phase.id).sum(departure => departure.mass)),
+  }
+}
+
+fn phase_of(row: BurnRow) -> Phase {
+  Phase { id: row.id, name: row.name, delta_v: row.delta_v, isp: row.isp }
+}
+
+fn save(edits: [grid.Edit<BurnRow>]) {
+  design.change(lander => for each in edits { lander.replace_phase(phase_of(each.after)) })
+}
+
+fn remove(id: Int) {
+  at = design.current.place_of(id) else return
+  if not departures(design.current, id).is_empty() {
+    fate = design.current.heir_of(at).map(heir => "leaves after {heir.name}") else "stays aboard"
+    toasts.show("What left after {design.current.phases[at].name} now {fate}.")
+  }
+
+  design.change(lander => lander.remove_phase(id))
+}
+
+fn set_reserve(typed: Tenths) {
+  reserve =
+    Reserve.of(typed) else return toasts.show("The reserve must be from 0 to 25%.", kind: :error)
+  design.change(lander => lander.terms.reserve = reserve)
+}
+
+fn derived(field: Str, label: Str) -> Column {
+  column(field, label, sortable: false, width: 106, numeric: true, cell_class: "derived")
+}
+
+// The rows are in the order of the mission, so no column sorts.
+live columns: List<Column> = [
+  column("name", "Phase", sortable: false, width: 150),
+  column("delta_v", "Δv, m/s", sortable: false, width: 88),
+  column("isp", "Isp, s", sortable: false, width: 80),
+  derived("ratio", "Mass ratio"),
+  derived("ignition", "At ignition"),
+  derived("burned", "Burned"),
+  derived("left", "Left in tank"),
+  derived("released", "Then released"),
+]
+
+pub view BurnsGrid() {
+  live rows = List.filled_by(design.current.phases.size, at => row_at(at))
+  live table = data_table.table(@rows, row => "{row.id}", @columns, is_paged: false)
+  live cursor = grid.cursor(
+    @table,
+    can_edit: (_, field) => field is "name" | "delta_v" | "isp",
+    on.edit: save(value),
+  )
+
+  fn add_phase() {
+    if not design.change(lander => { lander.add_phase(Phase { id: 0, name: "New phase" }) }) {
+      return
+    }
+
+    await name_last_row(@cursor, @rows.size)
+  }
+
+  <div class="toolbar">
+    <button class="primary" on.click={await add_phase()}>
+      <Icon name={icons.plus}/>"Add phase"
+    </button>
+    if @cursor.cell is some(cell) { <PhaseButtons at={cell.line}/> }
+  </div>
+  <grid.Grid
+    table={@table}
+    cursor={@cursor}
+    label="Phases"
+    class="sheet"
+    empty="There are no phases yet. Add one for each burn."
+  >
+    view cell(row, field) {
+      match field {
+        "ignition" => <MassCell mass={row.ignition}/>
+        "burned" => <b><MassCell mass={row.burned}/></b>
+        "left" => <MassCell mass={row.left}/>
+        "released" => <MassCell mass={row.released}/>
+        else => "{@table.cell_text(row, field)}"
+      }
+    }
+  </grid.Grid>
+  <Reserves/>
+}
+
+// These act on the phase that the cursor is in.
+view PhaseButtons(at: Size) {
+  phase = design.current.phases.get(at) else return
+
+  <span class="end muted">{phase.name}</span>
+  <button disabled={at == 0} on.click={design.change(lander => lander.move_phase(phase.id, -1))}>
+    <Icon name={icons.arrow_up}/>"Earlier"
+  </button>
+  <button
+    disabled={at == design.current.phases.size - 1}
+    on.click={design.change(lander => lander.move_phase(phase.id, 1))}
+  >
+    <Icon name={icons.arrow_down}/>"Later"
+  </button>
+  <button on.click={remove(phase.id)}><Icon name={icons.trash_2}/>"Remove"</button>
+}
+
+view MassCell(mass: Kg?) {
+  if mass is some(known) { <Kilograms grams={known.units}/> } else { "–" }
+}
+
+view Reserves() {
+  reserve: Tenths = design.current.terms.reserve
+
+  <div class="reserves">
+    <Field label="Δv reserve" unit="%">
+      <input
+        aria-label="Δv reserve"
+        inputmode="decimal"
+        value={reserve}
+        on.change={set_reserve(value)}
+      />
+    </Field>
+    <MassField
+      label="Unusable propellant"
+      mass={design.current.terms.residual}
+      on.change={design.change(lander => lander.terms.residual = value)}
+    />
+  </div>
+  <p class="note">
+    "Δv is the change in speed, and Isp is the engine's efficiency. "
+    "The reserve is added to every Δv. Masses are in kg, and are worked out from the last row up, "
+    "since each burn has to push the propellant for all that follow."
+  </p>
+}

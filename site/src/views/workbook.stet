@@ -1,0 +1,30 @@
+import widgets/tabs
+import ./burns_grid { BurnsGrid }
+import ./parts_grid { PartsGrid }
+
+table Sheet | label: Str {
+  parts     | "Parts"
+  burns     | "Burns"
+}
+
+pub view Workbook() {
+  var shown = Sheet.parts
+
+  <section class="panel workbook" aria-label="Workbook">
+    <tabs.Tabs
+      id="sheets"
+      aria-label="Grids"
+      items={Sheet.all}
+      selected={@shown}
+      on.select={@shown = value}
+    >
+      view label(sheet) { {sheet.label} }
+    </tabs.Tabs>
+    <tabs.Panel id="sheets">
+      match @shown {
+        :parts => <PartsGrid/>
+        :burns => <BurnsGrid/>
+      }
+    </tabs.Panel>
+  </section>
+}
