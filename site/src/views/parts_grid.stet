@@ -129,7 +129,7 @@ pub view PartsGrid() {
   <grid.Grid
     table={@table}
     cursor={@cursor}
-    label="Parts"
+    label="Parts list"
     class="sheet"
     empty="There are no parts yet. Add one to begin."
   >

@@ -1,10 +1,12 @@
 import widgets/tabs
+import ./allowances_grid { AllowancesGrid }
 import ./burns_grid { BurnsGrid }
 import ./parts_grid { PartsGrid }
 
-table Sheet | label: Str {
-  parts     | "Parts"
-  burns     | "Burns"
+table Sheet  | label: Str {
+  parts      | "Parts"
+  burns      | "Burns"
+  allowances | "Allowances"
 }
 
 pub view Workbook() {
@@ -24,6 +26,7 @@ pub view Workbook() {
       match @shown {
         :parts => <PartsGrid/>
         :burns => <BurnsGrid/>
+        :allowances => <AllowancesGrid/>
       }
     </tabs.Panel>
   </section>

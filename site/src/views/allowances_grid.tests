@@ -1,0 +1,30 @@
+import test_tabs { css, open_tab }
+import ../reading { cell, enter_cell, headlines, line_text }
+
+with test_tabs
+
+test "a larger allowance reaches every part of that maturity" {
+  tab = open_tab("/")
+  tab.click("Allowances")
+  enter_cell(tab, 2, 2, "20")
+  expect line_text(tab, 2) == "Layout 20.0 152.900 30.580 Sized from layout drawings"
+  expect headlines(tab)[0] == "142.529 kg"
+}
+
+test "a more mature part can't be given more" {
+  tab = open_tab("/")
+  tab.click("Allowances")
+  enter_cell(tab, 3, 2, "15")
+  expect tab.is_visible("A less mature part has to get a larger allowance.")
+  expect tab.texts(cell(3, 2)) == ["8.0"] and tab.is_disabled("Undo")
+}
+
+test "a whole new schedule can be pasted, higher or lower" {
+  tab = open_tab("/")
+  tab.click("Allowances")
+  for schedule in ["50.0\n40.0\n30.0\n20.0\n10.0", "5.0\n4.0\n3.0\n2.0\n1.0"] {
+    tab.click(cell(1, 2))
+    tab.paste(css("[role=grid]"), schedule)
+    expect tab.texts(css(".sheet td:nth-child(2)")).join("\n") == schedule
+  }
+}
