@@ -77,3 +77,4 @@ main { display: grid; grid-template-columns: minmax(0, 1fr); gap: 1rem }
 /* These cells are worked out, and can't be typed in. */
 .sheet td.derived { background-image: linear-gradient(#7c93c914 0 0) }
 .sheet .meaning { padding-inline-start: 2rem; color: var(--muted-foreground) }
+.sheet tr:has(.total) { --row-background: var(--muted); font-weight: 650 }

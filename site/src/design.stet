@@ -7,6 +7,7 @@ import ./rules/lander { Lander, Refusal, most_parts, most_phases }
 import ./rules/manifest { route_of }
 import ./rules/parts { totals }
 import ./releases { releases_of }
+import ./rules/timeline { timeline_of }
 import ./samples
 
 var history = undo.History<Lander>.new(max_steps: 200)
@@ -21,6 +22,7 @@ pub live dry = totals(@current.parts, @current.terms.allowances)
 pub live choices = releases_of(@current.phases)
 pub live route = route_of(@current)
 pub live figures = budget_of(@route, @current.terms)
+pub live states = @figures.loaded.map(loaded => timeline_of(@current, loaded.flight))
 
 pub live can_undo = @history.can_undo()
 pub live can_redo = @history.can_redo()

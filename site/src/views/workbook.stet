@@ -1,12 +1,14 @@
 import widgets/tabs
 import ./allowances_grid { AllowancesGrid }
 import ./burns_grid { BurnsGrid }
+import ./ledger { Ledger }
 import ./parts_grid { PartsGrid }
 
 table Sheet  | label: Str {
   parts      | "Parts"
   burns      | "Burns"
   allowances | "Allowances"
+  ledger     | "Mass by phase"
 }
 
 pub view Workbook() {
@@ -27,6 +29,7 @@ pub view Workbook() {
         :parts => <PartsGrid/>
         :burns => <BurnsGrid/>
         :allowances => <AllowancesGrid/>
+        :ledger => <Ledger/>
       }
     </tabs.Panel>
   </section>

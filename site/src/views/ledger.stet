@@ -1,0 +1,71 @@
+// Every subsystem's mass at every phase, with what's burned and released on the way.
+import fields
+import extra/data_table { Column, column }
+import ../design
+import ../rules/manifest { parts_aboard }
+import ../rules/parts { Subsystem, subtotals }
+import ../rules/timeline { Aboard }
+import ../rules/units { Grams }
+import ./numbers { Kilograms }
+
+// `masses` has one for each phase, and perhaps one more for the mission's end.
+data Line is fields.Fields { label: Text, masses: List<Grams>, is_total: Bool = false }
+
+fn subsystem_lines() -> List<Line> {
+  lander = design.current
+  manifests = List.filled_by(lander.phases.size + 1, at => parts_aboard(lander, at))
+  in_use = Subsystem.all.filter(each => lander.parts.any(part => part.subsystem == each))
+  in_use.map(each => Line {
+    label: each.label,
+    masses: manifests.map(aboard => subtotals(aboard, each, lander.terms.allowances).predicted),
+  })
+}
+
+fn lines_of(states: [Aboard]) -> List<Line> {
+  steps = List.filled_by(states.size - 1, at => (states[at], states[at + 1]))
+  subsystem_lines() + [
+    Line { label: "Dry mass", masses: states.map(state => state.hardware), is_total: true },
+    Line { label: "Payload", masses: states.map(state => state.payload) },
+    Line { label: "Propellant", masses: states.map(state => state.propellant) },
+    Line { label: "Total", masses: states.map(state => state.total()), is_total: true },
+    Line { label: "Burned", masses: steps.map(((from, to)) => from.burned_until(to)) },
+    Line { label: "Released", masses: steps.map(((from, to)) => from.released_until(to)) },
+  ]
+}
+
+fn columns() -> List<Column> {
+  var all: List<Column> = [column("label", "Mass, kg", sortable: false, width: 110)]
+  for release in design.choices {
+    heading = if release.phase_id is none { "At the end" } else { release.label[..] }
+    all.push(column("{release.place}", heading, width: 110, numeric: true, has_data: false))
+  }
+
+  all
+}
+
+pub view Ledger() {
+  live lines = design.states.map(states => lines_of(states)) else []
+  live table = data_table.table(@lines, line => line.label, columns(), is_paged: false)
+
+  <data_table.Table
+    table={@table}
+    label="Masses"
+    class="sheet pin-first"
+    cards={false}
+    empty="The propellant is off the scale."
+  >
+    view cell(line, field) {
+      <span class.total={line.is_total}>
+        if field.to_int() is some(at) {
+          if line.masses.get(at) is some(grams) { <Kilograms grams={grams}/> }
+        } else {
+          {line.label}
+        }
+      </span>
+    }
+  </data_table.Table>
+  <p class="note">
+    "Each column is the lander as that phase begins. "
+    "Its total, less what's burned and released, is the next one's."
+  </p>
+}
