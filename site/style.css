@@ -3,6 +3,7 @@
 @palette { color: #3558c8; gray: cool; buttons: ink }
 
 :root {
+  --background: var(--card);
   --font-size: 14px;
   --panel-radius: 14px;
   --glide: 0.25s ease-out;
@@ -44,7 +45,8 @@ body { background: light-dark(#eff1f6, #07090f) }
 .negative, .negative .grams { color: var(--bad) }
 .note { font-size: 0.82rem; color: var(--muted-foreground) }
 
-.field { display: grid; grid-template-columns: 1fr 8.25rem; align-items: center; font-size: 0.85rem }
+.field { display: flex; justify-content: space-between; align-items: center; gap: 0.6rem; font-size: 0.85rem }
+.field > :is(.input, select) { flex: none; width: 8.75rem; margin: 0 }
 .field input { min-width: 0; text-align: end; font-variant-numeric: tabular-nums }
 
 main { display: grid; grid-template-columns: minmax(0, 1fr); gap: 1rem }
@@ -67,7 +69,7 @@ main { display: grid; grid-template-columns: minmax(0, 1fr); gap: 1rem }
 .toolbar .end { margin-inline-start: auto }
 .toolbar select { width: auto }
 
-.sheet { --background: var(--card); font-size: 0.84rem }
+.sheet { font-size: 0.84rem }
 .sheet :is(th, td) { padding-inline: 0.45rem }
 
 @media screen {
@@ -78,3 +80,7 @@ main { display: grid; grid-template-columns: minmax(0, 1fr); gap: 1rem }
 .sheet td.derived { background-image: linear-gradient(#7c93c914 0 0) }
 .sheet .meaning { padding-inline-start: 2rem; color: var(--muted-foreground) }
 .sheet tr:has(.total) { --row-background: var(--muted); font-weight: 650 }
+
+/* A grid scrolls all of itself into view when it's pressed, so the second click of a double click
+   would land on another row. With these margins it already fills the window, and nothing moves. */
+.sheet:active, .sheet:active table { scroll-margin-block: 100vh }

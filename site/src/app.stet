@@ -1,6 +1,7 @@
 import widgets/shortcuts
 import widgets/toasts
 import ./design
+import ./views/mission { Mission }
 import ./views/summary { Summary }
 import ./views/top_bar { TopBar }
 import ./views/workbook { Workbook }
@@ -31,6 +32,7 @@ view Page() {
     }
     <Summary/>
     <main>
+      <Mission/>
       <Workbook/>
     </main>
     <toasts.ToastList/>

@@ -71,7 +71,7 @@ fn derived(field: Str, label: Str) -> Column {
 
 // The rows are in the order of the mission, so no column sorts.
 live columns: List<Column> = [
-  column("name", "Phase", sortable: false, width: 150),
+  column("name", "Phase", sortable: false),
   column("delta_v", "Δv, m/s", sortable: false, width: 88),
   column("isp", "Isp, s", sortable: false, width: 80),
   derived("ratio", "Mass ratio"),

@@ -71,7 +71,7 @@ live release_options =
   design.choices.map(each => FilterOption { value: each.label, label: each.label })
 
 live columns: List<Column> = [
-  column("name", "Part", width: 164),
+  column("name", "Part"),
   column("subsystem", "Subsystem", options: subsystems, width: 104),
   column("maturity", "Maturity", options: maturities, width: 138),
   column("release", "Leaves after", options: @release_options, width: 116),

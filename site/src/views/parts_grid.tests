@@ -88,3 +88,10 @@ test "ticked parts are removed together, and Undo brings them back" {
   for _ in 0..2 { tab.click("Undo") }
   expect headlines(tab) == example_headlines
 }
+
+test "a row stays under the pointer when the grid is partly below the window" {
+  tab = open_tab("/")
+  before = tab.bounding_box(cell(3, 7))
+  tab.double_click(cell(3, 7))
+  expect tab.bounding_box(cell(3, 7)).y == before.y
+}

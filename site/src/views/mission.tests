@@ -1,0 +1,46 @@
+import test_tabs { css, open_tab }
+import ../reading { cell, enter }
+
+with test_tabs
+
+test "the chart gives each phase's mass, burn and release, on the launch limit's scale" {
+  tab = open_tab("/")
+  expect tab.texts(css(".phase")) == [
+    "1,401 Separation releases 33.0",
+    "1,368 Course trims burns 29.1 releases 20.7",
+    "1,318 Orbit capture burns 323.2 releases 55.2",
+    "940 Deorbit burns 7.7",
+    "932 Braking burns 395.9 releases 3.0",
+    "533 Touchdown burns 40.9 releases 110.0",
+  ]
+
+  // At launch, the layers reach 1,401, 590 and 480 of the 1,500 kg.
+  for (layer, start) in [("propellant", "V6.6 "), ("payload", "V60.6 "), ("hardware", "V68.0 ")] {
+    expect (tab.attribute(css(".plot .{layer}"), "d") else "").starts_with("M0 100 {start}")
+  }
+}
+
+test "a broken launch limit is drawn across the lander's mass" {
+  tab = open_tab("/")
+  enter(tab, "Launch limit", "700.55")
+  (plot, line) = (tab.bounding_box(css(".plot")), tab.bounding_box(css(".limit.over")))
+  expect (line.y - (plot.y + plot.height / 2.0)).abs() <= 1.5
+}
+
+test "the close-up starts on the largest burn, and follows a choice until that phase goes" {
+  tab = open_tab("/")
+  braking =
+    "Braking Burns 395.9 kg for 1690 m/s, leaving 54.9 kg in the tank. Then releases Drop camera."
+  expect tab.texts(css(".caption")) == [braking]
+  expect (tab.attribute(css(".before"), "style") else "").contains("inset(50%")
+  expect (tab.attribute(css(".after"), "style") else "").contains("inset(94%")
+
+  tab.click("Show Separation")
+  expect tab.texts(css(".caption p"))
+    == ["Coasts with 810.8 kg in the tank. Then releases Launch adapter."]
+
+  tab.click("Burns")
+  tab.click(cell(1, 1))
+  tab.click("Remove")
+  expect tab.texts(css(".caption")) == [braking]
+}
