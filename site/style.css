@@ -21,7 +21,7 @@
   :root { --glide: 0s }
 }
 
-p { margin: 0 }
+p, h1, h2 { margin: 0 }
 body { background: light-dark(#eff1f6, #07090f) }
 
 .page {
@@ -69,8 +69,8 @@ main { display: grid; grid-template-columns: minmax(0, 1fr); gap: 1rem }
 .toolbar .end { margin-inline-start: auto }
 .toolbar select { width: auto }
 
-.sheet { font-size: 0.84rem }
-.sheet :is(th, td) { padding-inline: 0.45rem }
+.sheet, .costs { font-size: 0.84rem }
+:is(.sheet, .costs) :is(th, td) { padding-inline: 0.45rem }
 
 @media screen {
   .sheet { max-height: max(20rem, 66vh) }

@@ -1,6 +1,7 @@
 import widgets/shortcuts
 import widgets/toasts
 import ./design
+import ./views/extra_mass { ExtraMass }
 import ./views/mission { Mission }
 import ./views/summary { Summary }
 import ./views/top_bar { TopBar }
@@ -34,6 +35,7 @@ view Page() {
     <main>
       <Mission/>
       <Workbook/>
+      <ExtraMass/>
     </main>
     <toasts.ToastList/>
   </div>

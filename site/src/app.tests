@@ -6,7 +6,7 @@ with test_tabs
 test "the example's capacity and margins show at once" {
   tab = open_tab("/")
   expect headlines(tab) == example_headlines
-  expect tab.texts(css(".summary .note"))
+  expect tab.texts(css(":is(#capacity, #tank, #launch) .note"))
     == ["The launch limit is reached first.", "810.763 kg of propellant", "1,401.106 kg at launch"]
   expect tab.is_visible("Fits, with 38.496 kg to spare")
 }

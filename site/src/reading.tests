@@ -3,7 +3,9 @@
 import test_tabs { BrowserTab, css }
 
 // The payload capacity, the tank margin and the launch margin.
-pub fn headlines(tab: BrowserTab) -> List<Text> { tab.texts(css(".summary .figure")) }
+pub fn headlines(tab: BrowserTab) -> List<Text> {
+  tab.texts(css(":is(#capacity, #tank, #launch) .figure"))
+}
 
 pub const example_headlines: List<Text> = ["148.496 kg", "89.237 kg", "98.894 kg"]
 

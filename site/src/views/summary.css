@@ -35,6 +35,10 @@ h2 {
 }
 .verdict.over { --tone: var(--bad) }
 
+#kilogram :global(.grams) { font-size: inherit; color: inherit }
+#kilogram :global(.cost-bar) { height: 0.6rem }
+#kilogram :global(.cost-bar small) { display: none }
+
 #tank { --fill: var(--propellant) }
 #launch { --fill: var(--hardware) }
 .gauge { height: 0.5rem; border-radius: 1rem; background: var(--border); overflow: hidden }
@@ -45,7 +49,6 @@ h2 {
   .summary { grid-template-columns: 1fr 1fr }
 }
 
-/* It only stays in view where the window has room for all of it. */
-@media (min-width: 1101px) and (min-height: 760px) {
-  .summary { position: sticky; top: 1rem }
+@media screen and (min-width: 1101px) {
+  .summary { position: sticky; top: 1rem; max-height: calc(100vh - 2rem); overflow-y: auto }
 }

@@ -3,8 +3,9 @@ import icons { Icon }
 import ../design
 import ../releases { release_after }
 import ../rules/budget { Bottleneck, Budget }
-import ../rules/units { Grams }
+import ../rules/units { Grams, kilogram }
 import ../wording { exact_kg, share }
+import ./extra_mass { CostBar, cost_for }
 import ./numbers { Kilograms, MassField }
 
 pub view Summary() {
@@ -48,6 +49,7 @@ pub view Summary() {
         on.change={design.change(it => it.terms.limits.launch = value)}
       />
     </section>
+    <section id="kilogram"><OneMoreKilogram/></section>
   </aside>
 }
 
@@ -97,6 +99,17 @@ view Verdict() {
     <Icon name={if does_fit { icons.circle_check } else { icons.triangle_alert }}/>
     {verdict(design.figures)}
   </p>
+}
+
+view OneMoreKilogram() {
+  <h2>"One more kilogram is"</h2>
+  if cost_for(kilogram, design.current.phases.size) is some(found) {
+    <p class="figure"><Kilograms grams={found.launch_mass}/><small>" kg at launch"</small></p>
+    <CostBar extra={kilogram} burned={found.burned} full_scale={found.launch_mass}/>
+    <p class="note">"If it stays aboard, it takes {exact_kg(found.burned.sum())} of propellant."</p>
+  } else {
+    <p class="figure negative">"Off the scale"</p>
+  }
 }
 
 view Margin(title: Str, limit: Grams, spare: Grams?, what: Str) {

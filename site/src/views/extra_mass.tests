@@ -1,0 +1,37 @@
+import test_tabs { BrowserTab, css, open_tab }
+import ../reading { enter, example_headlines, headlines }
+
+with test_tabs
+
+fn column_texts(tab: BrowserTab, place: Int) -> Text {
+  tab.texts(css(".costs td:nth-child({place})")).join(" ")
+}
+
+test "a kilogram costs more the later it leaves" {
+  tab = open_tab("/")
+  expect tab.texts(css("#kilogram .figure")) == ["2.569 kg at launch"]
+  expect tab.texts(css("#kilogram .note"))
+    == ["If it stays aboard, it takes 1.569 kg of propellant."]
+  expect column_texts(tab, 3) == "1.000 1.022 1.354 1.365 2.372 2.569 2.569"
+  expect column_texts(tab, 4) == "0.389 0.398 0.527 0.531 0.923 1.000 1.000"
+}
+
+test "a bar has a piece for each burn, in proportion" {
+  tab = open_tab("/")
+  hardware = tab.bounding_box(css("#kilogram .hardware")).width
+  braking = tab.bounding_box(css("#kilogram [title='Braking: 0.799 kg']")).width
+  expect (braking / hardware - 0.799).abs() < 0.005
+}
+
+test "more mass eats the payload margin, and trying it doesn't change the lander" {
+  tab = open_tab("/")
+  tab.type("Add more", "50")
+  expect tab.is_visible("What 50 more kilograms would cost")
+  expect column_texts(tab, 5) == "19.033 18.609 12.149 11.933 −7.671 −11.504 −11.504"
+
+  // 19.033 kg is 49.4% of the 38.496 kg that there was.
+  expect (tab.attribute(css("[aria-rowindex='2'] .track span"), "style") else "").contains("49.4")
+  expect headlines(tab) == example_headlines and tab.is_disabled("Undo")
+  enter(tab, "Tank size", "10")
+  expect tab.count(css(".costs td", text: "Nothing fits")) == 7
+}
