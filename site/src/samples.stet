@@ -7,6 +7,7 @@ import ./rules/rocket { DeltaV, Isp }
 import ./rules/units { Mass, Name }
 
 pub const cargo: Lander = cargo_lander()
+pub const round_trip: Lander = return_lander()
 
 fn phase(take name: Name, delta_v: DeltaV, isp: Isp) -> Phase {
   Phase { id: 0, name, delta_v, isp }
@@ -52,6 +53,36 @@ fn cargo_lander() -> Lander {
     part("Blankets and heaters", :thermal, 1, 16, :estimated),
     part("Relay satellite", :other, 1, 48, :layout, until: capture),
     part("Drop camera", :other, 1, 2.4, :estimated, until: braking),
+  ] {
+    lander.add_part(each)
+  }
+
+  lander
+}
+
+// Most of this one stays on the Moon, and its payload goes all the way out and back.
+fn return_lander() -> Lander {
+  limits = Limits { tank: 1950, launch: 2750 }
+  terms = Terms { limits, payload: 20, residual: 4, reserve: 2 }
+  var lander = Lander("Tern round trip", terms: terms)
+  separation = lander.add_phase(phase("Separation", 0, 320))
+  lander.add_phase(phase("Orbit capture", 920, 320))
+  landing = lander.add_phase(phase("Landing", 1950, 320))
+  lander.add_phase(phase("Ascent", 1870, 310))
+  home = lander.add_phase(phase("Return", 900, 310))
+
+  for each in [
+    part("Launch adapter", :structure, 1, 55, :existing, until: separation),
+    part("Descent stage frame", :structure, 1, 150, :layout, until: landing),
+    part("Landing leg", :structure, 4, 16, :layout, until: landing),
+    part("Descent engine", :propulsion, 1, 58, :existing, until: landing),
+    part("Descent tank", :propulsion, 4, 34, :detailed, until: landing),
+    part("Surface battery", :power, 2, 17.5, :existing, until: landing),
+    part("Robot arm", :mechanisms, 1, 28, :estimated, until: landing),
+    part("Ascent stage frame", :structure, 1, 32, :estimated, until: home),
+    part("Ascent engine and tanks", :propulsion, 1, 52, :layout, until: home),
+    part("Flight avionics", :avionics, 1, 19, :detailed, until: home),
+    part("Entry capsule", :thermal, 1, 41.2, :weighed),
   ] {
     lander.add_part(each)
   }

@@ -87,6 +87,12 @@ var group_by = "subsystem"
 live rows = design.current.parts.map(part => row_of(part))
 live table = data_table.table(@rows, row => "{row.id}", @columns, is_paged: false, selectable: true)
 
+// Ticks go by id, so they'd land on unrelated parts in another lander.
+pub fn clear_ticks_and_search() {
+  @table.clear_selection()
+  @table.show(@table.shown_query.unfiltered())
+}
+
 pub view PartsGrid() {
   live cursor = grid.cursor(
     @table,

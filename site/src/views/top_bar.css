@@ -21,6 +21,8 @@ h1 {
 .titles input:not(:hover, :focus) { border-color: transparent; background: none; box-shadow: none }
 
 @media (max-width: 640px) {
+  .top-bar { flex-wrap: wrap }
+  .top-bar :global(.files) { width: 100% }
   img { display: none }
   h1 { letter-spacing: 0; text-transform: none }
   .titles input { font-size: 1rem }

@@ -1,5 +1,6 @@
 import icons { Icon }
 import ../design
+import ./file_menu { FileMenu }
 
 pub view TopBar() {
   <header class="top-bar">
@@ -28,5 +29,6 @@ pub view TopBar() {
     >
       <Icon name={icons.redo_2}/>
     </button>
+    <FileMenu/>
   </header>
 }

@@ -1,0 +1,53 @@
+// Saving a lander as a file, and starting from a file, an example or nothing.
+import browser
+import icons { Icon }
+import json
+import uploads
+import widgets/menus
+import widgets/toasts
+import ../design
+import ../rules/lander { Lander }
+import ../samples
+import ./parts_grid
+
+fn start_from(other: Lander) {
+  design.change(lander => lander = other)
+  parts_grid.clear_ticks_and_search()
+  toasts.show("Opened {other.name}. Undo brings back what you had.")
+}
+
+action open_file(file: File) {
+  queue if running
+
+  text = await Files.read_text(file) else return toasts.show("That file isn't text.", kind: :error)
+  opened = json.decode<Lander>(text) catch problem {
+    return toasts.show("That isn't a saved lander: {problem}", kind: :error, duration: 15s)
+  }
+
+  start_from(opened)
+}
+
+fn save_file() {
+  Files.download(File([json.pretty(json.encode(design.current))], "{design.current.name}.json"))
+}
+
+pub view FileMenu() {
+  <div class="toolbar files">
+    <menus.Menu>
+      view label() { "New" <Icon name={icons.chevron_down}/> }
+      <menus.MenuItem on.click={start_from(Lander("New lander"))}>"Empty lander"</menus.MenuItem>
+      <menus.MenuItem on.click={start_from(samples.cargo)}>"Example: cargo lander"</menus.MenuItem>
+      <menus.MenuItem on.click={start_from(samples.round_trip)}>
+        "Example: round trip"
+      </menus.MenuItem>
+    </menus.Menu>
+    <uploads.FileButton
+      accept=".json"
+      multiple={false}
+      on.files={for file in value { open_file(file) }}
+    >
+      <Icon name={icons.folder_open}/>"Open"
+    </uploads.FileButton>
+    <button on.click={save_file()}><Icon name={icons.download}/>"Save a copy"</button>
+  </div>
+}

@@ -1,0 +1,46 @@
+import test_tabs { css, open_tab }
+import ../reading { enter, example_headlines, headlines }
+
+with test_tabs
+
+test "a saved copy opens in another browser, with its growth still applied once" {
+  tab = open_tab("/")
+  enter(tab, "Tank size", "800")
+  tab.click("Save a copy")
+  saved = tab.downloads()[0]
+  expect saved.name == "Kittiwake cargo lander.json"
+
+  other = open_tab("/", browser: "other")
+  other.add_file(saved.name, "application/json", saved.body)
+  other.type(css("input[type=file]"), saved.name)
+  expect headlines(other) == ["103.139 kg", "−10.763 kg", "98.894 kg"]
+}
+
+test "a file that isn't a lander changes nothing" {
+  tab = open_tab("/")
+  tab.add_file("other.json", "application/json", `{"name":"Shopping"}`.bytes)
+  tab.type(css("input[type=file]"), "other.json")
+  expect tab.has_text(css(".toasts"), "That isn't a saved lander") and tab.is_disabled("Undo")
+}
+
+test "an empty lander says what to do, and Undo brings the old one back" {
+  tab = open_tab("/")
+  tab.click("New")
+  tab.click("Empty lander")
+  expect headlines(tab) == ["1,500.000 kg", "1,000.000 kg", "1,500.000 kg"]
+  expect tab.is_visible("Add a phase under Burns to see the lander fly.")
+  for sheet in ["Burns", "Allowances", "Mass by phase"] { tab.click(sheet) }
+  tab.click("Undo")
+  expect headlines(tab) == example_headlines
+}
+
+test "a round trip makes a kilogram much dearer, and doesn't inherit another lander's ticks" {
+  tab = open_tab("/")
+  tab.click("Select Landing leg")
+  expect tab.is_visible("Remove 1 part")
+  tab.click("New")
+  tab.click("Example: round trip")
+  expect headlines(tab) == ["43.831 kg", "129.594 kg", "167.654 kg"]
+  expect tab.texts(css("#kilogram .figure")) == ["6.436 kg at launch"]
+  expect not tab.is_visible("Remove 1 part")
+}
