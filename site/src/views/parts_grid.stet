@@ -12,6 +12,7 @@ import ../rules/units { Kg, Mass, Name }
 import ../wording { rounded, trimmed }
 import ./new_row { name_last_row }
 import ./numbers { Kilograms }
+import ./parts_transfer { PartsTransfer }
 
 // `release` is the label of one of `design.choices`.
 data PartRow is fields.Fields {
@@ -117,6 +118,7 @@ pub view PartsGrid() {
 
   <div class="toolbar">
     <button class="primary" on.click={await add_part()}><Icon name={icons.plus}/>"Add part"</button>
+    <PartsTransfer/>
     ticked = @table.selected_rows().size
     if ticked > 0 {
       <button class="danger" on.click={remove_ticked()}>

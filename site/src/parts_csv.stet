@@ -1,0 +1,82 @@
+// The parts list as rows for a spreadsheet, and back.
+import csv
+import unicode
+import ./releases { Release, release_after, releases_of }
+import ./rules/growth { Maturity }
+import ./rules/lander { Lander }
+import ./rules/parts { Part, Quantity, Subsystem }
+import ./rules/units { Kg, Mass, Name }
+
+// Only these columns are read, so a mass that already has its allowance never gets a second.
+pub const headings: List<Text> = [
+  "Part", "Subsystem", "Maturity", "Leaves after", "Qty", "Each (kg)",
+]
+
+pub fn write(lander: Lander) -> Text {
+  choices = releases_of(lander.phases)
+  var out = csv.Writer.for_people(',')
+  out.write_row(headings + ["Growth (kg)", "Dry mass (kg)"])
+  for part in lander.parts {
+    out.write_row([
+      part.name,
+      part.subsystem.label,
+      part.maturity.label,
+      release_after(choices, part.leaves_after).label,
+      "{part.quantity}",
+      "{part.unit_mass}",
+      "{Kg.units(part.growth(lander.terms.allowances))}",
+      "{Kg.units(part.predicted(lander.terms.allowances))}",
+    ])
+  }
+
+  out.take_text()
+}
+
+pub type Reading = parts(List<Part>) | problem(Text)
+
+data BadCell { reason: Text }
+
+// The cells may be separated by tabs, commas or semicolons, and the headings may be left out.
+pub fn read_parts(text: Str, choices: [Release]) -> Reading {
+  separator = if text.cut('\n').0.has('\t') { '\t' } else { csv.guess_separator(text) }
+  repaired = csv.repair(text, separator, leniency: csv.Leniency { quotes: :allow_bare })
+  rows = csv.rows(repaired, separator) catch problem { return :problem("{problem}") }
+
+  var found = List<Part>()
+  for at, row in rows {
+    cells = row.map(cell => "{unicode.trim(csv.unescape_formula(cell))}")
+    if cells.all(cell => cell.is_empty()) or cells.starts_with(headings) { continue }
+    part = read_part(cells, choices) catch bad { return :problem("Row {at + 1}: {bad.reason}") }
+    found.push(part)
+  }
+
+  :parts(found)
+}
+
+fn read_part(cells: [Text], choices: [Release]) -> Part {
+  // An export has two more cells. A row with just one more may have had "1,250" cut in two.
+  typed = if cells.size == headings.size + 2 { cells[..headings.size] } else { cells }
+  [name, subsystem, maturity, release, quantity, mass] = typed
+    else fail BadCell { reason: "it needs six cells, and has {cells.size}." }
+  leaves = if release.is_empty() { releases.stays_aboard } else { release[..] }
+
+  Part {
+    id: 0,
+    name: Name.of(name) else fail BadCell { reason: "the part has no name." },
+    subsystem: Subsystem.all[choose(subsystem, Subsystem.all.map(each => "{each.label}"))],
+    maturity: Maturity.all[choose(maturity, Maturity.all.map(each => "{each.label}"))],
+    leaves_after: choices[choose(leaves, choices.map(each => each.label))].phase_id,
+    quantity: read_quantity(quantity)
+      else fail BadCell { reason: "“{quantity}” isn't a quantity from 0 to 9999." },
+    unit_mass: read_mass(mass)
+      else fail BadCell { reason: "“{mass}” isn't a mass in kg, such as 12.5 or 0.655." },
+  }
+}
+
+fn choose(typed: Str, labels: [Text]) -> Size {
+  labels.find_where(label => unicode.name_key(label) == unicode.name_key(typed))
+    else fail BadCell { reason: "“{typed}” isn't one of {labels.join(", ")}." }
+}
+
+fn read_quantity(text: Str) -> Quantity? { Quantity.of(try text.to_int()) }
+fn read_mass(text: Str) -> Mass? { Mass.of(try Kg.read(text)) }

@@ -1,0 +1,39 @@
+import ./samples
+
+const choices = releases_of(samples.cargo.phases)
+
+test "exported parts read back as they were typed, with no growth in them" {
+  var lander = copy samples.cargo
+  for name in [`Strut, 12" long`, "=Spare", "-X panel", "Two\tcolumns"] {
+    lander.add_part(Part { id: 0, name, unit_mass: 0.001 })
+  }
+
+  expect read_parts(write(lander), choices)
+    == :parts(lander.parts.map(part => Part { ..part, id: 0 }))
+}
+
+test "pasted cells can be in any case, have an inch mark, and leave the release blank" {
+  dish = Part {
+    id: 0,
+    name: `12" dish`,
+    subsystem: :comms,
+    quantity: 2,
+    unit_mass: 1.5,
+    maturity: :layout,
+  }
+
+  expect read_parts("12\" dish\tCOMMS\t layout\t\t2\t1.5\n\t\t\n", choices) == :parts([dish])
+}
+
+test "a bad row is named, with what's wrong" {
+  for (row, problem) in [
+    ("A,Power,Layout,,1", "it needs six cells, and has 5."),
+    ("A,Power,Layout,,1,1,250", "it needs six cells, and has 7."),
+    (",Power,Layout,,1,1", "the part has no name."),
+    ("A,Power,Guess,,1,1", "“Guess” isn't one of Estimated, Layout, Detailed, Existing, Weighed."),
+    ("A,Power,Layout,,1.5,1", "“1.5” isn't a quantity from 0 to 9999."),
+    ("A,Power,Layout,,1,-2", "“-2” isn't a mass in kg, such as 12.5 or 0.655."),
+  ] {
+    expect read_parts("B,Power,Layout,Braking,1,1\n{row}", choices) == :problem("Row 2: {problem}")
+  }
+}
