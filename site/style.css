@@ -69,6 +69,12 @@ main { display: grid; grid-template-columns: minmax(0, 1fr); gap: 1rem }
 .toolbar .end { margin-inline-start: auto }
 .toolbar select { width: auto }
 
+@media (max-width: 640px) {
+  .toolbar .end { flex: 1 1 10rem; min-width: 0; margin-inline-start: 0 }
+  .toolbar .end input { width: 100%; min-width: 0 }
+  .field { white-space: nowrap }
+}
+
 .sheet, .costs { font-size: 0.84rem }
 :is(.sheet, .costs) :is(th, td) { padding-inline: 0.45rem }
 
@@ -78,7 +84,7 @@ main { display: grid; grid-template-columns: minmax(0, 1fr); gap: 1rem }
 
 /* These cells are worked out, and can't be typed in. */
 .sheet td.derived { background-image: linear-gradient(#7c93c914 0 0) }
-.sheet .meaning { padding-inline-start: 2rem; color: var(--muted-foreground) }
+.sheet .meaning, .sheet:has(.meaning) th:last-child { padding-inline-start: 2rem; color: var(--muted-foreground) }
 .sheet tr:has(.total) { --row-background: var(--muted); font-weight: 650 }
 
 /* A grid scrolls all of itself into view when it's pressed, so the second click of a double click

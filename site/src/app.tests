@@ -1,5 +1,8 @@
+import json
 import test_tabs { css, open_blank_tab, open_tab }
 import ./reading { enter, example_headlines, headlines }
+import ./rules/lander { Lander, Phase }
+import ./rules/parts { Part }
 
 with test_tabs
 
@@ -65,4 +68,52 @@ test "a damaged save is reported" {
   tab.store(:unsent, "lander", "\{")
   tab.reload()
   expect tab.has_text(css(".alert"), "can't be read") and headlines(tab) == example_headlines
+}
+
+test "the page fits a phone, and the parts grid fits a laptop" {
+  tab = open_tab("/")
+  tab.resize(1280, 800)
+  expect not tab.overflows_horizontally(css(".sheet"))
+  tab.resize(390, 800)
+  for sheet in ["Parts", "Burns", "Allowances", "Mass by phase"] {
+    tab.click(sheet)
+    expect not tab.overflows_horizontally(css("html"))
+  }
+}
+
+test "the largest lander takes its last part, far down the grid, and then no more" {
+  set_time_limit(120s)
+  var largest = Lander("Largest")
+  ids = List.filled_by(30, _ => largest.add_phase(Phase { id: 0, name: "Hop", delta_v: 50 }))
+  for at in 0..1999 {
+    largest.add_part(Part { id: 0, name: "Bolt", unit_mass: 0.101, leaves_after: ids[at % 30] })
+  }
+
+  tab = open_tab("/")
+  tab.store(:unsent, "lander", json.encode(largest))
+  expect tab.texts(css(".dry-sum"))
+    == ["201.899 kg as typed + 51.974 kg of growth = 253.873 kg dry"]
+  tab.click("Add part")
+  expect tab.is_focused(css(".sheet input:not([type=checkbox])"))
+  tab.press("escape")
+  tab.click("Add part")
+  expect tab.is_visible("A lander can have up to 2,000 parts.")
+}
+
+test "the heaviest parts that can be typed don't break any grid" {
+  set_time_limit(120s)
+  var heaviest = Lander("Heaviest")
+  coast = heaviest.add_phase(Phase { id: 0, name: "Coast" })
+  slab = Part { id: 0, name: "Slab", quantity: 9999, unit_mass: 1_000_000, leaves_after: coast }
+  for _ in 0..2000 { heaviest.add_part(slab) }
+
+  tab = open_tab("/")
+  tab.store(:unsent, "lander", json.encode(heaviest))
+  for sheet in ["Burns", "Allowances", "Mass by phase"] { tab.click(sheet) }
+  expect headlines(tab) == ["None", "1,000.000 kg", "−24,997,499,998,500.000 kg"]
+}
+
+test "random use doesn't break the page" {
+  set_time_limit(120s)
+  open_tab("/").run_random_steps(150)
 }

@@ -20,3 +20,7 @@
 .track span { display: block; height: 100%; background: var(--payload); transition: width var(--glide) }
 
 input { width: 14rem }
+
+@media (max-width: 800px) {
+  .cost-bar small { display: none }
+}

@@ -1,13 +1,13 @@
 .scroller { overflow-x: auto }
 
 .chart {
-  --plot-height: 12.5rem;
+  --plot-height: 12rem;
   position: relative;
   display: grid;
   grid-auto-flow: column;
   grid-auto-columns: minmax(5.5rem, 1fr);
   min-width: min-content;
-  margin-top: 0.25rem;
+  margin-top: 1.1rem;
 }
 
 .plot { position: absolute; inset: 0 0 auto; height: var(--plot-height) }
@@ -43,5 +43,14 @@ path { transition: d var(--glide) }
 .phase .burned { color: var(--propellant) }
 
 .sky { position: relative; height: var(--plot-height); border-inline-start: 1px solid #0d132440 }
-.mass { position: absolute; left: 0.35rem; font-size: 0.74rem; font-weight: 650 }
-.mass.inside { translate: 0 105%; color: var(--space) }
+.mass {
+  position: absolute;
+  left: 0;
+  margin-bottom: 1px;
+  padding-inline: 0.35rem;
+  border-radius: 4px;
+  font-size: 0.74rem;
+  font-weight: 650;
+  line-height: 1rem;
+  background: var(--space);
+}

@@ -46,9 +46,7 @@ view PhaseColumn(name: Str, from: Aboard, to: Aboard, full_scale: Grams, ...butt
 
   <button class="plain phase" aria-label="Show {name}" ...>
     <span class="sky">
-      <span class="mass" class.inside={height > 15.0} style.bottom="{height}%">
-        {rounded(from.total(), places: 0)}
-      </span>
+      <span class="mass" style.bottom="{height}%">{rounded(from.total(), places: 0)}</span>
     </span>
     <b>{name}</b>
     <small class="burned">

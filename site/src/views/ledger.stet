@@ -34,10 +34,10 @@ fn lines_of(states: [Aboard]) -> List<Line> {
 }
 
 fn columns() -> List<Column> {
-  var all: List<Column> = [column("label", "Mass, kg", sortable: false, width: 110)]
+  var all: List<Column> = [column("label", "Mass, kg", sortable: false, width: 104)]
   for release in design.choices {
     heading = if release.phase_id is none { "At the end" } else { release.label[..] }
-    all.push(column("{release.place}", heading, width: 110, numeric: true, has_data: false))
+    all.push(column("{release.place}", heading, width: 104, numeric: true, has_data: false))
   }
 
   all

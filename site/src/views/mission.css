@@ -9,7 +9,7 @@
 }
 
 .overview { padding: 1rem 1.1rem 0.6rem }
-header { display: flex; flex-wrap: wrap; align-items: baseline; gap: 0.2rem 1rem; margin-bottom: 0.6rem }
+header { display: flex; flex-wrap: wrap; align-items: baseline; gap: 0.2rem 1rem; margin-bottom: 0.25rem }
 h2 { margin-inline-end: auto }
 
 .key { font-size: 0.78rem; color: #aab4cc }

@@ -1,4 +1,5 @@
 .top-bar { grid-column: 1 / -1; display: flex; align-items: center; gap: 0.4rem }
+.top-bar :global(.files > button:not(:hover)) { background: var(--card) }
 .titles { flex: 1; min-width: 0 }
 
 h1 {
