@@ -63,7 +63,7 @@ test "every phase can be removed, and a new one added" {
   for _ in 0..6 { tab.click("Remove") }
   expect headlines(tab) == ["1,005.657 kg", "886.000 kg", "895.657 kg"]
   tab.click("Add phase")
-  tab.type(css(".sheet input"), "Hop")
+  for key in ["shift+h", "o", "p"] { tab.press(key) }
   tab.press("enter")
   expect line_text(tab, 1) == "Hop 0.0 310.0 1.0000 604.343 0.000 14.000 0.000"
 }

@@ -1,3 +1,4 @@
+import browser { document }
 import fields
 import extra/data_table/cells { Cell }
 import extra/data_table/grid
@@ -9,5 +10,9 @@ pub fn name_last_row<T: fields.Fields + Owned + Copy>(cursor: grid.cursor<T>, ro
   line = cursor.lines.find(:row(row_count - 1)) else return
   cursor.go_to(Cell { line, column: 0 })
   await next_draw()
-  _ = cursor.begin()
+  if not cursor.begin() { return }
+
+  // With the stand-in name selected, typing replaces it. The grid first puts its caret at the end.
+  _ = await Window.next_frame()
+  if document.query_selector(".sheet input:not([type=checkbox])") is some(field) { field.select() }
 }
