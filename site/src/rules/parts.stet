@@ -46,7 +46,13 @@ pub fn Part.growth(self, allowances: Allowances) -> Grams {
   (@basic() * allowances.percent(@maturity).units).ceil_div(1000)
 }
 
-pub fn Part.predicted(self, allowances: Allowances) -> Grams { @basic() + @growth(allowances) }
+pub fn Part.predicted(self, allowances: Allowances) -> Grams {
+  // Whatever the two parts are, they come to the typed mass with just one allowance on it.
+  spec thousandths = @quantity * @unit_mass.units * (1000 + allowances.percent(@maturity).units)
+  claim thousandths <= result * 1000 < thousandths + 1000
+
+  @basic() + @growth(allowances)
+}
 
 pub data Totals { basic: Grams, growth: Grams, predicted: Grams }
 
