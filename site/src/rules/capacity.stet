@@ -33,7 +33,6 @@ pub fn largest_payload(route: Route, limits: Limits) -> Size? {
 
   var fitting: Size = 0, too_heavy: Size = limits.launch.units + 1
   while too_heavy - fitting > 1 {
-    invariant fitting < too_heavy
     invariant is_within(route, limits, fitting) and not is_within(route, limits, too_heavy)
 
     middle = (fitting + too_heavy) / 2

@@ -58,7 +58,6 @@ pub fn fly(route: Route, payload: Size) -> Flight? {
   var burns = List<Burn>(), left: Grams = route.residual
   for at, leg in reverse route.legs {
     invariant left == needed(route, payload, at) == burns.sum(burn => burn.burned) + route.residual
-    invariant burns.size == route.legs.size - at
     invariant every i, burn in burns { is_burn_at(burn, route, payload, at + i) }
 
     carried = if leg.has_payload { payload } else { 0 }

@@ -107,12 +107,6 @@ proof fn sum_splits(parts: [Part], mass: fn(Part) -> Grams, subtotal: fn(Subsyst
 
   claim Subsystem.all.sum(subtotal) == parts.sum(mass)
 
-  prove every each in Subsystem.all {
-    subtotal(each) == parts.sum(part => if part.subsystem == each { mass(part) } else { 0 })
-  } by {
-    filter_sum(parts, part => part.subsystem == each, mass)
-  }
-
   sum_by_rows_or_columns(
     parts,
     Subsystem.all,
