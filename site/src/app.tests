@@ -33,6 +33,14 @@ test "a smaller tank becomes the bottleneck, and a small launcher leaves no room
   expect headlines(tab) == ["None", "−10.763 kg", "−1,401.106 kg"]
 }
 
+test "a gauge shows how much of its limit is used, or where the limit was passed" {
+  tab = open_tab("/")
+  expect (tab.attribute(css("#tank .gauge div"), "style") else "").contains("90.08")
+  expect (tab.attribute(css("#launch .gauge div"), "style") else "").contains("93.40")
+  enter(tab, "Tank size", "800")
+  expect (tab.attribute(css("#tank .gauge.over div"), "style") else "").contains("98.67")
+}
+
 test "a limit that isn't a mass is turned down" {
   tab = open_tab("/")
   for text in ["lots", "", "900.0001", "1000000.001", "-3"] {

@@ -44,3 +44,12 @@ test "the close-up starts on the largest burn, and follows a choice until that p
   tab.click("Remove")
   expect tab.texts(css(".caption")) == [braking]
 }
+
+test "the drawing has the payload only while it's aboard" {
+  tab = open_tab("/")
+  tab.type("It leaves after", "Orbit capture")
+  tab.click("Show Orbit capture")
+  expect tab.attribute(css(".close-up rect"), "class") == some("payload")
+  tab.click("Show Deorbit")
+  expect tab.attribute(css(".close-up rect"), "class") == some("payload gone")
+}
