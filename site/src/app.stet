@@ -1,5 +1,6 @@
 import widgets/shortcuts
 import widgets/toasts
+import widgets/tooltips
 import ./design
 import ./views/extra_mass { ExtraMass }
 import ./views/mission { Mission }
@@ -38,5 +39,6 @@ view Page() {
       <ExtraMass/>
     </main>
     <toasts.ToastList/>
+    <tooltips.Tooltips/>
   </div>
 }

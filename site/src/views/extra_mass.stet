@@ -14,14 +14,14 @@ pub view CostBar(extra: Grams, burned: [Grams], full_scale: Grams) {
     <span
       class="hardware"
       style.width="{share(extra, full_scale)}%"
-      title="The hardware: {exact_kg(extra)}"
+      data-tip="The hardware: {exact_kg(extra)}"
     ></span>
     for at, phase in design.current.phases {
       grams = burned.get(at) else continue
       <span
         class="propellant"
         style.width="{share(grams, full_scale)}%"
-        title="{phase.name}: {exact_kg(grams)}"
+        data-tip="{phase.name}: {exact_kg(grams)}"
       >
         if share(grams, full_scale) >= 18.0 { <small>{phase.name}</small> }
       </span>

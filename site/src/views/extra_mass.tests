@@ -1,4 +1,4 @@
-import test_tabs { BrowserTab, css, open_tab }
+import test_tabs { BrowserTab, css, open_tab, wait }
 import ../reading { enter, example_headlines, headlines }
 
 with test_tabs
@@ -19,8 +19,11 @@ test "a kilogram costs more the later it leaves" {
 test "a bar has a piece for each burn, in proportion" {
   tab = open_tab("/")
   hardware = tab.bounding_box(css("#kilogram .hardware")).width
-  braking = tab.bounding_box(css("#kilogram [title='Braking: 0.799 kg']")).width
+  braking = tab.bounding_box(css("#kilogram [data-tip='Braking: 0.799 kg']")).width
   expect (braking / hardware - 0.799).abs() < 0.005
+  tab.hover(css("#kilogram .hardware"))
+  wait(1s)
+  expect tab.is_visible("The hardware: 1.000 kg")
 }
 
 test "more mass eats the payload margin, and trying it doesn't change the lander" {
