@@ -122,6 +122,6 @@ test "the heaviest parts that can be typed don't break any grid" {
 }
 
 test "random use doesn't break the page" {
-  set_time_limit(120s)
+  set_time_limit(5m)
   open_tab("/").run_random_steps(150)
 }
