@@ -31,7 +31,7 @@ body { background: light-dark(#eff1f6, #07090f) }
   gap: 1rem;
   max-width: 100rem;
   margin-inline: auto;
-  padding: 0.9rem 1.25rem 3rem;
+  padding: 0.9rem 1rem 3rem;
   outline: none;
 }
 .page > .alert { grid-column: 1 / -1 }

@@ -73,14 +73,14 @@ live release_options =
 
 live columns: List<Column> = [
   column("name", "Part"),
-  column("subsystem", "Subsystem", options: subsystems, width: 104),
+  column("subsystem", "Subsystem", options: subsystems, width: 98),
   column("maturity", "Maturity", options: maturities, width: 134),
   column("release", "Leaves after", options: @release_options, width: 112),
-  column("quantity", "Qty", width: 50),
+  column("quantity", "Qty", width: 56),
   column("unit_mass", "Each, kg", width: 84),
   column("growth", "Growth", width: 80, cell_class: "derived"),
   column("predicted", "Dry mass", width: 92, cell_class: "derived"),
-  column("at_launch", "True cost", width: 80, cell_class: "derived"),
+  column("at_launch", "True cost", width: 92, cell_class: "derived"),
 ]
 
 // These outlast a visit to another tab of the page.
