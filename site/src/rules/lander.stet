@@ -52,6 +52,8 @@ pub Lander is Json
 pub type Refusal = no_such_phase | too_many_parts | too_many_phases | allowances_out_of_order
 
 fn is_known(phases: [Phase], leaves_after: Int?) -> Bool {
+  claim result == (leaves_after is none or any phase in phases { leaves_after == some(phase.id) })
+
   id = leaves_after else return true
   phases.any(phase => phase.id == id)
 }
@@ -61,18 +63,32 @@ pub fn Lander.new(take name: Name, terms: Terms = Terms {}) -> Lander {
 }
 
 pub fn Lander.set_allowance(edit self, maturity: Maturity, percent: Percent) {
+  spec wanted = (old @terms.allowances).changed(maturity, percent)
+  claim fails == (wanted is none)
+  claim @terms == Terms { ..old @terms, allowances: wanted else old @terms.allowances }
+  claim identical(self, Lander { ..old self, terms: @terms })
+
   @terms.allowances =
     @terms.allowances.changed(maturity, percent) else fail Refusal.allowances_out_of_order
 }
 
 pub fn Lander.release_payload_after(edit self, phase_id: Int?) {
+  claim succeeds == is_known(old @phases, phase_id)
+  claim if fails { identical(self, old self) }
+  claim if succeeds {
+    identical(self, Lander { ..old self, payload_leaves_after: phase_id })
+  }
+
   if not is_known(@phases, phase_id) { fail Refusal.no_such_phase }
   @payload_leaves_after = phase_id
 }
 
 // Gives the part a new id, and returns that.
 pub fn Lander.add_part(edit self, take part: Part) -> ignorable Int {
+  claim succeeds == (is_known(old @phases, old part.leaves_after) and old @parts.size < most_parts)
+  claim if fails { identical(self, old self) }
   claim if succeeds { @parts == old @parts + [Part { ..old part, id: result }] }
+  claim identical(self, Lander { ..old self, parts: @parts, next_id: @next_id })
 
   if not is_known(@phases, part.leaves_after) { fail Refusal.no_such_phase }
   if @parts.size >= most_parts { fail Refusal.too_many_parts }
@@ -83,18 +99,34 @@ pub fn Lander.add_part(edit self, take part: Part) -> ignorable Int {
 
 // Replaces the part that has the same id, if it's still there.
 pub fn Lander.replace_part(edit self, take part: Part) {
+  claim succeeds == is_known(old @phases, old part.leaves_after)
+  claim if fails { identical(self, old self) }
+  claim if succeeds {
+    @parts == (old @parts).map(each => if each.id == old part.id { old part } else { each })
+  }
+
+  claim identical(self, Lander { ..old self, parts: @parts })
+
   if not is_known(@phases, part.leaves_after) { fail Refusal.no_such_phase }
   at = @parts.find_where(other => other.id == part.id) else return
   @parts[at] = part
 }
 
 pub fn Lander.remove_part(edit self, id: Int) {
+  claim @parts == (old @parts).filter(part => part.id != id)
+  claim identical(self, Lander { ..old self, parts: @parts })
+
   at = @parts.find_where(part => part.id == id) else return
   _ = @parts.remove(at)
 }
 
 // Puts the phase last and gives it a new id, which it returns.
 pub fn Lander.add_phase(edit self, take phase: Phase) -> ignorable Int {
+  claim succeeds == (old @phases.size < most_phases)
+  claim if fails { identical(self, old self) }
+  claim if succeeds { @phases == old @phases + [Phase { ..old phase, id: result }] }
+  claim identical(self, Lander { ..old self, phases: @phases, next_id: @next_id })
+
   if @phases.size >= most_phases { fail Refusal.too_many_phases }
   @phases.push(Phase { ..phase, id: @next_id })
   @next_id += 1
@@ -103,12 +135,31 @@ pub fn Lander.add_phase(edit self, take phase: Phase) -> ignorable Int {
 
 // Replaces the phase that has the same id, if it's still there.
 pub fn Lander.replace_phase(edit self, take phase: Phase) {
+  claim @phases == (old @phases).map(each => if each.id == old phase.id { old phase } else { each })
+  claim identical(self, Lander { ..old self, phases: @phases })
+
   at = @place_of(phase.id) else return
   @phases[at] = phase
 }
 
 // Swaps a phase with the one that's `step` places on. What leaves after it goes with it.
 pub fn Lander.move_phase(edit self, id: Int, step: Int) {
+  spec order = old @phases
+  claim every from, phase in order {
+    if phase.id == id {
+      to = from + step
+      @phases
+        == if 0 <= to < order.size {
+          order.with_item_at(from, order[to]).with_item_at(to, phase)
+        } else {
+          order
+        }
+    }
+  }
+
+  claim if not is_known(order, id) { @phases == order }
+  claim identical(self, Lander { ..old self, phases: @phases })
+
   at = @place_of(id) else return
   if 0 <= at + step < @phases.size { @phases.swap(at, at + step) }
 }
@@ -122,11 +173,38 @@ pub fn Lander.remove_phase(edit self, id: Int) {
     Part { ..@parts[at], leaves_after: part.leaves_after } == part
   }
 
+  // Only what left after it leaves at another time, and that goes for the payload too.
+  spec order = old @phases
+  claim every gone, phase in order {
+    if phase.id == id {
+      @phases == order.without(gone)
+        and @payload_leaves_after == release_without(order, gone, old @payload_leaves_after)
+        and every at, part in old @parts {
+          @parts[at].leaves_after == release_without(order, gone, part.leaves_after)
+        }
+    }
+  }
+
+  claim if not is_known(order, id) { identical(self, old self) }
+  claim identical(self, Lander {
+    ..old self,
+    parts: @parts,
+    phases: @phases,
+    payload_leaves_after: @payload_leaves_after,
+  })
+
   at = @place_of(id) else return
   heir = @heir_of(at)?.id
   @parts = @parts.map(part => Part { ..part, leaves_after: passed_on(part.leaves_after, id, heir) })
   @payload_leaves_after = passed_on(@payload_leaves_after, id, heir)
   _ = @phases.remove(at)
+}
+
+// When a thing has to leave, once the phase at `gone` has been removed.
+spec fn release_without(phases: [Phase], gone: Size, leaves_after: Int?) -> Int? {
+  if gone >= phases.size or leaves_after != some(phases[gone].id) { return leaves_after }
+  if gone > 0 { return phases[gone - 1].id }
+  if phases.size > 1 { phases[1].id } else { none }
 }
 
 // The phase that takes over the releases of the one at this place, if that's removed.
