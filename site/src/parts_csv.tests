@@ -1,3 +1,4 @@
+import ./rules/lander { Phase }
 import ./samples
 
 const choices = releases_of(samples.cargo.phases)
@@ -10,6 +11,36 @@ test "exported parts read back as they were typed, with no growth in them" {
 
   expect read_parts(write(lander), choices)
     == :parts(lander.parts.map(part => Part { ..part, id: 0 }))
+}
+
+// These are alike, or like a label that the page makes, or special to a spreadsheet.
+const awkward_names: List<Name> = [
+  "Hop",
+  " hop ",
+  "1. Hop",
+  "2. hop",
+  "stays ABOARD",
+  "Caf\u{e9}",
+  "Cafe\u{301}",
+  "=Hop",
+  "'=Hop",
+  `Trim, "fine"; 2`,
+]
+
+test "exported parts keep their phases, however those are named" {
+  for first in awkward_names {
+    for second in awkward_names {
+      var lander = Lander("Test")
+      lander.add_part(Part { id: 0, name: "Frame" })
+      for name in [first, second] {
+        id = lander.add_phase(Phase { id: 0, name })
+        lander.add_part(Part { id: 0, name: "Tank", leaves_after: id })
+      }
+
+      expect read_parts(write(lander), releases_of(lander.phases))
+        == :parts(lander.parts.map(part => Part { ..part, id: 0 }))
+    }
+  }
 }
 
 test "pasted cells can be in any case, have an inch mark, and leave the release blank" {

@@ -8,33 +8,73 @@ pub data Release { key place: Size, label: Text, phase_id: Int?, leg_count: Size
 
 pub const stays_aboard = "Stays aboard"
 
-// A label has to tell its phase apart in a list or a pasted cell, so if any two would be alike,
-// they're all numbered.
 pub fn releases_of(phases: [Phase]) -> List<Release> {
-  var names = Set.of(phases.map(phase => unicode.name_key(phase.name)))
-  names.add(unicode.name_key(stays_aboard))
-  are_distinct = names.size == phases.size + 1
-
-  var releases = List<Release>()
-  for place, phase in phases {
-    name = unicode.trim(phase.name)
-    label = if are_distinct { "{name}" } else { "{place + 1}. {name}" }
-    releases.push(Release { place, label, phase_id: phase.id, leg_count: place + 1 })
+  claim result.size == phases.size + 1
+  claim every at, release in result { release.place == at }
+  claim every at, phase in phases {
+    result[at].phase_id == some(phase.id) and result[at].leg_count == at + 1
   }
 
-  releases.push(Release {
-    place: phases.size,
-    label: stays_aboard,
-    phase_id: none,
-    leg_count: phases.size,
-  })
+  claim result[phases.size]
+    == Release { place: phases.size, label: stays_aboard, phase_id: none, leg_count: phases.size }
+  claim every at, release in result {
+    every earlier in 0..at { result[earlier].label != release.label }
+  }
 
-  releases
+  labels = labels_of(phases)
+  List.filled_by(labels.size, place => Release {
+    place,
+    label: labels[place],
+    phase_id: phases.get(place)?.id,
+    leg_count: min(place + 1, phases.size),
+  })
+}
+
+// A label has to tell its phase apart in a list or a pasted cell, so if any two would be alike,
+// they're all numbered.
+fn labels_of(phases: [Phase]) -> List<Text> {
+  claim result.size == phases.size + 1 and result[phases.size] == stays_aboard
+  claim every at, label in result {
+    every earlier in 0..at { result[earlier] != label }
+  }
+
+  var labels = phases.map(phase => "{unicode.trim(phase.name)}")
+  labels.push(stays_aboard)
+  keys = labels.map(label => unicode.name_key(label))
+  if Set.of(keys).size == keys.size { return labels }
+
+  var numbered = List.filled_by(phases.size, at => with_number(at + 1, labels[at]))
+  numbered.push(stays_aboard)
+  numbered
+}
+
+fn with_number(number: Size, name: Str) -> Text {
+  // The number can be read back, whatever the name begins with.
+  claim '0' <= result[0] <= '9'
+  claim value_of_digits(result.bytes[..result.bytes.skip(0, ascii_set("0123456789"))], 10) == number
+
+  label = "{number}. {name}"
+  proof number_reads_back_at(label, 0, number)
+  label
 }
 
 pub fn release_after(releases: [Release], phase_id: Int?) -> Release {
+  claim releases.has(result) and result.phase_id == phase_id
+
   releases.first_where(release => release.phase_id == phase_id)
     else panic("a lander only refers to phases that it has")
+}
+
+pub fn release_labeled(releases: [Release], label: Str) -> Release? {
+  claim (result is none) == every release in releases { release.label != label }
+
+  releases.first_where(release => release.label == label)
+}
+
+// Whatever the phases are called, a label leads back to its own choice and to no other.
+pub proof fn labels_read_back(phases: [Phase]) {
+  spec choices = releases_of(phases)
+  claim every choice in choices { release_labeled(choices, choice.label) == some(choice) }
 }
 
 pub data Departure { name: Text, mass: Grams }

@@ -1,7 +1,7 @@
 // The answers that stay in view while the lander is edited, each beside the limit that it's about.
 import icons { Icon }
 import ../design
-import ../releases { release_after }
+import ../releases { release_after, release_labeled }
 import ../rules/budget { Bottleneck, Budget }
 import ../rules/units { Grams, kilogram }
 import ../wording { exact_kg, share }
@@ -72,7 +72,7 @@ view Capacity() {
 
 view PayloadRelease() {
   fn choose(label: Str) {
-    chosen = design.choices.first_where(release => release.label == label) else return
+    chosen = release_labeled(design.choices, label) else return
     design.change(lander => lander.release_payload_after(chosen.phase_id))
   }
 
