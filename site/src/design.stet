@@ -57,7 +57,7 @@ pub fn step_forward() {
 
 fn explain(refusal: Refusal) -> Text {
   match refusal {
-    :no_such_phase => "That phase has been removed."
+    :no_such_phase => "That phase has been renamed or removed."
     :too_many_parts => "A lander can have up to {most_parts.with_commas()} parts."
     :too_many_phases => "A mission can have up to {most_phases} phases."
     :allowances_out_of_order => "A less mature part has to get a larger allowance."

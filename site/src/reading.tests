@@ -23,8 +23,15 @@ pub fn line_text(tab: BrowserTab, line: Int) -> Text {
   tab.texts(css(".sheet tr[aria-rowindex='{line + 1}']")).join("")
 }
 
+// The field of the cell that's being edited.
+fn editor() -> Text { css(".sheet :is(select, input:not([type=checkbox]))") }
+
 pub fn enter_cell(tab: BrowserTab, line: Int, column: Int, text: Str) {
   tab.double_click(cell(line, column))
-  tab.type(css(".sheet :is(select, input:not([type=checkbox]))"), text)
-  if tab.count(css(".sheet :is(select, input:not([type=checkbox]))")) > 0 { tab.press("enter") }
+  finish_cell(tab, text)
+}
+
+pub fn finish_cell(tab: BrowserTab, text: Str) {
+  tab.type(editor(), text)
+  if tab.count(editor()) > 0 { tab.press("enter") }
 }

@@ -6,7 +6,7 @@ import extra/data_table/grid
 import widgets/toasts
 import ../design
 import ../releases { departures }
-import ../rules/lander { Phase }
+import ../rules/lander { Lander, Phase }
 import ../rules/rocket { DeltaV, Isp, Reserve }
 import ../rules/units { Kg, Name, Tenths }
 import ./new_row { name_last_row }
@@ -41,12 +41,25 @@ fn row_at(at: Size) -> BurnRow {
   }
 }
 
-fn phase_of(row: BurnRow) -> Phase {
-  Phase { id: row.id, name: row.name, delta_v: row.delta_v, isp: row.isp }
+// Another tab may have changed the rest of the row since the cell was opened, so only the fields
+// that were edited are taken.
+fn apply(edit lander: Lander, edited: grid.Edit<BurnRow>) {
+  row = edited.after
+  var phase = lander.phases.first_where(each => each.id == row.id) else return
+  for field in edited.fields {
+    match field {
+      "name" => phase.name = row.name
+      "delta_v" => phase.delta_v = row.delta_v
+      "isp" => phase.isp = row.isp
+      else => panic("the other columns can't be edited")
+    }
+  }
+
+  lander.replace_phase(phase)
 }
 
 fn save(edits: [grid.Edit<BurnRow>]) {
-  design.change(lander => for each in edits { lander.replace_phase(phase_of(each.after)) })
+  design.change(lander => for each in edits { apply(edit lander, each) })
 }
 
 fn remove(id: Int) {

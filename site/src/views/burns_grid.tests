@@ -1,5 +1,5 @@
 import test_tabs { BrowserTab, css, open_tab }
-import ../reading { cell, enter, enter_cell, example_headlines, headlines, line_text }
+import ../reading { cell, enter, enter_cell, example_headlines, finish_cell, headlines, line_text }
 
 with test_tabs
 
@@ -74,6 +74,15 @@ test "a half-typed cell is kept when another grid is opened" {
   tab.type(css(".sheet input"), "1800")
   tab.click("Parts")
   expect headlines(tab)[0] == "129.634 kg"
+}
+
+test "an open cell doesn't undo what another tab does to its phase" {
+  (tab, other) = (open_burns(), open_burns())
+  tab.double_click(cell(5, 2))
+  enter_cell(other, 5, 3, "340")
+  finish_cell(tab, "1800")
+  expect headlines(tab) == ["149.627 kg", "91.927 kg", "101.584 kg"]
+  expect headlines(other) == headlines(tab)
 }
 
 test "an engine with no efficiency is refused, and a hopeless burn is off the scale" {

@@ -4,9 +4,10 @@ import icons { Icon }
 import extra/data_table { Column, FilterOption, column }
 import extra/data_table/grid
 import ../design
-import ../releases { release_after }
+import ../releases { release_after, release_labeled, releases_of }
 import ../rules/cost { saved_without }
 import ../rules/growth { Maturity }
+import ../rules/lander { Lander, Refusal }
 import ../rules/parts { Part, Quantity, Subsystem, totals }
 import ../rules/units { Kg, Mass, Name }
 import ../wording { rounded, trimmed }
@@ -47,22 +48,35 @@ fn row_of(part: Part) -> PartRow {
   }
 }
 
-fn part_of(row: PartRow) -> Part {
-  release = design.choices.first_where(choice => choice.label == row.release)
-  Part {
-    id: row.id,
-    name: row.name,
-    subsystem: row.subsystem,
-    quantity: row.quantity,
-    unit_mass: row.unit_mass,
-    maturity: row.maturity,
-    leaves_after: release?.phase_id,  // A cell that's been cleared means that it stays aboard.
+// A cell that's been cleared means that the part stays aboard.
+fn phase_labeled(lander: Lander, label: Str) -> Int? {
+  if label.is_empty() { return none }
+  release = release_labeled(releases_of(lander.phases), label) else fail Refusal.no_such_phase
+  release.phase_id
+}
+
+// Another tab may have changed the rest of the row since the cell was opened, so only the fields
+// that were edited are taken.
+fn apply(edit lander: Lander, edited: grid.Edit<PartRow>) {
+  row = edited.after
+  var part = lander.parts.first_where(each => each.id == row.id) else return
+  for field in edited.fields {
+    match field {
+      "name" => part.name = row.name
+      "subsystem" => part.subsystem = row.subsystem
+      "maturity" => part.maturity = row.maturity
+      "release" => part.leaves_after = phase_labeled(lander, row.release)
+      "quantity" => part.quantity = row.quantity
+      "unit_mass" => part.unit_mass = row.unit_mass
+      else => panic("the other columns can't be edited")
+    }
   }
+
+  lander.replace_part(part)
 }
 
 fn save(edits: [grid.Edit<PartRow>]) {
-  edited = edits.map(each => part_of(each.after))
-  design.change(lander => for part in edited { lander.replace_part(part) })
+  design.change(lander => for each in edits { apply(edit lander, each) })
 }
 
 const subsystems = Subsystem.all.map(each => FilterOption { value: each.name, label: each.label })
@@ -143,7 +157,7 @@ pub view PartsGrid() {
   >
     view cell(row, field) { <PartCell row={row} field={field}/> }
     view subtotal(group, field) {
-      members = @table.rows_at(group.positions).map(row => part_of(row))
+      members = group.positions.map(at => design.current.parts[at])
       sum = totals(members, design.current.terms.allowances)
       if field == "growth" { <Kilograms grams={sum.growth}/> }
       if field == "predicted" { <Kilograms grams={sum.predicted}/> }

@@ -1,5 +1,5 @@
 import test_tabs { BrowserTab, css, open_tab }
-import ../reading { cell, enter_cell, example_headlines, headlines, line_text }
+import ../reading { cell, enter_cell, example_headlines, finish_cell, headlines, line_text }
 
 with test_tabs
 
@@ -44,6 +44,75 @@ test "a part or the payload costs more the longer it's kept" {
   expect headlines(tab)[0] == "281.813 kg"
 }
 
+fn rename_phase(tab: BrowserTab, line: Int, name: Str) {
+  tab.click("Burns")
+  enter_cell(tab, line, 1, name)
+  tab.click("Parts")
+}
+
+test "a part keeps its phase when it's edited after that has been renamed" {
+  tab = open_tab("/")
+  rename_phase(tab, 1, "Spring-off")
+  enter_cell(tab, 4, 7, "40")
+  expect line_text(tab, 4)
+    == "Launch adapter Structure Existing +3% Spring-off 1 40.000 1.200 41.200 41.20"
+  enter_cell(tab, 3, 5, "Spring-off")
+  expect line_text(tab, 3)
+    == "Landing leg Structure Layout +15% Spring-off 4 9.600 5.760 44.160 44.16"
+}
+
+test "phases that share a name aren't mixed up, for a part or for the payload" {
+  tab = open_tab("/")
+  rename_phase(tab, 1, "Orbit capture")
+  expect tab.value("It leaves after") == "6. Touchdown"
+  tab.type("Search parts", "relay")
+  enter_cell(tab, 2, 2, "Relay")
+  expect tab.texts(cell(2, 5)) == ["3. Orbit capture"] and headlines(tab) == example_headlines
+  enter_cell(tab, 2, 5, "1. Orbit capture")
+  expect line_text(tab, 2) == "Relay Other Layout +15% 1. Orbit capture 1 48.000 7.200 55.200 55.20"
+  enter_cell(tab, 2, 5, "3. Orbit capture")
+  expect headlines(tab) == example_headlines
+  tab.type("It leaves after", "3. Orbit capture")
+  expect headlines(tab)[0] == "281.813 kg"
+}
+
+test "a phase that's called “Stays aboard” still releases its parts" {
+  tab = open_tab("/")
+  rename_phase(tab, 1, "Stays aboard")
+  enter_cell(tab, 4, 2, "Adapter")
+  expect tab.texts(cell(4, 5)) == ["1. Stays aboard"] and headlines(tab) == example_headlines
+}
+
+test "a pasted phase has to exist, and only a cleared one means that the part stays aboard" {
+  tab = open_tab("/")
+  tab.click(cell(4, 5))
+  tab.paste(css("[role=grid]"), "Ascent")
+  expect tab.texts(cell(4, 5)) == ["Separation"] and tab.is_disabled("Undo")
+  tab.press("delete")
+  expect line_text(tab, 4)
+    == "Launch adapter Structure Existing +3% Stays aboard 1 32.000 0.960 32.960 84.67"
+}
+
+test "an open cell doesn't undo what another tab does to its part, or to that part's phase" {
+  (tab, other) = (open_tab("/"), open_tab("/"))
+  tab.double_click(cell(4, 7))
+  rename_phase(other, 1, "Spring-off")
+  enter_cell(other, 4, 6, "2")
+  finish_cell(tab, "40")
+  expect line_text(tab, 4)
+    == "Launch adapter Structure Existing +3% Spring-off 2 40.000 2.400 82.400 82.40"
+  expect line_text(other, 4) == line_text(tab, 4)
+}
+
+test "choosing a phase that another tab has just renamed is refused" {
+  (tab, other) = (open_tab("/"), open_tab("/"))
+  tab.double_click(cell(4, 5))
+  rename_phase(other, 5, "Slowing")
+  finish_cell(tab, "Braking")
+  expect tab.texts(cell(4, 5)) == ["Separation"] and headlines(tab) == example_headlines
+  expect tab.is_visible("That phase has been renamed or removed.")
+}
+
 test "a cell that isn't valid changes nothing" {
   tab = open_tab("/")
   for (column, text) in [(7, "-1"), (7, "heavy"), (7, "0.0001"), (6, "1.5"), (2, " ")] {
@@ -63,6 +132,14 @@ test "a pasted block is one step, and a bad one is refused whole" {
   expect line_text(tab, 1) == "Structure 3 13.460 175.460"
   tab.press("control+z")
   expect headlines(tab) == example_headlines
+}
+
+test "every cell of a pasted row is kept" {
+  tab = open_tab("/")
+  tab.type("Subtotals", "No subtotals")
+  tab.click(cell(1, 2))
+  tab.paste(css("[role=grid]"), "Latch\tMechanisms\tEstimated\tSeparation\t3\t2")
+  expect line_text(tab, 1) == "Latch Mechanisms Estimated +25% Separation 3 2.000 1.500 7.500 7.50"
 }
 
 test "a new part is ready to be named, even during a search" {
