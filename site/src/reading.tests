@@ -9,6 +9,16 @@ pub fn headlines(tab: BrowserTab) -> List<Text> {
 
 pub const example_headlines: List<Text> = ["148.496 kg", "89.237 kg", "98.894 kg"]
 
+// Reads a figure such as "−1,250.040" or "0.500 kg".
+fn grams(figure: Str) -> Int {
+  digits = figure.replace(" kg", "").replace(",", "").replace(".", "").replace("−", "-")
+  digits.to_int() else panic("it's a mass")
+}
+
+pub fn masses(tab: BrowserTab, selector: Str) -> List<Int> {
+  tab.texts(css("{selector} .kg")).map(figure => grams(figure))
+}
+
 pub fn enter(tab: BrowserTab, field: Str, text: Str) {
   tab.type(field, text)
   tab.press("tab")

@@ -73,44 +73,95 @@ pub fn totals(parts: [Part], allowances: Allowances) -> Totals {
   Totals { basic, growth, predicted: basic + growth }
 }
 
-pub fn subtotals(parts: [Part], subsystem: Subsystem, allowances: Allowances) -> Totals {
-  totals(parts.filter(part => part.subsystem == subsystem), allowances)
+// The ways of dividing the parts up for subtotals.
+pub type Grouping = subsystem | maturity | release
+
+// What the parts in one subtotal have in common.
+pub type Group = subsystem(Subsystem) | maturity(Maturity) | release(Int?)
+
+pub fn Part.group(self, grouping: Grouping) -> Group {
+  match grouping {
+    :subsystem => :subsystem(@subsystem)
+    :maturity => :maturity(@maturity)
+    :release => :release(@leaves_after)
+  }
 }
 
-// No gram is lost or counted twice between the subsystems and the whole.
-pub proof fn subtotals_add_up(parts: [Part], allowances: Allowances) {
+fn Part.is_in(self, group: Group) -> Bool {
+  claim result == Grouping.all.any(grouping => @group(grouping) == group)
+
+  match group {
+    :subsystem(subsystem) => @subsystem == subsystem
+    :maturity(maturity) => @maturity == maturity
+    :release(phase_id) => @leaves_after == phase_id
+  }
+}
+
+pub fn subtotals(parts: [Part], group: Group, allowances: Allowances) -> Totals {
+  totals(parts.filter(part => part.is_in(group)), allowances)
+}
+
+// However the parts are grouped, no gram is lost or counted twice between the subtotals and the
+// whole, as long as each part's group is listed once.
+pub proof fn subtotals_add_up(
+  parts: [Part],
+  grouping: Grouping,
+  groups: [Group],
+  allowances: Allowances,
+) {
+  require every part in parts { groups.has(part.group(grouping)) }
+  require every group in groups { is_made_by(group, grouping) }
+  require groups.all_distinct(group => group)
+
   // This only rules out a sum that overflows.
-  require every each in Subsystem.all { subtotals(parts, each, allowances) returns _ }
+  require every each in groups { subtotals(parts, each, allowances) returns _ }
 
   spec whole = totals(parts, allowances)
-  claim Subsystem.all.sum(each => subtotals(parts, each, allowances).basic) == whole.basic
-  claim Subsystem.all.sum(each => subtotals(parts, each, allowances).growth) == whole.growth
-  claim Subsystem.all.sum(each => subtotals(parts, each, allowances).predicted) == whole.predicted
+  claim groups.sum(each => subtotals(parts, each, allowances).basic) == whole.basic
+  claim groups.sum(each => subtotals(parts, each, allowances).growth) == whole.growth
+  claim groups.sum(each => subtotals(parts, each, allowances).predicted) == whole.predicted
 
-  sum_splits(parts, part => part.basic(), each => subtotals(parts, each, allowances).basic)
+  prove every part in parts { groups.count(each => part.is_in(each)) == 1 }
+  sum_splits(parts, groups, part => part.basic(), each => subtotals(parts, each, allowances).basic)
   sum_splits(
     parts,
+    groups,
     part => part.growth(allowances),
     each => subtotals(parts, each, allowances).growth,
   )
   sum_splits(
     parts,
+    groups,
     part => part.predicted(allowances),
     each => subtotals(parts, each, allowances).predicted,
   )
 }
 
-proof fn sum_splits(parts: [Part], mass: fn(Part) -> Grams, subtotal: fn(Subsystem) -> Grams) {
-  require every each in Subsystem.all {
-    subtotal(each) == parts.filter(part => part.subsystem == each).sum(mass)
+spec fn is_made_by(group: Group, grouping: Grouping) -> Bool {
+  match group {
+    :subsystem(_) => grouping == :subsystem
+    :maturity(_) => grouping == :maturity
+    :release(_) => grouping == :release
+  }
+}
+
+proof fn sum_splits(
+  parts: [Part],
+  groups: [Group],
+  mass: fn(Part) -> Grams,
+  subtotal: fn(Group) -> Grams,
+) {
+  require every part in parts { groups.count(each => part.is_in(each)) == 1 }
+  require every each in groups {
+    subtotal(each) == parts.filter(part => part.is_in(each)).sum(mass)
   }
 
-  claim Subsystem.all.sum(subtotal) == parts.sum(mass)
+  claim groups.sum(subtotal) == parts.sum(mass)
 
   sum_by_rows_or_columns(
     parts,
-    Subsystem.all,
-    (part, each) => if part.subsystem == each { mass(part) } else { 0 },
+    groups,
+    (part, each) => if part.is_in(each) { mass(part) } else { 0 },
     mass,
     subtotal,
   )

@@ -15,8 +15,8 @@ test "a line's allowance is rounded up once, and not for each unit" {
 
 test "a subtotal has just its own subsystem's parts" {
   all = [legs, cell, bolts]
-  expect subtotals(all, :structure, Allowances {}).predicted == 49_029
-  expect subtotals(all, :power, Allowances {}).predicted == 100
-  expect subtotals(all, :thermal, Allowances {}).predicted == 0
+  expect subtotals(all, :subsystem(:structure), Allowances {}).predicted == 49_029
+  expect subtotals(all, :subsystem(:power), Allowances {}).predicted == 100
+  expect subtotals(all, :subsystem(:thermal), Allowances {}).predicted == 0
   expect totals(all, Allowances {}) == Totals { basic: 42_807, growth: 6_322, predicted: 49_129 }
 }

@@ -4,7 +4,7 @@ import extra/data_table { Column, column }
 import extra/data_table/grid
 import ../design
 import ../rules/growth { Maturity }
-import ../rules/parts { totals }
+import ../rules/parts { subtotals }
 import ../rules/units { Kg, Percent }
 import ./numbers { Kilograms }
 
@@ -19,7 +19,7 @@ data AllowanceRow is fields.Fields {
 
 fn row_of(maturity: Maturity) -> AllowanceRow {
   allowances = design.current.terms.allowances
-  sum = totals(design.current.parts.filter(part => part.maturity == maturity), allowances)
+  sum = subtotals(design.current.parts, :maturity(maturity), allowances)
   AllowanceRow {
     maturity,
     label: maturity.label,

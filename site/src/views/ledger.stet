@@ -17,7 +17,9 @@ fn subsystem_lines() -> List<Line> {
   in_use = Subsystem.all.filter(each => lander.parts.any(part => part.subsystem == each))
   in_use.map(each => Line {
     label: each.label,
-    masses: manifests.map(aboard => subtotals(aboard, each, lander.terms.allowances).predicted),
+    masses: manifests.map(
+      aboard => subtotals(aboard, :subsystem(each), lander.terms.allowances).predicted
+    ),
   })
 }
 

@@ -8,7 +8,7 @@ import ../releases { release_after, release_labeled, releases_of }
 import ../rules/cost { saved_without }
 import ../rules/growth { Maturity }
 import ../rules/lander { Lander, Refusal }
-import ../rules/parts { Part, Quantity, Subsystem, totals }
+import ../rules/parts { Grouping, Part, Quantity, Subsystem, Totals, subtotals }
 import ../rules/units { Kg, Mass, Name }
 import ../wording { rounded, trimmed }
 import ./new_row { name_last_row }
@@ -102,6 +102,15 @@ var group_by = "subsystem"
 live rows = design.current.parts.map(part => row_of(part))
 live table = data_table.table(@rows, row => "{row.id}", @columns, is_paged: false, selectable: true)
 
+// The parts that the search finds. A row's position is that of its part.
+live found = @table.positions.map(at => design.current.parts[at])
+
+fn subtotals_of(heading: data_table.Group) -> Totals {
+  grouping = Grouping.from_name(@group_by) else panic("only a grouped grid has headings")
+  first = design.current.parts[heading.positions[0]]
+  subtotals(@found, first.group(grouping), design.current.terms.allowances)
+}
+
 // Ticks go by id, so they'd land on unrelated parts in another lander.
 pub fn clear_ticks_and_search() {
   @table.clear_selection()
@@ -157,10 +166,8 @@ pub view PartsGrid() {
   >
     view cell(row, field) { <PartCell row={row} field={field}/> }
     view subtotal(group, field) {
-      members = group.positions.map(at => design.current.parts[at])
-      sum = totals(members, design.current.terms.allowances)
-      if field == "growth" { <Kilograms grams={sum.growth}/> }
-      if field == "predicted" { <Kilograms grams={sum.predicted}/> }
+      if field == "growth" { <Kilograms grams={subtotals_of(group).growth}/> }
+      if field == "predicted" { <Kilograms grams={subtotals_of(group).predicted}/> }
     }
   </grid.Grid>
   <p class="note">

@@ -1,5 +1,5 @@
 import test_tabs { BrowserTab, css, open_tab }
-import ../reading { cell, enter_cell, example_headlines, finish_cell, headlines, line_text }
+import ../reading { cell, enter_cell, example_headlines, finish_cell, headlines, line_text, masses }
 
 with test_tabs
 
@@ -16,6 +16,41 @@ test "each line, its subtotal and the whole are shown to the gram" {
   expect dry_sum(tab) == "434.340 kg as typed + 46.003 kg of growth = 480.343 kg dry"
   tab.type("Subtotals", "By maturity")
   expect line_text(tab, 1) == "Estimated 3 9.850 49.250"
+}
+
+// The lines that have subtotals, which are the ones with no maturity.
+const headings = ".sheet tr:has(.kg):not(:has(.maturity))"
+
+test "the drawn subtotals add up to the whole, however they're grouped" {
+  tab = open_tab("/")
+  tab.resize(1440, 2400)
+  for (grouping, dry_masses) in [
+    ("By subsystem", "161.360 139.510 44.184 34.680 14.375 8.034 20.000 58.200"),
+    ("By maturity", "49.250 175.835 149.904 72.574 32.780"),
+    ("By release", "3.000 20.700 55.200 32.960 368.483"),
+  ] {
+    tab.type("Subtotals", grouping)
+    expect tab.texts(css("{headings} td:nth-last-child(2)")).join(" ") == dry_masses
+    expect masses(tab, "{headings} td:nth-last-child(3)").sum() == masses(tab, ".dry-sum")[1]
+    expect masses(tab, "{headings} td:nth-last-child(2)").sum() == masses(tab, ".dry-sum")[2]
+  }
+}
+
+test "subtotals by release cover the rows that are found, and keep namesake phases apart" {
+  tab = open_tab("/")
+  tab.type("Subtotals", "By release")
+  tab.type("Search parts", "layout")
+  expect tab.texts(css(headings)) == [
+    "Course trims 1 2.700 20.700",
+    "Orbit capture 1 7.200 55.200",
+    "Stays aboard 3 13.035 99.935",
+  ]
+  rename_phase(tab, 3, "Course trims")
+  expect tab.texts(css(headings)) == [
+    "2. Course trims 1 2.700 20.700",
+    "3. Course trims 1 7.200 55.200",
+    "Stays aboard 3 13.035 99.935",
+  ]
 }
 
 test "a heavier part eats every margin, and entering it again adds no more growth" {
