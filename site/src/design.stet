@@ -6,7 +6,7 @@ import ./rules/budget { budget_of }
 import ./rules/lander { Lander, Refusal, most_parts, most_phases }
 import ./rules/manifest { route_of }
 import ./rules/parts { totals }
-import ./releases { releases_of }
+import ./rules/releases { releases_of }
 import ./rules/timeline { timeline_of }
 import ./samples
 

@@ -1,7 +1,7 @@
 // The parts list as rows for a spreadsheet, and back.
 import csv
 import unicode
-import ./releases { Release, release_after, releases_of }
+import ./rules/releases { Release, release_after, releases_of }
 import ./rules/growth { Maturity }
 import ./rules/lander { Lander }
 import ./rules/parts { Part, Quantity, Subsystem }

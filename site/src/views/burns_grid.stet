@@ -5,7 +5,7 @@ import extra/data_table { Column, column }
 import extra/data_table/grid
 import widgets/toasts
 import ../design
-import ../releases { departures }
+import ../rules/releases { departures }
 import ../rules/lander { Lander, Phase }
 import ../rules/rocket { DeltaV, Isp, Reserve }
 import ../rules/units { Kg, Name, Tenths }

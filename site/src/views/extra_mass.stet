@@ -2,7 +2,7 @@
 import fields
 import extra/data_table { Column, column }
 import ../design
-import ../releases { Release }
+import ../rules/releases { Release }
 import ../rules/cost { Cost, capacity_with, cost_of }
 import ../rules/units { Grams, kilogram }
 import ../wording { exact_kg, share }

@@ -1,7 +1,7 @@
 // The flight at a glance, and a closer look at one phase of it.
 import ../design
 import ../profile { Layer }
-import ../releases { departures }
+import ../rules/releases { departures }
 import ../rules/flight { Burn }
 import ../rules/lander { Phase }
 import ../wording { rounded, share, trimmed }

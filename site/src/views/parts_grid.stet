@@ -4,7 +4,7 @@ import icons { Icon }
 import extra/data_table { Column, FilterOption, column }
 import extra/data_table/grid
 import ../design
-import ../releases { release_after, release_labeled, releases_of }
+import ../rules/releases { release_after, release_labeled, releases_of }
 import ../rules/cost { saved_without }
 import ../rules/growth { Maturity }
 import ../rules/lander { Lander, Refusal }

@@ -1,7 +1,7 @@
 // The answers that stay in view while the lander is edited, each beside the limit that it's about.
 import icons { Icon }
 import ../design
-import ../releases { release_after, release_labeled }
+import ../rules/releases { release_after, release_labeled }
 import ../rules/budget { Bottleneck, Budget }
 import ../rules/units { Grams, kilogram }
 import ../wording { exact_kg, share }

@@ -1,7 +1,7 @@
 // The choices for when something leaves the lander: after each phase in turn, and then never.
 import unicode
-import ./rules/lander { Lander, Phase }
-import ./rules/units { Grams }
+import ./lander { Lander, Phase }
+import ./units { Grams }
 
 // `leg_count` is how many burns it's aboard for.
 pub data Release { key place: Size, label: Text, phase_id: Int?, leg_count: Size }
