@@ -3,6 +3,7 @@ import ./flight { Leg, Route, needed }
 import ./lander { Lander, Phase }
 import ./parts { Part, totals }
 import ./rocket
+import ./units { Grams }
 
 // A thing is aboard for the burn of the phase that it leaves after, and for none that's later.
 pub fn is_aboard(phases: [Phase], leaves_after: Int?, at: Size) -> Bool {
@@ -18,11 +19,16 @@ pub fn parts_aboard(lander: Lander, at: Size) -> List<Part> {
   lander.parts.filter(part => is_aboard(lander.phases, part.leaves_after, at))
 }
 
+pub spec fn hardware_aboard(lander: Lander, at: Size) -> Grams {
+  if at > lander.phases.size { return 0 }
+  aboard = lander.parts.filter(part => is_aboard(lander.phases, part.leaves_after, at))
+  aboard.sum(part => part.predicted(lander.terms.allowances))
+}
+
 spec fn is_leg_at(leg: Leg, lander: Lander, at: Size) -> Bool {
   if at >= lander.phases.size { return false }
   phase = lander.phases[at]
-  aboard = lander.parts.filter(part => is_aboard(lander.phases, part.leaves_after, at))
-  leg.hardware == aboard.sum(part => part.predicted(lander.terms.allowances))
+  leg.hardware == hardware_aboard(lander, at)
     and leg.has_payload == is_aboard(lander.phases, lander.payload_leaves_after, at)
     and leg.ratio == rocket.mass_ratio(phase.delta_v, phase.isp, lander.terms.reserve)
 }

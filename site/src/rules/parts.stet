@@ -116,12 +116,15 @@ pub proof fn subtotals_add_up(
   // This only rules out a sum that overflows.
   require every each in groups { subtotals(parts, each, allowances) returns _ }
 
-  spec whole = totals(parts, allowances)
-  claim groups.sum(each => subtotals(parts, each, allowances).basic) == whole.basic
-  claim groups.sum(each => subtotals(parts, each, allowances).growth) == whole.growth
-  claim groups.sum(each => subtotals(parts, each, allowances).predicted) == whole.predicted
+  claim groups.sum(each => subtotals(parts, each, allowances).basic)
+    == parts.sum(part => part.basic())
+  claim groups.sum(each => subtotals(parts, each, allowances).growth)
+    == parts.sum(part => part.growth(allowances))
+  claim groups.sum(each => subtotals(parts, each, allowances).predicted)
+    == parts.sum(part => part.predicted(allowances))
 
   prove every part in parts { groups.count(each => part.is_in(each)) == 1 }
+
   sum_splits(parts, groups, part => part.basic(), each => subtotals(parts, each, allowances).basic)
   sum_splits(
     parts,

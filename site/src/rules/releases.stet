@@ -91,6 +91,19 @@ pub fn departures(lander: Lander, phase_id: Int) -> List<Departure> {
   found
 }
 
+pub fn mass_released(lander: Lander, phase_id: Int) -> Grams {
+  spec leaving = lander.parts.filter(part => part.leaves_after == some(phase_id))
+  spec payload = if lander.payload_leaves_after == some(phase_id) {
+    lander.terms.payload.units
+  } else {
+    0
+  }
+
+  claim result == leaving.sum(part => part.predicted(lander.terms.allowances)) + payload
+
+  departures(lander, phase_id).sum(departure => departure.mass)
+}
+
 test "phases are numbered only if their names don't tell them apart" {
   hop = Phase { id: 7, name: "Hop" }
   expect releases_of([hop]).map(release => release.label) == ["Hop", "Stays aboard"]

@@ -1,8 +1,10 @@
 // Follows the lander's mass from launch to the end of the mission.
+import ./budget { Loaded, budget_of }
 import ./flight { Flight }
 import ./lander { Lander }
-import ./manifest { parts_aboard }
-import ./parts { totals }
+import ./manifest { hardware_aboard, is_aboard, parts_aboard, route_of }
+import ./parts { Group, Subsystem, subtotals, totals }
+import ./releases { mass_released }
 import ./units { Grams }
 
 pub data Aboard { hardware: Grams, payload: Grams, propellant: Grams }
@@ -11,6 +13,15 @@ pub fn Aboard.total(self) -> Grams { @hardware + @payload + @propellant }
 
 // What's aboard as each phase begins, and then once the last is over.
 pub fn timeline_of(lander: Lander, flown: Flight) -> List<Aboard> {
+  claim result.size == flown.burns.size + 1
+  claim every at, burn in flown.burns {
+    result[at].hardware == burn.hardware
+      and result[at].payload == burn.payload
+      and result[at].propellant == burn.left + burn.burned
+  }
+
+  claim result[flown.burns.size].hardware == hardware_aboard(lander, lander.phases.size)
+
   var timeline = flown.burns.map(burn => Aboard {
     hardware: burn.hardware,
     payload: burn.payload,
@@ -30,4 +41,70 @@ pub fn Aboard.burned_until(self, next: Aboard) -> Grams { @propellant - next.pro
 
 pub fn Aboard.released_until(self, next: Aboard) -> Grams {
   @hardware + @payload - next.hardware - next.payload
+}
+
+pub fn subsystems_in_use(lander: Lander) -> List<Subsystem> {
+  claim result.all_distinct(each => each)
+  claim every part in lander.parts { result.has(part.subsystem) }
+
+  Subsystem.all.filter(each => lander.parts.any(part => part.subsystem == each))
+}
+
+// The dry mass of each subsystem that's in use, as the phase at this place begins.
+pub fn subsystem_masses(lander: Lander, at: Size) -> List<Grams> {
+  require at <= lander.phases.size
+
+  claim result.sum() == hardware_aboard(lander, at)
+
+  aboard = parts_aboard(lander, at)
+  groups = subsystems_in_use(lander).map(each => Group.subsystem(each))
+  sums = groups.map(each => subtotals(aboard, each, lander.terms.allowances))
+  proof parts.subtotals_add_up(aboard, :subsystem, groups, lander.terms.allowances)
+  sums.map(sum => sum.predicted)
+}
+
+// The timeline, the burns and the releases are each worked out in their own way, and all agree.
+pub proof fn every_gram_is_followed(lander: Lander, loaded: Loaded) {
+  require route_of(lander) returns _
+  require budget_of(route_of(lander), lander.terms).loaded == some(loaded)
+  require timeline_of(lander, loaded.flight) returns _
+
+  spec states = timeline_of(lander, loaded.flight)
+  claim states.size == lander.phases.size + 1 and states[0].total() == loaded.flight.launch_mass
+  claim every at, state in states { state.hardware == hardware_aboard(lander, at) }
+
+  // A phase's total, less what's burned and released, is the next one's.
+  claim every at, phase in lander.phases {
+    (from, to, burn) = (states[at], states[at + 1], loaded.flight.burns[at])
+    released = mass_released(lander, phase.id)
+    from.total() == burn.mass_before()
+      and from.burned_until(to) == burn.burned
+      and to.propellant == burn.left
+      and from.released_until(to) == released
+      and from.total() - burn.burned - released == to.total()
+  } by {
+    only_its_own_leave(lander, at)
+  }
+
+  // What's there at the end is just what stays aboard.
+  spec kept = lander.parts.filter(part => part.leaves_after is none)
+  spec end = states[lander.phases.size]
+  claim end.hardware == kept.sum(part => part.predicted(lander.terms.allowances))
+  claim end.payload
+    == if lander.payload_leaves_after is none { lander.terms.payload.units } else { 0 }
+  claim end.propellant == lander.terms.residual.units
+}
+
+// From one burn to the next, the lander loses what leaves after that phase, and nothing else.
+proof fn only_its_own_leave(lander: Lander, at: Size) {
+  require at < lander.phases.size
+
+  spec leaving = lander.parts.filter(part => part.leaves_after == some(lander.phases[at].id))
+  claim hardware_aboard(lander, at) - hardware_aboard(lander, at + 1)
+    == leaving.sum(part => part.predicted(lander.terms.allowances))
+
+  spec (phases, release) = (lander.phases, lander.payload_leaves_after)
+  claim (is_aboard(phases, release, at) and not is_aboard(phases, release, at + 1))
+    == (release == some(phases[at].id))
+  claim if is_aboard(phases, release, at + 1) { is_aboard(phases, release, at) }
 }

@@ -5,7 +5,7 @@ import extra/data_table { Column, column }
 import extra/data_table/grid
 import widgets/toasts
 import ../design
-import ../rules/releases { departures }
+import ../rules/releases { departures, mass_released }
 import ../rules/lander { Lander, Phase }
 import ../rules/rocket { DeltaV, Isp, Reserve }
 import ../rules/units { Kg, Name, Tenths }
@@ -37,7 +37,7 @@ fn row_at(at: Size) -> BurnRow {
     ignition: burn.map(it => Kg.units(it.mass_before())),
     burned: burn.map(it => Kg.units(it.burned)),
     left: burn.map(it => Kg.units(it.left)),
-    released: Kg.units(departures(design.current, phase.id).sum(departure => departure.mass)),
+    released: Kg.units(mass_released(design.current, phase.id)),
   }
 }
 

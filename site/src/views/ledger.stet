@@ -2,9 +2,7 @@
 import fields
 import extra/data_table { Column, column }
 import ../design
-import ../rules/manifest { parts_aboard }
-import ../rules/parts { Subsystem, subtotals }
-import ../rules/timeline { Aboard }
+import ../rules/timeline { Aboard, subsystem_masses, subsystems_in_use }
 import ../rules/units { Grams }
 import ./numbers { Kilograms }
 
@@ -13,13 +11,11 @@ data Line is fields.Fields { label: Text, masses: List<Grams>, is_total: Bool = 
 
 fn subsystem_lines() -> List<Line> {
   lander = design.current
-  manifests = List.filled_by(lander.phases.size + 1, at => parts_aboard(lander, at))
-  in_use = Subsystem.all.filter(each => lander.parts.any(part => part.subsystem == each))
-  in_use.map(each => Line {
-    label: each.label,
-    masses: manifests.map(
-      aboard => subtotals(aboard, :subsystem(each), lander.terms.allowances).predicted
-    ),
+  by_phase = List.filled_by(lander.phases.size + 1, at => subsystem_masses(lander, at))
+  in_use = subsystems_in_use(lander)
+  List.filled_by(in_use.size, at => Line {
+    label: in_use[at].label,
+    masses: by_phase.map(masses => masses[at]),
   })
 }
 

@@ -1,6 +1,10 @@
-import test_tabs { css, open_tab }
+import test_tabs { BrowserTab, css, open_tab }
+import ../odd_landers { OddLander, open_with }
+import ../reading { masses }
 
-test "the mass is followed through every burn and release" with test_tabs {
+with test_tabs
+
+test "the mass is followed through every burn and release" {
   tab = open_tab("/")
   tab.resize(1440, 1400)
   tab.click("Mass by phase")
@@ -23,4 +27,41 @@ test "the mass is followed through every burn and release" with test_tabs {
   ]
   tab.type("It leaves after", "Stays aboard")
   expect tab.texts(css("td:last-child .total")) == ["368.483", "492.483"]
+}
+
+fn read_lines(tab: BrowserTab) -> List<List<Int>> {
+  count = tab.count(css(".sheet tr[aria-rowindex]")) - 1
+  List.filled_by(count, at => masses(tab, ".sheet tr[aria-rowindex='{at + 2}']"))
+}
+
+test "on other landers too, the columns add up, follow on and agree with Burns" {
+  tab = open_with(each(OddLander.all))
+  launched = masses(tab, ".dry-sum")[2]
+  tab.click("Mass by phase")
+  lines = read_lines(tab)
+  subsystems = lines[..lines.size - 6]
+  [.., dry, payload, propellant, total, burned, released] = lines else panic("it has six sums")
+  expect dry[0] == launched and total.size == burned.size + 1
+  for at in 0..total.size {
+    expect subsystems.sum(line => line[at]) == dry[at]
+    expect dry[at] + payload[at] + propellant[at] == total[at]
+    if at > 0 {
+      expect total[at - 1] - burned[at - 1] - released[at - 1] == total[at]
+    }
+  }
+
+  tab.click("Burns")
+  expect masses(tab, ".sheet td:nth-child(5)") == total[..burned.size]
+  expect masses(tab, ".sheet td:nth-child(6)") == burned
+  expect masses(tab, ".sheet td:nth-child(7)") == propellant[1..]
+  expect masses(tab, ".sheet td:nth-child(8)") == released
+}
+
+test "the last column has nothing that left after the last burn" {
+  tab = open_with(:round_trip)
+  tab.click("Mass by phase")
+
+  // It's the entry capsule, the payload and the unusable propellant.
+  expect masses(tab, ".sheet td:last-child")
+    == [0, 0, 0, 0, 41_200, 0, 41_200, 20_000, 4000, 65_200]
 }
