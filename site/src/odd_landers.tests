@@ -31,12 +31,13 @@ fn grounded() -> Lander {
 }
 
 // Its phases share a name and aren't in the order of their ids. The payload leaves with two parts
-// after the first burn, and nothing is left after the last.
+// after the first burn, and nothing is left after the last. Its tank is the tighter limit.
 fn shuffled() -> Lander {
   var lander = Lander("Shuffled", terms: Terms { payload: 33.333, residual: 1.001, reserve: 3 })
   second = lander.add_phase(Phase { id: 0, name: "Hop", delta_v: 310 })
   first = lander.add_phase(Phase { id: 0, name: "Hop", delta_v: 520 })
   last = lander.add_phase(Phase { id: 0, name: "Hop", delta_v: 170 })
+  lander.terms.limits.tank = 90
   lander.move_phase(first, -1)
   lander.release_payload_after(first)
   for part in [

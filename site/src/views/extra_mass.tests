@@ -1,5 +1,6 @@
 import test_tabs { BrowserTab, css, open_tab, wait }
-import ../reading { enter, example_headlines, headlines }
+import ../odd_landers { OddLander, open_with }
+import ../reading { enter, example_headlines, headlines, masses }
 
 with test_tabs
 
@@ -37,4 +38,33 @@ test "more mass eats the payload margin, and trying it doesn't change the lander
   expect headlines(tab) == example_headlines and tab.is_disabled("Undo")
   enter(tab, "Tank size", "10")
   expect tab.count(css(".costs td", text: "Nothing fits")) == 7
+}
+
+fn add_ballast(tab: BrowserTab, kilograms: Int, release: Str) {
+  tab.click("Paste a list")
+  tab.type("Rows", "Ballast, Other, Weighed, {release}, 1, {kilograms}")
+  tab.click("Add to the lander")
+}
+
+test "each row's cost is what the margins show once that mass is really added" {
+  set_time_limit(120s)
+  tab = open_with(each(OddLander.all))
+  tab.type("Add more", "7")
+  (capacity, launch_margin) = (masses(tab, "#capacity")[0], masses(tab, "#launch")[0])
+  at_launch = masses(tab, ".costs td:nth-child(3)")
+  payload_lost = masses(tab, ".costs td:nth-child(4)")
+  margin_left = tab.texts(css(".costs td:nth-child(5)"))
+  releases = tab.texts(css("#capacity option"))
+  expect tab.texts(css(".costs td:first-child")) == releases
+  for at, release in releases {
+    add_ballast(tab, 7, release)
+    expect masses(tab, "#launch") == [launch_margin - at_launch[at]]
+    expect masses(tab, "#capacity") == [capacity - payload_lost[at]]
+    expect tab.is_visible("Fits, with {margin_left[at]} kg to spare")
+    tab.click("Undo")
+  }
+
+  one_more = masses(tab, "#kilogram")[0]
+  add_ballast(tab, 1, "Stays aboard")
+  expect masses(tab, "#launch") == [launch_margin - one_more]
 }

@@ -1,4 +1,5 @@
 import test_tabs { BrowserTab, css, open_tab }
+import ../odd_landers { open_with }
 import ../reading { cell, enter_cell, example_headlines, finish_cell, headlines, line_text, masses }
 
 with test_tabs
@@ -199,6 +200,22 @@ test "ticked parts are removed together, and Undo brings them back" {
   expect tab.is_visible("There are no parts yet. Add one to begin.")
   for _ in 0..2 { tab.click("Undo") }
   expect headlines(tab) == example_headlines
+}
+
+test "a line's true cost is the launch margin that removing it frees" {
+  tab = open_with(:shuffled)
+  tab.type("Subtotals", "No subtotals")
+  before = masses(tab, "#launch")[0]
+  for at, name in ["Frame", "Bolt", "Cell", "Tank", "Spare"] {
+    quoted = tab.texts(cell(at + 1, 10))[0].to_float() else panic("it's on the scale")
+    tab.click("Select {name}")
+    tab.click("Remove 1 part")
+
+    // It's drawn to the nearest ten grams.
+    freed = masses(tab, "#launch")[0] - before
+    expect (quoted * 100.0).round() == F64((freed + 5) / 10)
+    tab.click("Undo")
+  }
 }
 
 test "a row stays under the pointer when the grid is partly below the window" {
