@@ -31,6 +31,17 @@ pub fn budget_of(route: Route, terms: Terms) -> Budget {
         == limits.launch.units - route.dry - booked - needed(route, booked, 0)
   }
 
+  // The limit that's named is the one that a gram more of payload would break.
+  claim if result.capacity is some(most) {
+    every over: Size {
+      if over == most.payload + 1 {
+        propellant = needed(route, over, 0)
+        (most.bottleneck != :launch) == (propellant > limits.tank.units)
+          and (most.bottleneck != :tank) == (route.dry + over + propellant > limits.launch.units)
+      }
+    }
+  }
+
   // A customer is never told that their payload fits while a limit is broken, nor the other way.
   claim (result.capacity is some(most) and most.margin >= 0)
     == (result.loaded is some(loaded) and loaded.tank_margin >= 0 and loaded.launch_margin >= 0)

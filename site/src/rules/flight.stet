@@ -1,5 +1,5 @@
 // Works backward from the last burn to the first, to find the propellant that a route needs.
-import ./rocket { Ratio }
+import ./rocket { Ratio, billion }
 import ./units { Grams }
 
 // This is a million tonnes. A route that needs more is reported as off the scale.
@@ -39,6 +39,11 @@ pub spec fn is_burn_at(burn: Burn, route: Route, payload: Size, at: Size) -> Boo
     and burn.left + burn.burned == needed(route, payload, at)
 }
 
+spec fn just_reaches(burn: Burn, ratio: Ratio) -> Bool {
+  after = burn.hardware + burn.payload + burn.left
+  (after + burn.burned - 1) * billion < after * ratio <= (after + burn.burned) * billion
+}
+
 // Returns none if the propellant is off the scale.
 pub fn fly(route: Route, payload: Size) -> Flight? {
   claim (result is none) == (needed(route, payload, 0) > most_propellant)
@@ -53,6 +58,11 @@ pub fn fly(route: Route, payload: Size) -> Flight? {
   claim if result is some(flight) {
     (every burn in flight.burns { burn.burned >= 0 and burn.left >= route.residual })
       and flight.propellant == flight.burns.sum(burn => burn.burned) + route.residual
+  }
+
+  // Going by the masses that are reported, each burn reaches its ratio, and a gram less wouldn't.
+  claim if result is some(flight) {
+    every at, burn in flight.burns { just_reaches(burn, route.legs[at].ratio) }
   }
 
   var burns = List<Burn>(), left: Grams = route.residual

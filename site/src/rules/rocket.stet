@@ -3,7 +3,7 @@
 import ./units { Grams, Tenths }
 
 const standard_gravity = 9.80665
-const billion = 1_000_000_000
+pub const billion = 1_000_000_000
 
 // These three limits together keep a mass ratio under a billion, so that it fits in a Ratio. The
 // whole trip from low Earth orbit to the Moon's surface takes about 6,000 m/s.

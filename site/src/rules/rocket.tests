@@ -17,3 +17,14 @@ test "propellant is rounded up to a gram" {
   expect burn(1000, 1_500_000_000) == 500
   expect burn(1001, 1_500_000_000) == 501
 }
+
+// A ratio that's rounded up to a billionth gives up to 0.0001 m/s too much, at the highest Isp.
+test "any burn that can be typed has a ratio that gives its speed change" (
+  delta_v: DeltaV,
+  isp: Isp,
+  reserve: Reserve,
+) {
+  wanted = F64(delta_v.units) / 10.0 * (1.0 + F64(reserve.units) / 1000.0)
+  gained = F64(isp.units) * 0.980665 * (F64(mass_ratio(delta_v, isp, reserve)) / 1e9).ln()
+  expect -1e-9 <= gained - wanted <= 1e-4
+}
