@@ -101,7 +101,11 @@ pub fn mass_released(lander: Lander, phase_id: Int) -> Grams {
 
   claim result == leaving.sum(part => part.predicted(lander.terms.allowances)) + payload
 
-  departures(lander, phase_id).sum(departure => departure.mass)
+  found = departures(lander, phase_id)
+
+  // No line is over twenty billion kilograms, so the sum can't overflow.
+  proof sum_bounds(found, departure => departure.mass, 0, 20_000_000_000_000)
+  found.sum(departure => departure.mass)
 }
 
 test "phases are numbered only if their names don't tell them apart" {

@@ -1,0 +1,46 @@
+// The other claims only cover calls that return. These say that, for any lander, the calls that the
+// page makes never overflow or panic. They leave out the exponential, which is only tested.
+import ./budget { budget_of }
+import ./cost { capacity_with, cost_of, saved_without }
+import ./lander { Lander }
+import ./manifest { route_of }
+import ./releases { mass_released, release_after, releases_of }
+import ./rocket
+import ./timeline { subsystem_masses, timeline_of }
+import ./units { Mass }
+
+pub fn budget_has_an_answer(lander: Lander) {
+  claim never panics except [rocket.mass_ratio]
+
+  loaded = budget_of(route_of(lander), lander.terms).loaded else return
+  _ = timeline_of(lander, loaded.flight)
+}
+
+pub fn each_column_has_an_answer(lander: Lander, at: Size) {
+  require at <= lander.phases.size
+
+  claim never panics
+
+  _ = subsystem_masses(lander, at)
+  if lander.phases.get(at) is some(phase) { _ = mass_released(lander, phase.id) }
+}
+
+pub fn true_cost_has_an_answer(lander: Lander, at: Size) {
+  require at < lander.parts.size
+
+  claim never panics except [rocket.mass_ratio]
+
+  (part, terms, route) = (lander.parts[at], lander.terms, route_of(lander))
+  release = release_after(releases_of(lander.phases), part.leaves_after)
+  _ = saved_without(route, terms.payload.units, part.predicted(terms.allowances), release.leg_count)
+}
+
+pub fn extra_cost_has_an_answer(lander: Lander, extra: Mass, leg_count: Size) {
+  require leg_count <= lander.phases.size
+
+  claim never panics except [rocket.mass_ratio]
+
+  (terms, route) = (lander.terms, route_of(lander))
+  _ = cost_of(route, terms.payload.units, extra.units, leg_count)
+  _ = capacity_with(route, terms.limits, extra.units, leg_count)
+}
