@@ -62,6 +62,21 @@ test "a change can be undone and redone, and outlasts a reload" {
   expect headlines(tab)[0] == "103.139 kg" and tab.value("Lander name") == "Petrel"
 }
 
+test "Undo goes back 200 steps, and none after a reload" {
+  set_time_limit(5m)
+  tab = open_tab("/")
+  tab.store(:unsent, "lander", json.encode(Lander("Empty")))
+  for step in 1..=201 { enter(tab, "Lander name", "Mark {step}") }
+  tab.focus("Save a copy")
+  for _ in 0..200 { tab.press("control+z") }
+  expect tab.value("Lander name") == "Mark 1" and tab.is_disabled("Undo")
+  tab.click("Redo")
+  tab.reload()
+  expect tab.value("Lander name") == "Mark 2"
+    and tab.is_disabled("Undo")
+    and tab.is_disabled("Redo")
+}
+
 test "two tabs keep each other's changes, and can't undo them" {
   first = open_tab("/")
   second = open_tab("/")
@@ -101,6 +116,13 @@ test "the largest lander takes its last part, far down the grid, and then no mor
   tab.store(:unsent, "lander", json.encode(largest))
   expect tab.texts(css(".dry-sum"))
     == ["201.899 kg as typed + 51.974 kg of growth = 253.873 kg dry"]
+
+  // A list that only partly fits adds nothing, so there's still room for one part.
+  tab.click("Paste a list")
+  tab.type("Rows", "Nut, Other, Weighed, , 1, 1\nWasher, Other, Weighed, , 1, 1")
+  tab.click("Add to the lander")
+  tab.click("Cancel")
+  expect tab.has_text(css(".dry-sum"), "= 253.873 kg dry")
   tab.click("Add part")
   expect tab.is_focused(css(".sheet input:not([type=checkbox])"))
   tab.press("escape")

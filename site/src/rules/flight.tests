@@ -25,6 +25,12 @@ test "with no legs, only the residual is loaded" {
     == some(Flight { burns: [], propellant: 20, launch_mass: 1025 })
 }
 
+test "the scale ends at a million tonnes of propellant" {
+  leg = Leg { ratio: 2_000_000_000, hardware: 0, has_payload: true }
+  doubling = Route { dry: 0, residual: 0, legs: [leg] }
+  expect fly(doubling, 1_000_000_000_000) is not none and fly(doubling, 1_000_000_000_001) is none
+}
+
 test "a runaway route is off the scale, and doesn't overflow" {
   leg = Leg { ratio: 1_000_000_000_000_000_000, hardware: 1_000_000_000_000_000, has_payload: true }
   expect fly(Route { dry: leg.hardware, residual: 0, legs: [leg, leg, leg] }, 1) is none

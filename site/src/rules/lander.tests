@@ -60,6 +60,26 @@ test "a saved lander reads back, unless it breaks a rule" {
   }
 }
 
+const number_bytes = ascii_set("0123456789.")
+
+test "a saved number can be at its limit, and not past it" {
+  saved = json.encode(three_phases())
+  for (field, limit, too_far) in [
+    ("unit_mass", "1000000", "1000000.001"),
+    ("quantity", "9999", "10000"),
+    ("delta_v", "0", "-0.1"),
+    ("delta_v", "8000", "8000.1"),
+    ("isp", "50", "49.9"),
+    ("isp", "10000", "10000.1"),
+    ("reserve", "25", "25.1"),
+  ] {
+    (before, some(rest)) = saved.cut_text("\"{field}\":") else panic("it's saved")
+    after = rest[rest.bytes.skip(0, number_bytes)..]
+    expect json.try_decode<Lander>("{before}\"{field}\":{limit}{after}") is not none
+    expect json.try_decode<Lander>("{before}\"{field}\":{too_far}{after}") is none
+  }
+}
+
 test "there are at most two thousand parts" {
   var lander = Lander("Test")
   for _ in 0..2000 { lander.add_part(Part { id: 0, name: "Bolt" }) }

@@ -1,5 +1,5 @@
 import test_tabs { css, open_tab }
-import ../reading { cell, enter_cell, headlines, line_text }
+import ../reading { cell, enter_cell, headlines, line_text, masses }
 
 with test_tabs
 
@@ -9,6 +9,15 @@ test "a larger allowance reaches every part of that maturity" {
   enter_cell(tab, 2, 2, "20")
   expect line_text(tab, 2) == "Layout 20.0 152.900 30.580 Sized from layout drawings"
   expect headlines(tab)[0] == "142.529 kg"
+}
+
+test "each maturity's masses are its own parts', and add up to the whole" {
+  tab = open_tab("/")
+  whole = masses(tab, ".dry-sum")
+  tab.click("Allowances")
+  (basic, growth) = (masses(tab, ".sheet td:nth-child(3)"), masses(tab, ".sheet td:nth-child(4)"))
+  expect basic == [39_400, 152_900, 138_800, 70_460, 32_780]
+  expect basic.sum() == whole[0] and growth.sum() == whole[1]
 }
 
 test "a more mature part can't be given more" {

@@ -58,6 +58,16 @@ test "removing a phase doesn't put its hardware back on later burns" {
   expect headlines(tab)[0] == "331.326 kg"
 }
 
+test "the first phase's releases pass to the next, and the only one's stay aboard, with a notice" {
+  tab = open_burns()
+  tab.click("Remove")
+  expect tab.is_visible("What left after Separation now leaves after Course trims.")
+  expect tab.texts(cell(1, 8)) == ["53.660"]
+  for _ in 0..5 { tab.click("Remove") }
+  expect tab.is_visible("What left after Touchdown now stays aboard.")
+  expect tab.value("It leaves after") == "Stays aboard"
+}
+
 test "every phase can be removed, and a new one added" {
   tab = open_burns()
   for _ in 0..6 { tab.click("Remove") }
