@@ -139,7 +139,6 @@ pub fn extra_cost_comes_true(lander: Lander, part: Part, release: Release) -> Bo
     )
 }
 
-// Counting a release's legs picks out just the burns that the manifest has the part aboard for.
 proof fn routes_are_one_part_apart(full: Lander, bare: Lander, at: Size, release: Release) {
   require at < full.parts.size and bare.parts == full.parts.without(at)
   require bare.phases == full.phases and bare.terms == full.terms
@@ -150,6 +149,7 @@ proof fn routes_are_one_part_apart(full: Lander, bare: Lander, at: Size, release
   spec mass = full.parts[at].predicted(full.terms.allowances)
   claim differs_by(route_of(full), route_of(bare), mass, release.leg_count)
 
+  // Counting a release's legs picks out just the burns that the manifest has the part aboard for.
   prove every leg in 0..full.phases.size {
     hardware_aboard(full, leg)
       == hardware_aboard(bare, leg) + (if leg < release.leg_count { mass } else { 0 })

@@ -77,11 +77,7 @@ pub proof fn released_parts_weigh_nothing(
   claim needed(route_of(full), payload, later) == needed(route_of(bare), payload, later)
 
   // The part isn't aboard for any later leg, so those are the same in both routes.
-  prove every at in later..full.phases.size {
-    route_of(full).legs[at] == route_of(bare).legs[at]
-  } by {
-    prove not is_aboard(full.phases, full.parts[part].leaves_after, at)
-  }
+  prove every at in later..full.phases.size { route_of(full).legs[at] == route_of(bare).legs[at] }
 
   flight.earlier_legs_are_ignored(route_of(full), route_of(bare), payload, later)
 }

@@ -123,8 +123,6 @@ pub proof fn subtotals_add_up(
   claim groups.sum(each => subtotals(parts, each, allowances).predicted)
     == parts.sum(part => part.predicted(allowances))
 
-  prove every part in parts { groups.count(each => part.is_in(each)) == 1 }
-
   sum_splits(parts, groups, part => part.basic(), each => subtotals(parts, each, allowances).basic)
   sum_splits(
     parts,
