@@ -68,3 +68,8 @@ test "a bad row is named, with what's wrong" {
     expect read_parts("B,Power,Layout,Braking,1,1\n{row}", choices) == :problem("Row 2: {problem}")
   }
 }
+
+test "a tank of 1,250 kg with a remark after it isn't read as 1 kg" {
+  expect read_parts("Tank,Power,Layout,,1,1,250,spare", choices)
+    == :problem("Row 1: it needs six cells, and has 8.")
+}
