@@ -73,3 +73,42 @@ test "a tank of 1,250 kg with a remark after it isn't read as 1 kg" {
   expect read_parts("Tank,Power,Layout,,1,1,250,spare", choices)
     == :problem("Row 1: it needs six cells, and has 8.")
 }
+
+// Each is a way of writing a number, and what the writer means by it.
+const written_quantities: List<(Text, Int)> = [("2", 2), ("1200", 1200), ("1,200", 1200)]
+
+const written_masses: List<(Text, Kg)> = [
+  ("8", 8),
+  ("0.005", 0.005),
+  ("0,005", 0.005),
+  ("1,250", 1250),
+  ("1,250.5", 1250.5),
+  ("1.250,5", 1250.5),
+  ("1,000,000", 1_000_000),
+]
+
+test "a row's numbers are read as they were meant, or the row is refused" {
+  separator = each(",", ", ", ";", "\t")
+  (quantity, meant_quantity) = each(written_quantities)
+  (mass, meant_mass) = each(written_masses)
+  for rest in ["", "|", "||", "|spare", "|spare|", "|3.5", "|0.150|1.150"] {
+    row = "Tank|Power|Layout||{quantity}|{mass}{rest}".replace("|", separator)
+    if read_parts(row, choices) is :parts(found) {
+      expect found.size == 1
+      expect found[0].quantity == meant_quantity and found[0].unit_mass == meant_mass
+    } else {
+      expect quantity.has(',') or mass.has(',') or not rest.is_empty()
+    }
+  }
+}
+
+test "an export's rows are read on their own, or after a spreadsheet has changed them" {
+  for text in [
+    "Tank,Power,Layout,,1,80.000,12.000,92.000",
+    "Tank\tPower\tLayout\t\t1\t80\t15\t115",
+    "{write(Lander("Empty"))}Tank,Power,Layout,,1,80,15,115",
+    "{write(Lander("Empty"))}Tank,Power,Layout,,1,80,,",
+  ] {
+    expect read_parts(text, choices) is :parts([tank]) and tank.unit_mass == 80
+  }
+}
