@@ -12,10 +12,12 @@ pub const headings: List<Text> = [
   "Part", "Subsystem", "Maturity", "Leaves after", "Qty", "Each (kg)",
 ]
 
+const export_headings: List<Text> = headings + ["Growth (kg)", "Dry mass (kg)"]
+
 pub fn write(lander: Lander) -> Text {
   choices = releases_of(lander.phases)
   var out = csv.Writer.for_people(',')
-  out.write_row(headings + ["Growth (kg)", "Dry mass (kg)"])
+  out.write_row(export_headings)
   for part in lander.parts {
     out.write_row([
       part.name,
@@ -38,6 +40,7 @@ data BadCell { reason: Text }
 
 // The cells may be separated by tabs, commas or semicolons, and the headings may be left out.
 pub fn read_parts(text: Str, choices: [Release]) -> Reading {
+  is_export = unicode.trim(text).starts_with(export_headings.join(","))
   separator = if text.cut('\n').0.has('\t') { '\t' } else { csv.guess_separator(text) }
   repaired = csv.repair(text, separator, leniency: csv.Leniency { quotes: :allow_bare })
   rows = csv.rows(repaired, separator) catch problem { return :problem("{problem}") }
@@ -46,17 +49,24 @@ pub fn read_parts(text: Str, choices: [Release]) -> Reading {
   for at, row in rows {
     cells = row.map(cell => "{unicode.trim(csv.unescape_formula(cell))}")
     if cells.all(cell => cell.is_empty()) or cells.starts_with(headings) { continue }
-    part = read_part(cells, choices) catch bad { return :problem("Row {at + 1}: {bad.reason}") }
+    typed = typed_cells(cells, may_be_cut: separator == ',' and not is_export)
+    part = read_part(typed, choices) catch bad { return :problem("Row {at + 1}: {bad.reason}") }
     found.push(part)
   }
 
   :parts(found)
 }
 
+// Drops the two cells that an export adds. Commas can also add cells, by cutting "1,250" in two, so
+// where that may have happened, all three masses need their decimal points.
+fn typed_cells(cells: [Text], may_be_cut: Bool) -> [Text] {
+  [_, _, _, _, _, mass, growth, dry] = cells else return cells
+  if may_be_cut and not (mass.has('.') and growth.has('.') and dry.has('.')) { return cells }
+  cells[..headings.size]
+}
+
 fn read_part(cells: [Text], choices: [Release]) -> Part {
-  // An export has two more cells. A row with just one more may have had "1,250" cut in two.
-  typed = if cells.size == headings.size + 2 { cells[..headings.size] } else { cells }
-  [name, subsystem, maturity, release, quantity, mass] = typed
+  [name, subsystem, maturity, release, quantity, mass] = cells
     else fail BadCell { reason: "it needs six cells, and has {cells.size}." }
   leaves = if release.is_empty() { releases.stays_aboard } else { release[..] }
 
