@@ -112,3 +112,11 @@ test "an export's rows are read on their own, or after a spreadsheet has changed
     expect read_parts(text, choices) is :parts([tank]) and tank.unit_mass == 80
   }
 }
+
+test "an export reads back when a phase's name has several lines with semicolons" {
+  var lander = Lander("Test")
+  id = lander.add_phase(Phase { id: 0, name: "Brake;\nhover;\nland;" })
+  tank = Part { id: 0, name: "Tank", leaves_after: id }
+  lander.add_part(tank)
+  expect read_parts(write(lander), releases_of(lander.phases)) == :parts([tank])
+}
