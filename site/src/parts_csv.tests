@@ -120,3 +120,14 @@ test "an export reads back when a phase's name has several lines with semicolons
   lander.add_part(tank)
   expect read_parts(write(lander), releases_of(lander.phases)) == :parts([tank])
 }
+
+test "an export reads back whatever its names are" (part: Name, first: Name, second: Name) {
+  var lander = Lander("Test")
+  lander.add_phase(Phase { id: 0, name: first })
+  id = lander.add_phase(Phase { id: 0, name: second })
+  lander.add_part(Part { id: 0, name: part, unit_mass: 1250, leaves_after: id })
+  expect read_parts(write(lander), releases_of(lander.phases)) is :parts([found])
+    and found.name == unicode.trim(part)
+    and found.unit_mass == 1250
+    and found.leaves_after == some(id)
+}
