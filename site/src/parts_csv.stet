@@ -41,7 +41,7 @@ data BadCell { reason: Text }
 // The cells may be separated by tabs, commas or semicolons, and the headings may be left out.
 pub fn read_parts(text: Str, choices: [Release]) -> Reading {
   is_export = unicode.trim(text).starts_with(export_headings.join(","))
-  separator = if text.cut('\n').0.has('\t') { '\t' } else { csv.guess_separator(text) }
+  separator = if is_export { ',' } else { guess_separator(text) }
   repaired = csv.repair(text, separator, leniency: csv.Leniency { quotes: :allow_bare })
   rows = csv.rows(repaired, separator) catch problem { return :problem("{problem}") }
 
@@ -55,6 +55,10 @@ pub fn read_parts(text: Str, choices: [Release]) -> Reading {
   }
 
   :parts(found)
+}
+
+fn guess_separator(text: Str) -> csv.Separator {
+  if text.cut('\n').0.has('\t') { '\t' } else { csv.guess_separator(text) }
 }
 
 // Drops the two cells that an export adds. Commas can also add cells, by cutting "1,250" in two, so
