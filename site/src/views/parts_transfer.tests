@@ -34,3 +34,9 @@ test "the export has each part's figures" {
     .text()
     .contains("Landing leg,Structure,Layout,Stays aboard,4,9.600,5.760,44.160")
 }
+
+test "the export is marked as UTF-8, so that Excel doesn't garble a name such as Δv trim" {
+  tab = open_tab("/")
+  tab.click("Export CSV")
+  expect tab.downloads()[0].body.starts_with("\u{feff}Part,")
+}
