@@ -31,7 +31,8 @@ pub fn write(lander: Lander) -> Text {
     ])
   }
 
-  out.take_text()
+  // Excel only reads the file as UTF-8 if it begins with a byte order mark.
+  "\u{feff}{out.take_text()}"
 }
 
 pub type Reading = parts(List<Part>) | problem(Text)
