@@ -23,6 +23,16 @@ test "a file that isn't a lander changes nothing" {
   expect tab.has_text(css(".toasts"), "That isn't a saved lander") and tab.is_disabled("Undo")
 }
 
+test "a file with a misspelled field is refused, and doesn't get a default in its place" {
+  tab = open_tab("/")
+  for field in ["unit_mass", "quantity", "leaves_after", "delta_v", "reserve", "estimated"] {
+    misspelled = json.encode(samples.round_trip).replace("\"{field}\":", "\"{field}_\":")
+    tab.add_file("{field}.json", "application/json", misspelled.bytes)
+    tab.type(css("input[type=file]"), "{field}.json")
+    expect headlines(tab) == example_headlines and tab.has_text(css(".toasts"), "{field}_")
+  }
+}
+
 test "an empty lander says what to do, and Undo brings the old one back" {
   tab = open_tab("/")
   tab.click("New")
