@@ -20,7 +20,7 @@ action open_file(file: File) {
   queue if running
 
   text = await Files.read_text(file) else return toasts.show("That file isn't text.", kind: :error)
-  opened = json.decode<Lander>(text) catch problem {
+  opened = json.decode_strict<Lander>(text) catch problem {
     return toasts.show("That isn't a saved lander: {problem}", kind: :error, duration: 15s)
   }
 
