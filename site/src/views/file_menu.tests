@@ -1,5 +1,5 @@
 import test_tabs { css, open_tab }
-import ../reading { enter, example_headlines, headlines }
+import ../reading { cell, enter, example_headlines, headlines }
 
 with test_tabs
 
@@ -52,5 +52,26 @@ test "a round trip makes a kilogram much dearer, and doesn't inherit another lan
   tab.click("Example: round trip")
   expect headlines(tab) == ["43.831 kg", "129.594 kg", "167.654 kg"]
   expect tab.texts(css("#kilogram .figure")) == ["6.436 kg at launch"]
+  expect not tab.is_visible("Remove 1 part")
+}
+
+test "an open cell doesn't change a lander that another tab has opened since" {
+  (tab, other) = (open_tab("/"), open_tab("/"))
+  tab.double_click(cell(2, 7))
+  tab.type(css(".sheet input:not([type=checkbox])"), "1")
+  other.click("New")
+  other.click("Example: round trip")
+  tab.press("enter")
+  expect headlines(tab) == ["43.831 kg", "129.594 kg", "167.654 kg"]
+  expect tab.has_text(css(".workbook"), "“1” wasn't kept.")
+}
+
+test "Undo doesn't carry a tick back to a part of the lander before" {
+  tab = open_tab("/")
+  tab.click("New")
+  tab.click("Example: round trip")
+  tab.click("Select Descent stage frame")
+  expect tab.is_visible("Remove 1 part")
+  tab.click("Undo")
   expect not tab.is_visible("Remove 1 part")
 }
