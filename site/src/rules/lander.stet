@@ -62,6 +62,40 @@ pub fn Lander.new(take name: Name, terms: Terms = Terms {}) -> Lander {
   Lander { name, terms, parts: [], phases: [], next_id: 1 }
 }
 
+pub fn Lander.replace_with(edit self, other: Lander) {
+  // Ticks and open cells go by id, and mustn't pass from the old lander to the new.
+  claim every part in @parts {
+    every former in old @parts { part.id != former.id }
+  }
+
+  claim every phase in @phases {
+    every former in old @phases { phase.id != former.id }
+  }
+
+  claim is_alike(self, other)
+
+  self = other
+}
+
+// They differ at most in their ids, and each thing leaves at the same place in the mission.
+spec fn is_alike(a: Lander, b: Lander) -> Bool {
+  a.name == b.name
+    and a.terms == b.terms
+    and a.parts.size == b.parts.size
+    and a.phases.size == b.phases.size
+    and (every at, part in a.parts {
+      part == Part { ..b.parts[at], id: part.id, leaves_after: part.leaves_after }
+    })
+    and every place, phase in a.phases {
+      (in_a, in_b) = (some(phase.id), some(b.phases[place].id))
+      phase == Phase { ..b.phases[place], id: phase.id }
+        and (a.payload_leaves_after == in_a) == (b.payload_leaves_after == in_b)
+        and every at, part in a.parts {
+          (part.leaves_after == in_a) == (b.parts[at].leaves_after == in_b)
+        }
+    }
+}
+
 pub fn Lander.set_allowance(edit self, maturity: Maturity, percent: Percent) {
   spec wanted = (old @terms.allowances).changed(maturity, percent)
   claim fails == (wanted is none)

@@ -11,7 +11,7 @@ import ../samples
 import ./parts_grid
 
 fn start_from(other: Lander) {
-  design.change(lander => lander = other)
+  design.change(lander => lander.replace_with(other))
   parts_grid.clear_ticks_and_search()
   toasts.show("Opened {other.name}. Undo brings back what you had.")
 }
