@@ -74,7 +74,28 @@ pub fn Lander.replace_with(edit self, other: Lander) {
 
   claim is_alike(self, other)
 
-  self = other
+  self = other.numbered_from(@next_id)
+}
+
+// The same lander with new ids, which run through the phases and then the parts.
+fn Lander.numbered_from(self, first_id: Size) -> Lander {
+  first_part_id = first_id + @phases.size
+  Lander {
+    ..self,
+    phases: List.filled_by(@phases.size, at => Phase { ..@phases[at], id: first_id + at }),
+    parts: List.filled_by(@parts.size, at => Part {
+      ..@parts[at],
+      id: first_part_id + at,
+      leaves_after: @new_phase_id(@parts[at].leaves_after, first_id),
+    }),
+    payload_leaves_after: @new_phase_id(@payload_leaves_after, first_id),
+    next_id: first_part_id + @parts.size,
+  }
+}
+
+fn Lander.new_phase_id(self, phase_id: Int?, first_id: Size) -> Int? {
+  place = @place_of(try phase_id) else panic("a lander only refers to phases that it has")
+  first_id + place
 }
 
 // They differ at most in their ids, and each thing leaves at the same place in the mission.

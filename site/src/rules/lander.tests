@@ -60,6 +60,13 @@ test "a saved lander reads back, unless it breaks a rule" {
   }
 }
 
+test "a lander whose file has used up its ids can still be added to" {
+  saved = json.encode(three_phases()).replace(`"next_id":5`, `"next_id":72057594037927936`)
+  var lander = Lander("Before")
+  lander.replace_with(json.decode<Lander>(saved))
+  expect lander.add_part(Part { id: 0, name: "Bolt" }) == 5
+}
+
 const number_bytes = ascii_set("0123456789.")
 
 test "a saved number can be at its limit, and not past it" {

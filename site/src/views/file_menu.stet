@@ -12,7 +12,7 @@ import ./parts_grid
 
 fn start_from(other: Lander) {
   design.change(lander => lander.replace_with(other))
-  parts_grid.clear_ticks_and_search()
+  parts_grid.clear_search()
   toasts.show("Opened {other.name}. Undo brings back what you had.")
 }
 

@@ -61,9 +61,9 @@ test "an open cell doesn't change a lander that another tab has opened since" {
   tab.type(css(".sheet input:not([type=checkbox])"), "1")
   other.click("New")
   other.click("Example: round trip")
+  expect tab.has_text(css(".workbook"), "“1” wasn't kept.")
   tab.press("enter")
   expect headlines(tab) == ["43.831 kg", "129.594 kg", "167.654 kg"]
-  expect tab.has_text(css(".workbook"), "“1” wasn't kept.")
 }
 
 test "Undo doesn't carry a tick back to a part of the lander before" {

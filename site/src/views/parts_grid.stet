@@ -111,11 +111,7 @@ fn subtotals_of(heading: data_table.Group) -> Totals {
   subtotals(@found, first.group(grouping), design.current.terms.allowances)
 }
 
-// Ticks go by id, so they'd land on unrelated parts in another lander.
-pub fn clear_ticks_and_search() {
-  @table.clear_selection()
-  @table.show(@table.shown_query.unfiltered())
-}
+pub fn clear_search() { @table.show(@table.shown_query.unfiltered()) }
 
 pub view PartsGrid() {
   live cursor = grid.cursor(
@@ -128,7 +124,7 @@ pub view PartsGrid() {
   // The new part is named straight away, so it mustn't be hidden by a search or in a folded group.
   fn add_part() {
     if not design.change(lander => { lander.add_part(Part { id: 0, name: "New part" }) }) { return }
-    @table.show(@table.shown_query.unfiltered())
+    clear_search()
     for group in @cursor.groups { @cursor.set_folded(group, false) }
     await name_last_row(@cursor, @rows.size)
   }
