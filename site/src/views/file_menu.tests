@@ -75,3 +75,12 @@ test "Undo doesn't carry a tick back to a part of the lander before" {
   tab.click("Undo")
   expect not tab.is_visible("Remove 1 part")
 }
+
+test "a look at an example doesn't cost the lander that was being worked on" {
+  tab = open_tab("/")
+  enter(tab, "Tank size", "800")
+  tab.click("New")
+  tab.click("Example: round trip")
+  tab.reload()
+  expect tab.value("Tank size") == "800.000"
+}
