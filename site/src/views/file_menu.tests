@@ -1,4 +1,4 @@
-import test_tabs { css, open_tab }
+import test_tabs { BrowserTab, css, open_tab }
 import ../reading { cell, enter, example_headlines, headlines }
 
 with test_tabs
@@ -83,4 +83,46 @@ test "a look at an example doesn't cost the lander that was being worked on" {
   tab.click("Example: round trip")
   tab.reload()
   expect tab.value("Tank size") == "800.000"
+}
+
+const ways_to_start: List<Text> = [
+  "Empty lander",
+  "Example: round trip",
+  "Example: cargo lander",
+  "Open",
+]
+
+fn start_by(tab: BrowserTab, way: Str) {
+  if way == "Open" {
+    tab.add_file("skua.json", "application/json", json.encode(Lander("Skua")).bytes)
+    tab.type(css("input[type=file]"), "skua.json")
+  } else {
+    tab.click("New")
+    tab.click(way)
+  }
+}
+
+test "no way of starting afresh replaces someone's work until they agree" {
+  way = each(ways_to_start)
+  tab = open_tab("/")
+  enter(tab, "Tank size", "800")
+  work = tab.stored(:unsent, "lander")
+  start_by(tab, way)
+  expect tab.stored(:unsent, "lander") == work
+  tab.click("Cancel")
+  expect tab.stored(:unsent, "lander") == work
+  start_by(tab, way)
+  tab.click("Replace")
+  expect tab.stored(:unsent, "lander") != work
+  tab.click("Undo")
+  expect tab.stored(:unsent, "lander") == work
+}
+
+test "a lander that's still as New made it is replaced without a question" {
+  tab = open_tab("/")
+  for way in ways_to_start {
+    name = tab.value("Lander name")
+    start_by(tab, way)
+    expect tab.value("Lander name") != name
+  }
 }
