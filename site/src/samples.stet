@@ -6,8 +6,13 @@ import ./rules/parts { Part, Quantity, Subsystem }
 import ./rules/rocket { DeltaV, Isp }
 import ./rules/units { Mass, Name }
 
+pub const empty: Lander = Lander("New lander")
 pub const cargo: Lander = cargo_lander()
 pub const round_trip: Lander = return_lander()
+
+pub fn is_untouched(lander: Lander) -> Bool {
+  [empty, cargo, round_trip].any(sample => lander.equals_but_for_ids(sample))
+}
 
 fn phase(take name: Name, delta_v: DeltaV, isp: Isp) -> Phase {
   Phase { id: 0, name, delta_v, isp }

@@ -98,6 +98,10 @@ fn Lander.new_phase_id(self, phase_id: Int?, first_id: Size) -> Int? {
   first_id + place
 }
 
+pub fn Lander.equals_but_for_ids(self, other: Lander) -> Bool {
+  @numbered_from(1) == other.numbered_from(1)
+}
+
 // They differ at most in their ids, and each thing leaves at the same place in the mission.
 spec fn is_alike(a: Lander, b: Lander) -> Bool {
   a.name == b.name

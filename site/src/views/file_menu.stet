@@ -3,6 +3,7 @@ import browser
 import icons { Icon }
 import json
 import uploads
+import widgets/dialog
 import widgets/menus
 import widgets/toasts
 import ../design
@@ -10,7 +11,21 @@ import ../rules/lander { Lander }
 import ../samples
 import ./parts_grid
 
-fn start_from(other: Lander) {
+fn may_replace() -> Bool {
+  if samples.is_untouched(design.current) { return true }
+  await dialog.confirm(
+    "Replace {design.current.name}?",
+    detail: "This browser keeps one lander, and Undo doesn't outlast a reload. "
+      + "To keep this one, save a copy first.",
+    accept: "Replace",
+    is_destructive: true,
+  )
+}
+
+action start_from(other: Lander) {
+  queue if running
+
+  if not await may_replace() { return }
   design.change(lander => lander.replace_with(other))
   parts_grid.clear_search()
   toasts.show("Opened {other.name}. Undo brings back what you had.")
@@ -35,7 +50,7 @@ pub view FileMenu() {
   <div class="toolbar files">
     <menus.Menu>
       view label() { "New" <Icon name={icons.chevron_down}/> }
-      <menus.MenuItem on.click={start_from(Lander("New lander"))}>"Empty lander"</menus.MenuItem>
+      <menus.MenuItem on.click={start_from(samples.empty)}>"Empty lander"</menus.MenuItem>
       <menus.MenuItem on.click={start_from(samples.cargo)}>"Example: cargo lander"</menus.MenuItem>
       <menus.MenuItem on.click={start_from(samples.round_trip)}>
         "Example: round trip"
