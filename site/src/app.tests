@@ -93,6 +93,14 @@ test "a damaged save is reported" {
   expect tab.has_text(css(".alert"), "can't be read") and headlines(tab) == example_headlines
 }
 
+test "a damaged save can be downloaded, to be mended" {
+  tab = open_tab("/")
+  tab.store(:unsent, "lander", "\{")
+  tab.reload()
+  tab.click("Download what was saved")
+  expect tab.downloads()[0].text() == "\{"
+}
+
 test "the page fits a phone, and the parts grid fits a laptop" {
   tab = open_tab("/")
   tab.resize(1280, 800)
