@@ -3,6 +3,7 @@ import test_tabs { css, open_blank_tab, open_tab }
 import ./reading { enter, example_headlines, headlines }
 import ./rules/lander { Lander, Phase }
 import ./rules/parts { Part }
+import ./samples
 
 with test_tabs
 
@@ -99,6 +100,28 @@ test "a damaged save can be downloaded, to be mended" {
   tab.reload()
   tab.click("Download what was saved")
   expect tab.downloads()[0].text() == "\{"
+}
+
+test "whatever can't be read stays on offer through edits and reloads, until it's discarded" {
+  sound = json.encode(samples.round_trip)
+  damaged = each(
+    "{sound.first_bytes(900)}",
+    sound.replace(`"quantity":4`, `"quantity":-4`),
+    sound.replace(`"thermal"`, `"life_support"`),
+  )
+
+  tab = open_tab("/")
+  tab.store(:unsent, "lander", damaged)
+  enter(tab, "Tank size", "800")
+  expect tab.is_visible("Download what was saved")
+  tab.reload()
+  tab.click("Download what was saved")
+  expect tab.downloads()[0].text() == damaged
+  tab.click("Discard it")
+  tab.click("Discard")
+  expect not tab.is_visible("Download what was saved")
+  tab.reload()
+  expect not tab.is_visible("Download what was saved") and tab.value("Tank size") == "800.000"
 }
 
 test "the page fits a phone, and the parts grid fits a laptop" {
