@@ -7,6 +7,7 @@ import ./views/extra_mass { ExtraMass }
 import ./views/mission { Mission }
 import ./views/summary { Summary }
 import ./views/top_bar { TopBar }
+import ./views/unreadable_save { UnreadableSave }
 import ./views/workbook { Workbook }
 
 type Command = undo | redo
@@ -28,11 +29,7 @@ view Page() {
     }}
   >
     <TopBar/>
-    if design.is_unreadable {
-      <p class="alert warning" role="alert">
-        "The lander that was saved in this browser can't be read, so this is the example."
-      </p>
-    }
+    if design.has_unreadable { <UnreadableSave/> }
     <Summary/>
     <main>
       <Mission/>

@@ -100,6 +100,11 @@ test "a damaged save can be downloaded, to be mended" {
   tab.reload()
   tab.click("Download what was saved")
   expect tab.downloads()[0].text() == "\{"
+  tab.click("Discard it")
+  tab.click("Discard")
+  expect tab.count(css(".alert")) == 0
+  tab.reload()
+  expect tab.count(css(".alert")) == 0
 }
 
 test "whatever can't be read stays on offer through edits and reloads, until it's discarded" {

@@ -10,14 +10,25 @@ import ./rules/releases { releases_of }
 import ./rules/timeline { timeline_of }
 import ./samples
 
+const lander_key = "lander"
+
+// A slot copies text that it can't read to this key, before it saves over it.
+const set_aside_key = "lander.unread"
+
 var history = undo.History<Lander>.new(max_steps: 200)
 
 // Undo mustn't erase what was done in another tab.
 live saved =
-  storage.slot("lander", samples.cargo, area: :unsent, on.outside_change: @history.clear())
+  storage.slot(lander_key, samples.cargo, area: :unsent, on.outside_change: @history.clear())
+
+live set_aside =
+  storage.slot(set_aside_key, "", from_text: read_as_is, to_text: write_as_is, area: :unsent)
+
+fn read_as_is(text: Str) -> Text? { text }
+fn write_as_is(text: Text) -> Text { text }
 
 pub live current: Lander = @saved.value
-pub live is_unreadable = @saved.is_unreadable
+pub live has_unreadable = @saved.is_unreadable or not @set_aside.value.is_empty()
 pub live dry = totals(@current.parts, @current.terms.allowances)
 pub live choices = releases_of(@current.phases)
 pub live route = route_of(@current)
@@ -53,6 +64,15 @@ pub fn step_back() {
 pub fn step_forward() {
   var shown = copy @current
   if @history.redo(edit shown) { @saved.set(shown) }
+}
+
+// What was saved and can't be read, or "" if there's nothing of the kind.
+pub fn unreadable_text() -> Text {
+  if @saved.is_unreadable { Storage.get(:unsent, lander_key) else "" } else { @set_aside.value }
+}
+
+pub fn discard_unreadable() {
+  _ = Storage.set(:unsent, if @saved.is_unreadable { lander_key } else { set_aside_key }, none)
 }
 
 fn explain(refusal: Refusal) -> Text {
