@@ -27,6 +27,17 @@ test "a bar has a piece for each burn, in proportion" {
   expect tab.is_visible("The hardware: 1.000 kg")
 }
 
+test "the keyboard can find what a kilogram adds to each burn" {
+  tab = open_tab("/")
+  tab.focus("Launch limit")
+  tab.press("tab")
+  wait(1s)
+  expect tab.texts(css("[role=tooltip]")) == [
+    "The hardware: 1.000 kg · Course trims: 0.055 kg · Orbit capture: 0.617 kg · "
+      + "Deorbit: 0.015 kg · Braking: 0.799 kg · Touchdown: 0.083 kg",
+  ]
+}
+
 test "more mass eats the payload margin, and trying it doesn't change the lander" {
   tab = open_tab("/")
   tab.type("Add more", "50")
