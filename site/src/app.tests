@@ -140,6 +140,16 @@ test "the page fits a phone, and the parts grid fits a laptop" {
   }
 }
 
+test "every tooltip is on or inside something with a tooltip that the Tab key reaches" {
+  tab = open_tab("/")
+  reached = ":is(button, input, select, [tabindex='0'])[data-tip]"
+  for sheet in ["Parts", "Burns", "Allowances", "Mass by phase"] {
+    tab.click(sheet)
+    expect tab.count(css("[data-tip]")) > 0
+    expect tab.count(css("[data-tip]:not({reached}, {reached} *)")) == 0
+  }
+}
+
 test "the largest lander takes its last part, far down the grid, and then no more" {
   set_time_limit(120s)
   var largest = Lander("Largest")
