@@ -8,9 +8,23 @@ import ../rules/units { Grams, kilogram }
 import ../wording { exact_kg, share }
 import ./numbers { Kilograms }
 
-// The hardware, and then the propellant that it adds to each burn.
+fn list_pieces(extra: Grams, burned: [Grams]) -> Text {
+  var text = "The hardware: {exact_kg(extra)}"
+  for at, phase in design.current.phases {
+    if burned.get(at) is some(grams) and grams > 0 {
+      text.add(" · {phase.name}: {exact_kg(grams)}")
+    }
+  }
+
+  text
+}
+
+// The hardware, and then the propellant that it adds to each burn. A pointer reads one piece at a
+// time, and the keyboard reads them all from the whole bar.
 pub view CostBar(extra: Grams, burned: [Grams], full_scale: Grams) {
-  <span class="cost-bar">
+  pieces = list_pieces(extra, burned)
+
+  <span class="cost-bar" role="img" tabindex="0" aria-label={pieces} data-tip={pieces}>
     <span
       class="hardware"
       style.width="{share(extra, full_scale)}%"
