@@ -112,6 +112,13 @@ test "phases that share a name aren't mixed up, for a part or for the payload" {
   expect headlines(tab)[0] == "281.813 kg"
 }
 
+test "phases whose names differ only in their spaces can be told apart" {
+  tab = open_tab("/")
+  rename_phase(tab, 1, "Orbit  capture")
+  expect tab.texts(css("#capacity option"))[..3]
+    == ["1. Orbit capture", "2. Course trims", "3. Orbit capture"]
+}
+
 test "a phase that's called “Stays aboard” still releases its parts" {
   tab = open_tab("/")
   rename_phase(tab, 1, "Stays aboard")
