@@ -114,3 +114,10 @@ test "phases are numbered only if their names don't tell them apart" {
   expect releases_of([hop, Phase { id: 3, name: "hop" }]).map(release => release.label)
     == ["1. Hop", "2. hop", "Stays aboard"]
 }
+
+test "phases are numbered if their names only differ in what can't be seen" {
+  unseen = each(" ", "\t", "\n", "\u{a0}", "\u{ad}", "\u{200b}", "\u{200e}", "\u{feff}")
+  name = each("{unseen}Trim burn", "Trim {unseen}burn", "Trim {unseen} burn", "Trim burn{unseen}")
+  phases = [Phase { id: 1, name: "Trim burn" }, Phase { id: 2, name }]
+  expect releases_of(phases)[0].label == "1. Trim burn"
+}
