@@ -40,12 +40,22 @@ fn labels_of(phases: [Phase]) -> List<Text> {
 
   var labels = phases.map(phase => "{unicode.trim(phase.name)}")
   labels.push(stays_aboard)
-  keys = labels.map(label => unicode.name_key(label))
+  keys = labels.map(label => as_seen(unicode.name_key(label)))
   if Set.of(keys).size == keys.size { return labels }
 
   var numbered = List.filled_by(phases.size, at => with_number(at + 1, labels[at]))
   numbered.push(stays_aboard)
   numbered
+}
+
+// A browser draws a run of spaces as one, and some characters not at all.
+fn as_seen(text: Str) -> Text {
+  var visible = ""
+  for char in text.chars {
+    if not unicode.is_default_ignorable(char) { visible.push_char(char) }
+  }
+
+  unicode.words(visible).join(" ")
 }
 
 fn with_number(number: Size, name: Str) -> Text {
