@@ -37,3 +37,13 @@ test "a whole new schedule can be pasted, higher or lower" {
     expect tab.texts(css(".sheet td:nth-child(2)")).join("\n") == schedule
   }
 }
+
+test "the grid doesn't say that a refused paste changed its cells" {
+  tab = open_tab("/")
+  tab.click("Allowances")
+  tab.click(cell(1, 2))
+  tab.paste(css("[role=grid]"), "30\n20")
+  expect tab.is_visible("Changed 2 cells")
+  tab.paste(css("[role=grid]"), "20\n30")
+  expect tab.texts(cell(1, 2)) == ["30.0"] and not tab.is_visible("Changed 2 cells")
+}
