@@ -26,6 +26,7 @@ test "a more mature part can't be given more" {
   enter_cell(tab, 3, 2, "15")
   expect tab.is_visible("A less mature part has to get a larger allowance.")
   expect tab.texts(cell(3, 2)) == ["8.0"] and tab.is_disabled("Undo")
+  expect not tab.has_text(css(".workbook"), "Changed")
 }
 
 test "a whole new schedule can be pasted, higher or lower" {

@@ -154,6 +154,7 @@ test "choosing a phase that another tab has just renamed is refused" {
   finish_cell(tab, "Braking")
   expect tab.texts(cell(4, 5)) == ["Separation"] and headlines(tab) == example_headlines
   expect tab.is_visible("That phase has been renamed or removed.")
+  expect not tab.has_text(css(".workbook"), "Changed")
 }
 
 test "a cell that isn't valid changes nothing" {
