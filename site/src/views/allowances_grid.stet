@@ -32,7 +32,7 @@ fn row_of(maturity: Maturity) -> AllowanceRow {
 
 // A paste can move several allowances past each other's old values. Raising from the top and then
 // lowering from the bottom keeps them in order on the way, so only the outcome can be refused.
-fn save(edits: [grid.Edit<AllowanceRow>]) {
+fn save(edits: [grid.Edit<AllowanceRow>]) -> Bool {
   raised = edits.filter(each => each.after.percent > each.before.percent)
   lowered = edits.filter(each => each.after.percent < each.before.percent)
   design.change(
@@ -53,8 +53,14 @@ live columns: List<Column> = [
 pub view AllowancesGrid() {
   live rows = Maturity.all.map(maturity => row_of(maturity))
   live table = data_table.table(@rows, row => row.label, @columns, is_paged: false)
-  live cursor =
-    grid.cursor(@table, can_edit: (_, field) => field == "percent", on.edit: save(value))
+  live cursor = grid.cursor(
+    @table,
+    can_edit: (_, field) => field == "percent",
+    on.edit: if not save(value) { take_back_news() },
+  )
+
+  // The grid says that a paste changed its cells, even if the lander refused it.
+  fn take_back_news() { @cursor.cancel() }
 
   <grid.Grid table={@table} cursor={@cursor} label="Growth allowances" class="sheet">
     view cell(row, field) {
