@@ -3,7 +3,9 @@ import browser
 import widgets/dialog
 import ../design
 
-fn download() { Files.download(File([design.unreadable_text()], "Unreadable lander.json")) }
+fn download() {
+  Files.download(File([design.unreadable_text()], "Unreadable lander.json"))
+}
 
 fn discard() {
   question = "Discard the lander that can't be read?"
