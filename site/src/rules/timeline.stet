@@ -57,6 +57,14 @@ pub fn subsystem_masses(lander: Lander, at: Size) -> List<Grams> {
 
   claim result.sum() == hardware_aboard(lander, at)
 
+  // Each mass is on its own subsystem's line.
+  spec lines = subsystems_in_use(lander)
+  claim result.size == lines.size
+  claim every line, subsystem in lines {
+    own = parts_aboard(lander, at).filter(part => part.subsystem == subsystem)
+    result[line] == own.sum(part => part.predicted(lander.terms.allowances))
+  }
+
   aboard = parts_aboard(lander, at)
   groups = subsystems_in_use(lander).map(each => Group.subsystem(each))
   sums = groups.map(each => subtotals(aboard, each, lander.terms.allowances))
