@@ -69,6 +69,14 @@ pub fn subsystem_masses(lander: Lander, at: Size) -> List<Grams> {
   groups = subsystems_in_use(lander).map(each => Group.subsystem(each))
   sums = groups.map(each => subtotals(aboard, each, lander.terms.allowances))
   proof parts.subtotals_add_up(aboard, :subsystem, groups, lander.terms.allowances)
+  prove every line, subsystem in lines {
+    own = aboard.filter(part => part.subsystem == subsystem)
+    sums[line].predicted == own.sum(part => part.predicted(lander.terms.allowances))
+  } by {
+    prove groups[line] == Group.subsystem(subsystem)
+    prove sums[line] == subtotals(aboard, Group.subsystem(subsystem), lander.terms.allowances)
+  }
+
   sums.map(sum => sum.predicted)
 }
 
