@@ -9,6 +9,13 @@ fn open_burns() -> BrowserTab {
   tab
 }
 
+fn remove_line(tab: BrowserTab, line: Int) {
+  tab.click(cell(line, 1))
+  tab.click("Remove")
+}
+
+fn phase_count(tab: BrowserTab) -> Size { tab.count(css(".sheet tbody tr[aria-rowindex]")) }
+
 test "every phase shows its propellant" {
   tab = open_burns()
   expect [1, 2, 3, 4, 5, 6].map(line => line_text(tab, line)) == [
@@ -47,6 +54,18 @@ test "a phase moves with what it releases, and the buttons follow it" {
   expect headlines(tab)[0] == "146.441 kg"
   tab.click("Later")
   expect headlines(tab) == example_headlines
+}
+
+test "Touchdown can't be removed while the payload leaves after it" {
+  tab = open_burns()
+  remove_line(tab, 6)
+  expect headlines(tab) == example_headlines and phase_count(tab) == 6 and tab.is_disabled("Undo")
+}
+
+test "Separation can't be removed while the launch adapter leaves after it" {
+  tab = open_burns()
+  remove_line(tab, 1)
+  expect headlines(tab) == example_headlines and phase_count(tab) == 6 and tab.is_disabled("Undo")
 }
 
 test "removing a phase doesn't put its hardware back on later burns" {
