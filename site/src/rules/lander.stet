@@ -226,6 +226,9 @@ pub fn Lander.move_phase(edit self, id: Int, step: Int) {
 // Whatever left after this phase now leaves after the one before, so it's aboard for just the same
 // burns as it was. The first phase has none before it, so there the next one takes over.
 pub fn Lander.remove_phase(edit self, id: Int) {
+  // When a thing leaves is the engineer's decision, so only the list of phases may change.
+  claim identical(self, Lander { ..old self, phases: @phases })
+
   // No hardware is lost with it.
   claim @parts.size == old @parts.size
   claim every at, part in old @parts {
