@@ -6,9 +6,10 @@ import ./rules/budget { budget_of }
 import ./rules/lander { Lander, Refusal, most_parts, most_phases }
 import ./rules/manifest { route_of }
 import ./rules/parts { totals }
-import ./rules/releases { releases_of }
+import ./rules/releases { names_leaving, release_after, releases_of }
 import ./rules/timeline { timeline_of }
 import ./samples
+import ./wording { up_to_three }
 
 const lander_key = "lander"
 
@@ -44,7 +45,7 @@ pub fn change(make_change: fn(edit Lander) fails Refusal) -> ignorable Bool {
   @saved.read_again()
   var next = copy @current
   make_change(edit next) catch refusal {
-    toasts.show(explain(refusal), kind: :error)
+    toasts.show(explain(refusal, next), kind: :error)
     return false
   }
 
@@ -75,11 +76,20 @@ pub fn discard_unreadable() {
   _ = Storage.set(:unsent, if @saved.is_unreadable { lander_key } else { set_aside_key }, none)
 }
 
-fn explain(refusal: Refusal) -> Text {
+fn explain(refusal: Refusal, lander: Lander) -> Text {
   match refusal {
     :no_such_phase => "That phase has been renamed or removed."
+    :phase_has_releases(phase_id) => explain_releases(lander, phase_id)
     :too_many_parts => "A lander can have up to {most_parts.with_commas()} parts."
     :too_many_phases => "A mission can have up to {most_phases} phases."
     :allowances_out_of_order => "A less mature part has to get a larger allowance."
   }
+}
+
+fn explain_releases(lander: Lander, phase_id: Int) -> Text {
+  phase = release_after(releases_of(lander.phases), phase_id).label
+  names = names_leaving(lander, phase_id)
+  (leave, them) = if names.size == 1 { ("leaves", "it") } else { ("leave", "them") }
+  "{phase} can't be removed while {up_to_three(names)} {leave} after it. "
+    + "Give {them} another phase, or let {them} stay aboard, first."
 }

@@ -45,3 +45,14 @@ pub fn finish_cell(tab: BrowserTab, text: Str) {
   tab.type(editor(), text)
   if tab.count(editor()) > 0 { tab.press("enter") }
 }
+
+// Edits a part's cell from the Burns grid, and goes back there.
+fn enter_for_part(tab: BrowserTab, part: Str, column: Int, text: Str) {
+  tab.click("Parts")
+  tab.type("Search parts", part)
+  enter_cell(tab, 2, column, text)
+  tab.click("Burns")
+}
+
+pub fn set_release(tab: BrowserTab, part: Str, label: Str) { enter_for_part(tab, part, 5, label) }
+pub fn set_quantity(tab: BrowserTab, part: Str, text: Str) { enter_for_part(tab, part, 6, text) }

@@ -1,4 +1,4 @@
-// How numbers are written on the page.
+// How numbers and lists are written on the page.
 import ./rules/units { Grams }
 
 // The kilograms and the grams, as in ("−1,250", ".040").
@@ -40,4 +40,18 @@ expect ["100.000", "0.650", "0.0", "100"].map(number => trimmed(number))
 // A part of a whole, in percent, for the length of a bar.
 pub fn share(part: Int, whole: Int) -> F64 {
   if whole == 0 { 0.0 } else { 100.0 * F64(part) / F64(whole) }
+}
+
+// The first three names, and then how many more there are.
+pub fn up_to_three(names: [Text]) -> Text {
+  if names.size <= 2 { return names.join(" and ") }
+  if names.size == 3 { return "{names[0]}, {names[1]} and {names[2]}" }
+  "{names[..3].join(", ")} and {(names.size - 3).with_commas()} more"
+}
+
+test up_to_three {
+  ["Leg"]                        => "Leg"
+  ["Leg", "Arm"]                 => "Leg and Arm"
+  ["Leg", "Arm", "Tank"]         => "Leg, Arm and Tank"
+  ["Leg", "Arm", "Tank", "Dish"] => "Leg, Arm, Tank and 1 more"
 }

@@ -49,7 +49,12 @@ pub type Lander {
 
 pub Lander is Json
 
-pub type Refusal = no_such_phase | too_many_parts | too_many_phases | allowances_out_of_order
+pub type Refusal =
+  | no_such_phase
+  | phase_has_releases(phase_id: Int)
+  | too_many_parts
+  | too_many_phases
+  | allowances_out_of_order
 
 fn is_known(phases: [Phase], leaves_after: Int?) -> Bool {
   claim result == (leaves_after is none or any phase in phases { leaves_after == some(phase.id) })
@@ -223,61 +228,25 @@ pub fn Lander.move_phase(edit self, id: Int, step: Int) {
   if 0 <= at + step < @phases.size { @phases.swap(at, at + step) }
 }
 
-// Whatever left after this phase now leaves after the one before, so it's aboard for just the same
-// burns as it was. The first phase has none before it, so there the next one takes over.
+// It's refused while anything leaves after the phase, even a thing that weighs nothing.
 pub fn Lander.remove_phase(edit self, id: Int) {
   // When a thing leaves is the engineer's decision, so only the list of phases may change.
   claim identical(self, Lander { ..old self, phases: @phases })
 
-  // No hardware is lost with it.
-  claim @parts.size == old @parts.size
-  claim every at, part in old @parts {
-    Part { ..@parts[at], leaves_after: part.leaves_after } == part
-  }
+  claim fails
+    == (old @payload_leaves_after == some(id)
+      or any part in old @parts { part.leaves_after == some(id) })
+  claim if fails { identical(self, old self) }
+  claim if succeeds { @phases == (old @phases).filter(phase => phase.id != id) }
 
-  // Only what left after it leaves at another time, and that goes for the payload too.
-  spec order = old @phases
-  claim every gone, phase in order {
-    if phase.id == id {
-      @phases == order.without(gone)
-        and @payload_leaves_after == release_without(order, gone, old @payload_leaves_after)
-        and every at, part in old @parts {
-          @parts[at].leaves_after == release_without(order, gone, part.leaves_after)
-        }
-    }
+  if @payload_leaves_after == some(id) or @parts.any(part => part.leaves_after == some(id)) {
+    fail Refusal.phase_has_releases(id)
   }
-
-  claim if not is_known(order, id) { identical(self, old self) }
-  claim identical(self, Lander {
-    ..old self,
-    parts: @parts,
-    phases: @phases,
-    payload_leaves_after: @payload_leaves_after,
-  })
 
   at = @place_of(id) else return
-  heir = @heir_of(at)?.id
-  @parts = @parts.map(part => Part { ..part, leaves_after: passed_on(part.leaves_after, id, heir) })
-  @payload_leaves_after = passed_on(@payload_leaves_after, id, heir)
   _ = @phases.remove(at)
 }
 
-// When a thing has to leave, once the phase at `gone` has been removed.
-spec fn release_without(phases: [Phase], gone: Size, leaves_after: Int?) -> Int? {
-  if gone >= phases.size or leaves_after != some(phases[gone].id) { return leaves_after }
-  if gone > 0 { return phases[gone - 1].id }
-  if phases.size > 1 { phases[1].id } else { none }
-}
-
-// The phase that takes over the releases of the one at this place, if that's removed.
-pub fn Lander.heir_of(self, at: Size) -> read Phase? {
-  @phases.get(if at == 0 { 1 } else { at - 1 })
-}
-
-fn passed_on(leaves_after: Int?, removed: Int, heir: Int?) -> Int? {
-  if leaves_after == some(removed) { heir } else { leaves_after }
-}
-
-pub fn Lander.place_of(self, phase_id: Int) -> Size? {
+fn Lander.place_of(self, phase_id: Int) -> Size? {
   @phases.find_where(phase => phase.id == phase_id)
 }

@@ -7,14 +7,16 @@ fn three_phases() -> Lander {
   lander
 }
 
-test "a removed phase's releases pass to the one before, or else to the next" {
+test "a phase is removed only once nothing leaves after it" {
   var lander = three_phases()
-  lander.remove_phase(2)
-  expect lander.parts[0].leaves_after == some(1) and lander.payload_leaves_after == some(1)
   lander.remove_phase(1)
-  expect lander.parts[0].leaves_after == some(3) and lander.payload_leaves_after == some(3)
-  lander.remove_phase(3)
-  expect lander.parts[0].leaves_after is none and lander.payload_leaves_after is none
+  expect lander.remove_phase(2) fails Refusal.phase_has_releases(2)
+  lander.release_payload_after(3)
+  expect lander.remove_phase(2) fails Refusal.phase_has_releases(2)
+  lander.remove_part(4)
+  lander.remove_phase(2)
+  expect lander.remove_phase(3) fails Refusal.phase_has_releases(3)
+  expect lander.phases.map(phase => phase.id) == [3] and lander.payload_leaves_after == some(3)
 }
 
 test "a phase moves with its releases, and stops at the ends" {

@@ -82,23 +82,22 @@ pub proof fn released_parts_weigh_nothing(
   flight.earlier_legs_are_ignored(route_of(full), route_of(bare), payload, later)
 }
 
-// Removing a phase takes nothing off a burn that remains, and puts nothing back on one. The one
-// exception is what left after the very first phase, which has to ride on the new first burn.
+// Removing a phase takes nothing off a burn that remains, and puts nothing back on one.
 pub fn removal_keeps_the_loads(lander: Lander, gone: Size, kept: Size) -> ProofOnly<Bool> {
   require gone < lander.phases.size and kept < lander.phases.size and gone != kept
 
   claim result
 
   var shorter = copy lander
-  shorter.remove_phase(lander.phases[gone].id)
+  shorter.remove_phase(lander.phases[gone].id) catch _ { return proof_only(shorter == lander) }
   place: Size = if kept < gone { kept } else { kept - 1 }
   proof_only(
     is_aboard(shorter.phases, shorter.payload_leaves_after, place)
-        == (place == 0 or is_aboard(lander.phases, lander.payload_leaves_after, kept))
+        == is_aboard(lander.phases, lander.payload_leaves_after, kept)
       and every at,
     part in lander.parts {
       is_aboard(shorter.phases, shorter.parts[at].leaves_after, place)
-        == (place == 0 or is_aboard(lander.phases, part.leaves_after, kept))
+        == is_aboard(lander.phases, part.leaves_after, kept)
     },
   )
 }

@@ -7,6 +7,7 @@ import ./units { Grams }
 pub data Release { key place: Size, label: Text, phase_id: Int?, leg_count: Size }
 
 pub const stays_aboard = "Stays aboard"
+const payload_name = "Customer payload"
 
 pub fn releases_of(phases: [Phase]) -> List<Release> {
   claim result.size == phases.size + 1
@@ -95,10 +96,18 @@ pub fn departures(lander: Lander, phase_id: Int) -> List<Departure> {
     .filter(part => part.leaves_after == some(phase_id))
     .map(part => Departure { name: part.name, mass: part.predicted(lander.terms.allowances) })
   if lander.payload_leaves_after == some(phase_id) {
-    found.push(Departure { name: "Customer payload", mass: lander.terms.payload.units })
+    found.push(Departure { name: payload_name, mass: lander.terms.payload.units })
   }
 
   found
+}
+
+// The names of what leaves after a phase, with the payload first.
+pub fn names_leaving(lander: Lander, phase_id: Int) -> List<Text> {
+  var names =
+    lander.parts.filter(part => part.leaves_after == some(phase_id)).map(part => part.name)
+  if lander.payload_leaves_after == some(phase_id) { names.insert(0, payload_name) }
+  names
 }
 
 pub fn mass_released(lander: Lander, phase_id: Int) -> Grams {

@@ -5,7 +5,7 @@ import extra/data_table { Column, column }
 import extra/data_table/grid
 import widgets/toasts
 import ../design
-import ../rules/releases { departures, mass_released }
+import ../rules/releases { mass_released }
 import ../rules/lander { Lander, Phase }
 import ../rules/rocket { DeltaV, Isp, Reserve }
 import ../rules/units { Kg, Name, Tenths }
@@ -60,16 +60,6 @@ fn apply(edit lander: Lander, edited: grid.Edit<BurnRow>) {
 
 fn save(edits: [grid.Edit<BurnRow>]) {
   design.change(lander => for each in edits { apply(edit lander, each) })
-}
-
-fn remove(id: Int) {
-  at = design.current.place_of(id) else return
-  if not departures(design.current, id).is_empty() {
-    fate = design.current.heir_of(at).map(heir => "leaves after {heir.name}") else "stays aboard"
-    toasts.show("What left after {design.current.phases[at].name} now {fate}.")
-  }
-
-  design.change(lander => lander.remove_phase(id))
 }
 
 fn set_reserve(typed: Tenths) {
@@ -151,7 +141,9 @@ view PhaseButtons(at: Size) {
   >
     <Icon name={icons.arrow_down}/>"Later"
   </button>
-  <button on.click={remove(phase.id)}><Icon name={icons.trash_2}/>"Remove"</button>
+  <button on.click={design.change(lander => lander.remove_phase(phase.id))}>
+    <Icon name={icons.trash_2}/>"Remove"
+  </button>
 }
 
 view MassCell(mass: Kg?) {

@@ -1,5 +1,8 @@
-import test_tabs { BrowserTab, css, open_tab }
-import ../reading { cell, enter, enter_cell, example_headlines, finish_cell, headlines, line_text }
+import test_tabs { BrowserTab, css, open_tab, wait }
+import ../reading {
+  cell, enter, enter_cell, example_headlines, finish_cell, headlines, line_text, set_quantity,
+  set_release,
+}
 
 with test_tabs
 
@@ -12,6 +15,13 @@ fn open_burns() -> BrowserTab {
 fn remove_line(tab: BrowserTab, line: Int) {
   tab.click(cell(line, 1))
   tab.click("Remove")
+}
+
+// Tries to remove a phase, once any earlier toasts have gone, and returns what the page says.
+fn refusal_of(tab: BrowserTab, line: Int) -> Text {
+  wait(20s)
+  remove_line(tab, line)
+  tab.texts(css(".toasts [data-kind]")).join("").replace(" ×", "")
 }
 
 fn phase_count(tab: BrowserTab) -> Size { tab.count(css(".sheet tbody tr[aria-rowindex]")) }
@@ -56,39 +66,116 @@ test "a phase moves with what it releases, and the buttons follow it" {
   expect headlines(tab) == example_headlines
 }
 
-test "Touchdown can't be removed while the payload leaves after it" {
+test "Touchdown can't be removed while the payload leaves after it, even with none booked" {
+  refusal = "Touchdown can't be removed while Customer payload leaves after it. "
+    + "Give it another phase, or let it stay aboard, first."
   tab = open_burns()
-  remove_line(tab, 6)
+  expect refusal_of(tab, 6) == refusal
   expect headlines(tab) == example_headlines and phase_count(tab) == 6 and tab.is_disabled("Undo")
+  enter(tab, "Booked payload", "0")
+  expect refusal_of(tab, 6) == refusal
+  expect phase_count(tab) == 6 and tab.value("It leaves after") == "Touchdown"
 }
 
-test "Separation can't be removed while the launch adapter leaves after it" {
+test "Touchdown is removed once the payload leaves after Braking" {
   tab = open_burns()
+  tab.type("It leaves after", "Braking")
+  expect headlines(tab) == ["160.823 kg", "110.898 kg", "120.555 kg"]
+  expect refusal_of(tab, 6) == ""
+  expect headlines(tab) == ["192.572 kg", "186.207 kg", "195.864 kg"] and phase_count(tab) == 5
+}
+
+test "Separation can't be removed while the launch adapter leaves after it, even with none of those" {
+  refusal = "Separation can't be removed while Launch adapter leaves after it."
+  tab = open_burns()
+  expect refusal_of(tab, 1).starts_with(refusal)
+  expect headlines(tab) == example_headlines and phase_count(tab) == 6 and tab.is_disabled("Undo")
+  set_quantity(tab, "Launch adapter", "0")
+  expect refusal_of(tab, 1).starts_with(refusal)
+  expect line_text(tab, 1).ends_with(" 0.000") and phase_count(tab) == 6
+  set_quantity(tab, "Launch adapter", "1")
+  set_release(tab, "Launch adapter", "Course trims")
   remove_line(tab, 1)
-  expect headlines(tab) == example_headlines and phase_count(tab) == 6 and tab.is_disabled("Undo")
+  expect headlines(tab) == ["148.217 kg", "88.520 kg", "98.177 kg"]
 }
 
-test "removing a phase doesn't put its hardware back on later burns" {
+test "a phase that nothing leaves after is removed, until another tab gives it a release" {
   tab = open_burns()
-  tab.click(cell(3, 1))
+  remove_line(tab, 4)
+  expect headlines(tab) == ["152.878 kg", "99.599 kg", "109.256 kg"]
+  tab.click("Undo")
+  expect headlines(tab) == example_headlines
+
+  tab.click(cell(4, 1))
+  set_release(open_burns(), "Drop camera", "Deorbit")
   tab.click("Remove")
-  expect tab.is_visible("What left after Orbit capture now leaves after Course trims.")
+  expect tab.has_text(css(".toasts"), "Deorbit can't be removed while Drop camera leaves after it.")
+  expect phase_count(tab) == 6
+}
+
+test "a refusal names three things, with the payload first, and counts the rest" {
+  tab = open_burns()
+  tab.click("New")
+  tab.click("Example: round trip")
+  expect refusal_of(tab, 3)
+    == "Landing can't be removed while Descent stage frame, Landing leg, Descent engine and 3 more "
+      + "leave after it. Give them another phase, or let them stay aboard, first."
+  expect headlines(tab) == ["43.831 kg", "129.594 kg", "167.654 kg"]
+  tab.type("It leaves after", "Landing")
+  expect refusal_of(tab, 3)
+    .contains("while Customer payload, Descent stage frame, Landing leg and 4 more leave")
+}
+
+test "a refusal tells namesake phases apart, as the choices under Leaves after do" {
+  tab = open_burns()
+  enter_cell(tab, 6, 1, "Braking")
+  expect refusal_of(tab, 5).starts_with("5. Braking can't be removed while Drop camera leaves")
+}
+
+test "the only phase is removed only once the payload stays aboard" {
+  tab = open_tab("/")
+  tab.click("New")
+  tab.click("Empty lander")
+  tab.click("Paste a list")
+  tab.type("Rows", "Frame, Structure, Layout, , 1, 200\nEngine, Propulsion, Layout, , 1, 200")
+  tab.click("Add to the lander")
+  tab.click("Burns")
+  tab.click("Add phase")
+  finish_cell(tab, "Descent")
+  enter_cell(tab, 1, 2, "1800")
+  for (field, text) in [
+    ("Tank size", "600"),
+    ("Launch limit", "1300"),
+    ("Δv reserve", "2"),
+    ("Unusable propellant", "10"),
+    ("Booked payload", "50"),
+  ] {
+    enter(tab, field, text)
+  }
+
+  tab.type("It leaves after", "Descent")
+  expect refusal_of(tab, 1).starts_with("Descent can't be removed while Customer payload leaves")
+  expect headlines(tab) == ["240.653 kg", "158.762 kg", "348.762 kg"]
+  tab.type("It leaves after", "Stays aboard")
+  remove_line(tab, 1)
+  expect headlines(tab) == ["830.000 kg", "590.000 kg", "780.000 kg"]
+}
+
+test "removing a phase doesn't put released hardware back on later burns" {
+  tab = open_burns()
+  set_release(tab, "Relay satellite", "Course trims")
+  remove_line(tab, 3)
   expect line_text(tab, 3) == "Deorbit 25.0 318.0 1.0082 939.881 7.655 450.743 0.000"
   expect headlines(tab)[0] == "331.326 kg"
 }
 
-test "the first phase's releases pass to the next, and the only one's stay aboard, with a notice" {
+test "every phase can be removed once everything stays aboard, and a new one added" {
   tab = open_burns()
-  tab.click("Remove")
-  expect tab.is_visible("What left after Separation now leaves after Course trims.")
-  expect tab.texts(cell(1, 8)) == ["53.660"]
-  for _ in 0..5 { tab.click("Remove") }
-  expect tab.is_visible("What left after Touchdown now stays aboard.")
-  expect tab.value("It leaves after") == "Stays aboard"
-}
+  tab.type("It leaves after", "Stays aboard")
+  for part in ["Launch adapter", "Cruise solar wing", "Relay satellite", "Drop camera"] {
+    set_release(tab, part, "Stays aboard")
+  }
 
-test "every phase can be removed, and a new one added" {
-  tab = open_burns()
   for _ in 0..6 { tab.click("Remove") }
   expect headlines(tab) == ["1,005.657 kg", "886.000 kg", "895.657 kg"]
   tab.click("Add phase")

@@ -1,5 +1,5 @@
 import test_tabs { css, open_tab }
-import ../reading { cell, enter }
+import ../reading { cell, enter, set_release }
 
 with test_tabs
 
@@ -39,7 +39,7 @@ test "the close-up starts on the largest burn, and follows a choice until that p
   expect tab.texts(css(".caption p"))
     == ["Coasts with 810.8 kg in the tank. Then releases Launch adapter."]
 
-  tab.click("Burns")
+  set_release(tab, "Launch adapter", "Course trims")
   tab.click(cell(1, 1))
   tab.click("Remove")
   expect tab.texts(css(".caption")) == [braking]
