@@ -33,6 +33,18 @@ test "a file with a misspelled field is refused, and doesn't get a default in it
   }
 }
 
+test "a saved copy that has lost a field is refused, and the message says which" {
+  place = each("parts[0].unit_mass", "phases[4].delta_v", "terms.reserve", "terms.limits")
+  tab = open_tab("/")
+  tab.click("Save a copy")
+  var saved = json.parse(tab.downloads()[0].body).tree()
+  expect saved.remove_at(place.replace("[", ".").replace("]", "").split('.').list()) is not none
+  tab.add_file("cut.json", "application/json", saved.json().bytes)
+  tab.type(css("input[type=file]"), "cut.json")
+  expect headlines(tab) == example_headlines and tab.is_disabled("Undo")
+  expect tab.is_visible("That isn't a saved lander: \"{place}\": is needed")
+}
+
 test "an empty lander says what to do, and Undo brings the old one back" {
   tab = open_tab("/")
   tab.click("New")
