@@ -1,12 +1,12 @@
 // Saving a lander as a file, and starting from a file, an example or nothing.
 import browser
 import icons { Icon }
-import json
 import uploads
 import widgets/dialog
 import widgets/menus
 import widgets/toasts
 import ../design
+import ../lander_file
 import ../rules/lander { Lander }
 import ../samples
 import ./parts_grid
@@ -35,7 +35,7 @@ action open_file(file: File) {
   queue if running
 
   text = await Files.read_text(file) else return toasts.show("That file isn't text.", kind: :error)
-  opened = json.decode_strict<Lander>(text) catch problem {
+  opened = lander_file.read(text) catch problem {
     return toasts.show("That isn't a saved lander: {problem}", kind: :error, duration: 15s)
   }
 
@@ -43,7 +43,7 @@ action open_file(file: File) {
 }
 
 fn save_file() {
-  Files.download(File([json.pretty(json.encode(design.current))], "{design.current.name}.json"))
+  Files.download(File([lander_file.write(design.current)], "{design.current.name}.json"))
 }
 
 pub view FileMenu() {

@@ -1,3 +1,4 @@
+import json
 import test_tabs { BrowserTab, css, open_tab }
 import ../reading { cell, enter, example_headlines, headlines }
 
@@ -37,9 +38,8 @@ test "a saved copy that has lost a field is refused, and the message says which"
   place = each("parts[0].unit_mass", "phases[4].delta_v", "terms.reserve", "terms.limits")
   tab = open_tab("/")
   tab.click("Save a copy")
-  var saved = json.parse(tab.downloads()[0].body).tree()
-  expect saved.remove_at(place.replace("[", ".").replace("]", "").split('.').list()) is not none
-  tab.add_file("cut.json", "application/json", saved.json().bytes)
+  cut = lander_file.without_field(tab.downloads()[0].text(), place)
+  tab.add_file("cut.json", "application/json", cut.bytes)
   tab.type(css("input[type=file]"), "cut.json")
   expect headlines(tab) == example_headlines and tab.is_disabled("Undo")
   expect tab.is_visible("That isn't a saved lander: \"{place}\": is needed")

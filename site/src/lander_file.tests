@@ -1,0 +1,74 @@
+import ./rules/lander { Phase, Terms }
+import ./rules/parts { Part }
+import ./rules/units { Name }
+import ./samples
+
+// A few rows are enough, since each field of each one is tried.
+type Phases = List<Phase> where it.size <= 3
+type Parts = List<Part> where it.size <= 3
+
+// What a lander is made from. A release is taken as a count through the choices.
+data Plan { name: Name, terms: Terms, phases: Phases, parts: Parts, payload_leaves_after: Int? }
+
+fn lander_of(plan: Plan) -> Lander {
+  var lander = Lander(plan.name, terms: plan.terms)
+  ids = plan.phases.map(phase => lander.add_phase(phase))
+  for part in plan.parts {
+    lander.add_part(Part { ..part, leaves_after: pick(ids, part.leaves_after) })
+  }
+
+  lander.release_payload_after(pick(ids, plan.payload_leaves_after))
+  lander
+}
+
+fn pick(ids: [Int], count: Int?) -> Int? { ids.get((try count).floor_mod(ids.size + 1)) }
+
+// The path of every field at or below `node`, written as a message gives it.
+fn fields_in(node: json.Node, path: Str) -> List<Text> {
+  var found = List<Text>()
+  match node.value() {
+    :object(members) => for member in members {
+      inner = if path.is_empty() { "{member.name}" } else { "{path}.{member.name}" }
+      found.push(inner)
+      found.append(fields_in(member.value, inner))
+    }
+    :list(items) => for at, item in items.list() { found.append(fields_in(item, "{path}[{at}]")) }
+    else => {}
+  }
+
+  found
+}
+
+pub fn without_field(file: Str, path: Str) -> Text {
+  var tree = json.parse(file).tree()
+  _ = tree.remove_at(path.replace("[", ".").replace("]", "").split('.').list())
+    else panic("the file has that field")
+  tree.json()
+}
+
+fn problem_with(file: Str) -> Text? {
+  _ = read(file) catch problem { return "{problem}" }
+  none
+}
+
+test "any lander's file opens as the same lander" (plan: Plan) {
+  lander = lander_of(plan)
+  expect read(write(lander)) == lander
+}
+
+test "a file that lacks any field but a release is refused, and that field is named" (plan: Plan) {
+  file = write(lander_of(plan))
+  for path in fields_in(json.parse(file).root(), "") {
+    if path.ends_with("leaves_after") { continue }
+    expect problem_with(without_field(file, path)) == some("\"{path}\": is needed")
+  }
+}
+
+test "a file may leave out a release, and then just that thing stays aboard" {
+  var expected = copy samples.cargo
+  expected.release_payload_after(none)
+  file = without_field(write(samples.cargo), "payload_leaves_after")
+  expect read(file) == expected
+  expected.replace_part(Part { ..expected.parts[2], leaves_after: none })
+  expect read(without_field(file, "parts[2].leaves_after")) == expected
+}
