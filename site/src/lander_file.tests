@@ -64,6 +64,14 @@ test "a file that lacks any field but a release is refused, and that field is na
   }
 }
 
+test "a missing allowance is named even if its default would be out of order" {
+  var lander = Lander("Test")
+  lander.set_allowance(:layout, 20)
+  lander.set_allowance(:detailed, 18)
+  expect problem_with(without_field(write(lander), "terms.allowances.layout"))
+    == some(`"terms.allowances.layout": is needed`)
+}
+
 test "a file may leave out a release, and then just that thing stays aboard" {
   var expected = copy samples.cargo
   expected.release_payload_after(none)

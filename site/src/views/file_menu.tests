@@ -1,6 +1,9 @@
 import json
 import test_tabs { BrowserTab, css, open_tab }
 import ../reading { cell, enter, example_headlines, headlines }
+import ../rules/lander { Phase }
+import ../rules/parts { Part }
+import ../rules/units { Name }
 
 with test_tabs
 
@@ -15,6 +18,40 @@ test "a saved copy opens in another browser, with its growth still applied once"
   other.add_file(saved.name, "application/json", saved.body)
   other.type(css("input[type=file]"), saved.name)
   expect headlines(other) == ["103.139 kg", "−10.763 kg", "98.894 kg"]
+}
+
+test "a copy of the round trip, where some things have no release, opens in another browser" {
+  tab = open_tab("/")
+  tab.click("New")
+  tab.click("Example: round trip")
+  tab.click("Save a copy")
+  saved = tab.downloads()[0]
+  expect not saved.text().contains("payload_leaves_after")
+  expect json.parse(saved.body).at("parts").item(10).get("leaves_after") is none
+
+  other = open_tab("/", browser: "other")
+  other.add_file(saved.name, "application/json", saved.body)
+  other.type(css("input[type=file]"), saved.name)
+  expect headlines(other) == ["43.831 kg", "129.594 kg", "167.654 kg"]
+}
+
+test "the largest lander, with awkward names, is saved and opened again" {
+  set_time_limit(120s)
+  name: Name = "\u{feff}“Hop” \"\\\n\u{0}🚀"
+  var largest = Lander("Largest")
+  ids = List.filled_by(30, _ => largest.add_phase(Phase { id: 0, name, delta_v: 50.1 }))
+  for at in 0..2000 {
+    largest.add_part(Part { id: 0, name, unit_mass: 0.101, leaves_after: ids.get(at % 31) })
+  }
+
+  tab = open_tab("/")
+  tab.store(:unsent, "lander", json.encode(largest))
+  tab.click("Save a copy")
+  other = open_tab("/", browser: "other")
+  other.add_file("largest.json", "application/json", tab.downloads()[0].body)
+  other.type(css("input[type=file]"), "largest.json")
+  expect headlines(other) == headlines(tab)
+  expect json.decode<Lander>(other.stored(:unsent, "lander") else "").equals_but_for_ids(largest)
 }
 
 test "a file that isn't a lander changes nothing" {
