@@ -1,13 +1,15 @@
 // The figures that the page reports for a lander.
-import ./capacity { Limits, is_within, largest_payload }
-import ./flight { Flight, Route, fly, needed }
+import ./capacity { is_within, largest_payload, overfills }
+import ./flight { Flight, Route, fly, needed, needed_in }
 import ./lander { Terms }
-import ./units { Grams }
+import ./units { Grams, Mass }
 
-// A margin is the limit less what's used, so it's negative when the limit is broken.
-pub data Loaded { flight: Flight, tank_margin: Grams, launch_margin: Grams }
+// A margin is the limit less what's used, so it's negative when the limit is broken. There's one
+// for each tank, in their order.
+pub data Loaded { flight: Flight, tank_margins: List<Grams>, launch_margin: Grams }
 
-pub type Bottleneck = tank | launch | both
+// Whether a gram more of payload would break each tank's limit, and the launch limit.
+pub data Bottleneck { tanks: List<Bool>, launch: Bool }
 
 // `margin` is what's left of the capacity after the booked payload.
 pub data Capacity { payload: Size, margin: Grams, bottleneck: Bottleneck }
@@ -17,34 +19,40 @@ pub data Capacity { payload: Size, margin: Grams, bottleneck: Bottleneck }
 pub data Budget { loaded: Loaded?, capacity: Capacity? }
 
 pub fn budget_of(route: Route, terms: Terms) -> Budget {
-  spec limits = terms.limits
+  spec limit = terms.limits.launch
   spec booked = terms.payload.units
   claim every payload: Size {
-    is_within(route, limits, payload) == (result.capacity is some(most) and payload <= most.payload)
+    is_within(route, limit, payload) == (result.capacity is some(most) and payload <= most.payload)
   }
 
   claim if result.capacity is some(most) { most.margin == most.payload - booked }
-  claim (result.loaded is none) == (needed(route, booked, 0) > flight.most_propellant)
+  claim (result.loaded is none) == (needed(route, booked) > flight.most_propellant)
   claim if result.loaded is some(loaded) {
-    loaded.tank_margin == limits.tank.units - needed(route, booked, 0)
-      and loaded.launch_margin
-        == limits.launch.units - route.dry - booked - needed(route, booked, 0)
+    loaded.launch_margin == limit.units - route.dry - booked - needed(route, booked)
+      and loaded.tank_margins.size == route.tanks.size
+      and every at, tank in route.tanks {
+        loaded.tank_margins[at] == tank.size.units - needed_in(route, booked, tank)
+      }
   }
 
-  // The limit that's named is the one that a gram more of payload would break.
+  // The limits that are named are just those that a gram more of payload would break.
   claim if result.capacity is some(most) {
     every over: Size {
       if over == most.payload + 1 {
-        propellant = needed(route, over, 0)
-        (most.bottleneck != :launch) == (propellant > limits.tank.units)
-          and (most.bottleneck != :tank) == (route.dry + over + propellant > limits.launch.units)
+        most.bottleneck.launch == (route.dry + over + needed(route, over) > limit.units)
+          and most.bottleneck.tanks.size == route.tanks.size
+          and every at, tank in route.tanks {
+            most.bottleneck.tanks[at] == (needed_in(route, over, tank) > tank.size.units)
+          }
       }
     }
   }
 
   // A customer is never told that their payload fits while a limit is broken, nor the other way.
   claim (result.capacity is some(most) and most.margin >= 0)
-    == (result.loaded is some(loaded) and loaded.tank_margin >= 0 and loaded.launch_margin >= 0)
+    == (result.loaded is some(loaded)
+      and loaded.launch_margin >= 0
+      and every margin in loaded.tank_margins { margin >= 0 })
 
   Budget { loaded: load(route, terms), capacity: capacity_of(route, terms) }
 }
@@ -52,23 +60,25 @@ pub fn budget_of(route: Route, terms: Terms) -> Budget {
 fn load(route: Route, terms: Terms) -> Loaded? {
   flown = try fly(route, terms.payload.units)
   Loaded {
-    tank_margin: terms.limits.tank.units - flown.propellant,
+    tank_margins: route.tanks.map(tank => tank.size.units - flown.load(tank)),
     launch_margin: terms.limits.launch.units - flown.launch_mass,
     flight: flown,
   }
 }
 
 fn capacity_of(route: Route, terms: Terms) -> Capacity? {
-  payload = try largest_payload(route, terms.limits)
+  payload = try largest_payload(route, terms.limits.launch)
   Capacity {
     payload,
     margin: payload - terms.payload.units,
-    bottleneck: limit_broken_by(route, terms.limits, payload + 1),
+    bottleneck: limits_broken_by(route, terms.limits.launch, payload + 1),
   }
 }
 
-fn limit_broken_by(route: Route, limits: Limits, too_heavy: Size) -> Bottleneck {
-  flown = fly(route, too_heavy) else return :both
-  if flown.propellant <= limits.tank.units { return :launch }
-  if flown.launch_mass <= limits.launch.units { :tank } else { :both }
+fn limits_broken_by(route: Route, launch_limit: Mass, too_heavy: Size) -> Bottleneck {
+  can_launch = fly(route, too_heavy) is some(flown) and flown.launch_mass <= launch_limit.units
+  Bottleneck {
+    tanks: route.tanks.map(tank => overfills(route, too_heavy, tank)),
+    launch: not can_launch,
+  }
 }

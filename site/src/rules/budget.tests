@@ -1,27 +1,54 @@
+import ./capacity { Limits }
 import ./flight { Leg }
 import ./lander { Lander, Phase }
 import ./manifest { route_of }
 import ./parts { Part }
+import ./tanks { Tank, main_tank }
 import ./units
 
 const doubling = Route {
   dry: 100_000,
-  residual: 0,
+  unusable: 0,
+  tanks: [main_tank(130)],
   legs: [Leg { ratio: 2_000_000_000, hardware: 100_000, has_payload: true }],
 }
 
 test "the margins are those of the booked payload" {
   budget = budget_of(doubling, Terms { limits: Limits { tank: 130, launch: 300 }, payload: 40 })
-  expect budget.loaded?.tank_margin == some(-10_000)
+  expect budget.loaded?.tank_margins == some([-10_000])
   expect budget.loaded?.launch_margin == some(20_000)
-  expect budget.capacity == some(Capacity { payload: 30_000, margin: -10_000, bottleneck: :tank })
+  bottleneck = Bottleneck { tanks: [true], launch: false }
+  expect budget.capacity == some(Capacity { payload: 30_000, margin: -10_000, bottleneck })
 }
 
 test "the bottleneck is the limit that one more gram would break" {
   expect capacity_of(doubling, Terms { limits: Limits { tank: 130, launch: 250 } })?.bottleneck
-    == some(:launch)
+    == some(Bottleneck { tanks: [false], launch: true })
   expect capacity_of(doubling, Terms { limits: Limits { tank: 130, launch: 260 } })?.bottleneck
-    == some(:both)
+    == some(Bottleneck { tanks: [true], launch: true })
+}
+
+test "a tank with room isn't named, even if a gram more would be off the scale" {
+  gentle = Leg { ratio: 1_000_001_000, hardware: 0, has_payload: true }
+  hopeless = Leg { ..gentle, ratio: 700_000_000_000_000_000 }
+  route = Route {
+    dry: 0,
+    unusable: 0,
+    tanks: List.filled_by(5, id => Tank { id, name: "Tank", size: 1_000_000 }),
+    legs: [
+      Leg { ..gentle, tank_id: 0, ratio: 1_000_000_000 },
+      Leg { ..gentle, tank_id: 1 },
+      Leg { ..hopeless, tank_id: 2 },
+      Leg { ..gentle, tank_id: 3 },  // It pushes 7,000,000 tonnes, and burns 7,000 kg.
+      Leg { ..gentle, tank_id: 2, ratio: 10_000_000_000_000 },
+      Leg { ..hopeless, tank_id: 4 },
+    ],
+  }
+
+  capacity = capacity_of(route, Terms {}) else panic("with no mass, it burns nothing")
+  expect capacity.payload == 0
+  expect capacity.bottleneck
+    == Bottleneck { tanks: [false, true, true, false, false], launch: true }
 }
 
 // A burn in tens of m/s and tens of seconds over 200, and the kilograms that are dropped after it.

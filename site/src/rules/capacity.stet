@@ -1,60 +1,91 @@
 // Finds the largest payload that a route can carry.
 import json { Json }
-import ./flight { Route, fly, needed }
-import ./units { Mass }
+import ./flight { Route, burned_from, drawn_from, fly, needed, needed_in }
+import ./rocket
+import ./tanks { Tank }
+import ./units { Grams, Mass }
 
 // `tank` is the propellant that the tanks hold, and `launch` is the most that the launcher takes.
 pub data Limits { tank: Mass, launch: Mass }
 pub Limits is Json
 
-pub spec fn is_within(route: Route, limits: Limits, payload: Size) -> Bool {
-  propellant = needed(route, payload, 0)
-  propellant <= limits.tank.units and route.dry + payload + propellant <= limits.launch.units
+pub spec fn is_within(route: Route, launch_limit: Mass, payload: Size) -> Bool {
+  route.dry + payload + needed(route, payload) <= launch_limit.units
+    and every tank in route.tanks { needed_in(route, payload, tank) <= tank.size.units }
 }
 
-pub fn fits(route: Route, limits: Limits, payload: Size) -> Bool {
-  claim result == is_within(route, limits, payload)
+pub fn fits(route: Route, launch_limit: Mass, payload: Size) -> Bool {
+  claim result == is_within(route, launch_limit, payload)
 
   flown = fly(route, payload) else return false
-  flown.propellant <= limits.tank.units and flown.launch_mass <= limits.launch.units
+  flown.launch_mass <= launch_limit.units
+    and route.tanks.all(tank => flown.load(tank) <= tank.size.units)
+}
+
+// At this mass, even the gentlest burn takes more than the largest tank holds.
+const beyond_any_tank: Grams = 2_000_000_000_000_000_000
+
+// This has an answer even for a flight that's off the scale, in which a tank may still have room.
+pub fn overfills(route: Route, payload: Size, tank: Tank) -> Bool {
+  claim result == (needed_in(route, payload, tank) > tank.size.units)
+
+  var later: Grams = 0, room: Grams = tank.size.units - tank.unusable.units
+  for at, leg in reverse route.legs {
+    invariant later == min(burned_from(route, payload, at), beyond_any_tank)
+    invariant room
+      == tank.size.units - tank.unusable.units - drawn_from(route, payload, tank.id, at)
+
+    carried = if leg.has_payload { payload } else { 0 }
+    burned = rocket.burn(leg.hardware + carried + leg.unusable + later, leg.ratio)
+    if leg.tank_id == tank.id {
+      if burned > room { return true }
+      room -= Int(burned)
+    }
+
+    later = Int(min(later + burned, beyond_any_tank))
+  }
+
+  room < 0
 }
 
 // Returns none if the lander doesn't fit even with no payload.
-pub fn largest_payload(route: Route, limits: Limits) -> Size? {
-  // Every payload up to the answer respects both limits, and no heavier one does.
+pub fn largest_payload(route: Route, launch_limit: Mass) -> Size? {
+  // Every payload up to the answer respects every tank and the launch limit, and no heavier one
+  // does.
   claim every payload: Size {
-    is_within(route, limits, payload) == (result is some(most) and payload <= most)
+    is_within(route, launch_limit, payload) == (result is some(most) and payload <= most)
   }
 
-  if not fits(route, limits, 0) {
-    proof is_a_threshold(route, limits, 0)
+  if not fits(route, launch_limit, 0) {
+    proof is_a_threshold(route, launch_limit, 0)
     return none
   }
 
-  var fitting: Size = 0, too_heavy: Size = limits.launch.units + 1
+  var fitting: Size = 0, too_heavy: Size = launch_limit.units + 1
   while too_heavy - fitting > 1 {
-    invariant is_within(route, limits, fitting) and not is_within(route, limits, too_heavy)
+    invariant is_within(route, launch_limit, fitting)
+      and not is_within(route, launch_limit, too_heavy)
 
     middle = (fitting + too_heavy) / 2
-    if fits(route, limits, middle) { fitting = middle } else { too_heavy = middle }
+    if fits(route, launch_limit, middle) { fitting = middle } else { too_heavy = middle }
   }
 
-  proof is_a_threshold(route, limits, fitting)
-  proof is_a_threshold(route, limits, too_heavy)
+  proof is_a_threshold(route, launch_limit, fitting)
+  proof is_a_threshold(route, launch_limit, too_heavy)
   fitting
 }
 
 // If a payload fits then so do all lighter ones, and if it doesn't then no heavier one does.
-proof fn is_a_threshold(route: Route, limits: Limits, payload: Size) {
-  spec does_fit = is_within(route, limits, payload)
+proof fn is_a_threshold(route: Route, launch_limit: Mass, payload: Size) {
+  spec does_fit = is_within(route, launch_limit, payload)
   claim every other: Size {
-    if does_fit and other <= payload { is_within(route, limits, other) }
+    if does_fit and other <= payload { is_within(route, launch_limit, other) }
   } by {
     flight.more_needs_more(route, other, payload, 0)
   }
 
   claim every other: Size {
-    if not does_fit and other >= payload { not is_within(route, limits, other) }
+    if not does_fit and other >= payload { not is_within(route, launch_limit, other) }
   } by {
     flight.more_needs_more(route, payload, other, 0)
   }

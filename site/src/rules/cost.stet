@@ -1,25 +1,28 @@
 // What extra hardware really costs. Each answer comes from flying the mission again with it aboard.
 import ./budget { budget_of }
-import ./capacity { Limits, largest_payload }
-import ./flight { Route, fly, needed }
+import ./capacity { largest_payload }
+import ./flight { Route, burned_from, fly }
 import ./lander { Lander, most_parts }
 import ./manifest { hardware_aboard, is_aboard, route_of }
 import ./parts { Part }
 import ./releases { Release, release_after, releases_of }
 import ./rocket
-import ./units { Grams }
+import ./units { Grams, Mass }
 
 // `burned` is the extra propellant for each leg, and `launch_mass` is all of that and the hardware.
 pub data Cost { burned: List<Grams>, launch_mass: Grams }
 
 spec fn differs_by(changed: Route, route: Route, extra: Grams, leg_count: Size) -> Bool {
   changed.dry == route.dry + extra
-    and changed.residual == route.residual
+    and changed.unusable == route.unusable
+    and changed.tanks == route.tanks
     and changed.legs.size == route.legs.size
     and every at, leg in route.legs {
       changed.legs[at].hardware == leg.hardware + (if at < leg_count { extra } else { 0 })
         and changed.legs[at].ratio == leg.ratio
         and changed.legs[at].has_payload == leg.has_payload
+        and changed.legs[at].tank_id == leg.tank_id
+        and changed.legs[at].unusable == leg.unusable
     }
 }
 
@@ -70,7 +73,7 @@ proof fn extra_needs_more(
   require differs_by(heavier, route, extra, leg_count)
   decreases route.legs.size - from
 
-  claim needed(route, payload, from) <= needed(heavier, payload, from)
+  claim burned_from(route, payload, from) <= burned_from(heavier, payload, from)
 
   if from < route.legs.size {
     extra_needs_more(heavier, route, extra, leg_count, payload, from + 1)
@@ -85,8 +88,8 @@ pub fn saved_without(route: Route, payload: Size, hardware: Size, leg_count: Siz
 }
 
 // Returns none if the lander wouldn't then fit even with no payload.
-pub fn capacity_with(route: Route, limits: Limits, extra: Size, leg_count: Size) -> Size? {
-  largest_payload(with_extra(route, extra, leg_count), limits)
+pub fn capacity_with(route: Route, launch_limit: Mass, extra: Size, leg_count: Size) -> Size? {
+  largest_payload(with_extra(route, extra, leg_count), launch_limit)
 }
 
 // A line's true cost is the launch margin that the budget gains when that line is really removed.
@@ -120,7 +123,7 @@ pub fn extra_cost_comes_true(lander: Lander, part: Part, release: Release) -> Bo
   (terms, route) = (lander.terms, route_of(lander))
   extra = part.predicted(terms.allowances)
   quoted = cost_of(route, terms.payload.units, extra, release.leg_count)
-  quoted_capacity = capacity_with(route, terms.limits, extra, release.leg_count)
+  quoted_capacity = capacity_with(route, terms.limits.launch, extra, release.leg_count)
 
   var heavier = copy lander
   heavier.add_part(part)
@@ -132,7 +135,7 @@ pub fn extra_cost_comes_true(lander: Lander, part: Part, release: Release) -> Bo
   after = new_budget.loaded else return quoted is none
   cost = quoted else return false
   cost.launch_mass == before.launch_margin - after.launch_margin
-    and cost.burned.sum() == before.tank_margin - after.tank_margin
+    and cost.burned.sum() == before.tank_margins.sum() - after.tank_margins.sum()
     and cost.burned == List.filled_by(
       lander.phases.size,
       at => after.flight.burns[at].burned - before.flight.burns[at].burned,

@@ -1,9 +1,11 @@
 import ../samples
 import ./flight { Leg }
+import ./tanks { main_tank }
 
 const two_legs = Route {
   dry: 10_000,
-  residual: 0,
+  unusable: 0,
+  tanks: [main_tank(1000)],
   legs: [
     Leg { ratio: 2_000_000_000, hardware: 10_000, has_payload: true },
     Leg { ratio: 1_500_000_000, hardware: 10_000, has_payload: true },
@@ -22,10 +24,9 @@ test "taking hardware off saves its propellant too" {
 
 test "hardware that leaves early takes less than its own mass from the payload" {
   // The capacity is 20 kg, since 30 kg is 90 kg at launch.
-  limits = Limits { tank: 1000, launch: 90 }
-  expect capacity_with(two_legs, limits, 3000, 2) == some(17_000)
-  expect capacity_with(two_legs, limits, 3000, 1) == some(18_000)
-  expect capacity_with(two_legs, limits, 21_000, 2) is none
+  expect capacity_with(two_legs, 90, 3000, 2) == some(17_000)
+  expect capacity_with(two_legs, 90, 3000, 1) == some(18_000)
+  expect capacity_with(two_legs, 90, 21_000, 2) is none
 }
 
 // Their proofs only cover calls that return, so this shows that they do.

@@ -1,42 +1,95 @@
 // Works backward from the last burn to the first, to find the propellant that a route needs.
 import ./rocket { Ratio, billion }
+import ./tanks { Tank }
 import ./units { Grams }
 
 // This is a million tonnes. A route that needs more is reported as off the scale.
 pub const most_propellant: Grams = 1_000_000_000_000
 
-// One burn, and what's aboard for it apart from propellant.
-pub data Leg { ratio: Ratio, hardware: Size, has_payload: Bool }
+// One burn, the tank that it draws on, and what's aboard for it that will never be burned.
+pub data Leg {
+  ratio: Ratio,
+  hardware: Size,
+  has_payload: Bool,
+  tank_id: Int = 0,
+  unusable: Size = 0,
+}
 
-// `dry` is all the hardware at launch, and `residual` is the propellant that can never be burned.
-pub data Route { dry: Size, residual: Size, legs: List<Leg> }
+// `dry` is all the hardware at launch, and `unusable` is all the tanks' unusable propellant.
+pub data Route { dry: Size, unusable: Size, tanks: List<Tank>, legs: List<Leg> }
 
-// What's aboard for one leg. `left` is the propellant in the tanks once `burned` has gone.
-pub data Burn { hardware: Grams, payload: Grams, burned: Grams, left: Grams }
+// What's aboard for one leg. `left` is the propellant in all the tanks once `burned` has gone, and
+// `unusable` is part of that.
+pub data Burn {
+  hardware: Grams,
+  payload: Grams,
+  tank_id: Int,
+  burned: Grams,
+  left: Grams,
+  unusable: Grams,
+}
 
 pub fn Burn.mass_after(self) -> Grams { @hardware + @payload + @left }
 pub fn Burn.mass_before(self) -> Grams { @mass_after() + @burned }
 
 pub data Flight { burns: List<Burn>, propellant: Grams, launch_mass: Grams }
 
-// The propellant that has to be aboard as the leg at `from` begins.
-pub spec fn needed(route: Route, payload: Size, from: Size) -> Grams {
-  decreases route.legs.size - from
-  claim result >= route.residual
+// What the burns from this place on take out of one tank.
+pub fn Flight.drawn(self, tank_id: Int, from: Size) -> Grams {
+  @burns[from..].sum(burn => if burn.tank_id == tank_id { burn.burned } else { 0 })
+}
 
-  if from >= route.legs.size { return route.residual }
+pub fn Flight.load(self, tank: Tank) -> Grams { @drawn(tank.id, 0) + tank.unusable.units }
+
+// The propellant that the legs from this place on will burn. No burn draws on a tank that has left,
+// so all of it is aboard as the first of them begins.
+pub spec fn burned_from(route: Route, payload: Size, from: Size) -> Grams {
+  decreases route.legs.size - from
+  claim result >= 0
+
+  if from >= route.legs.size { return 0 }
   leg = route.legs[from]
-  later = needed(route, payload, from + 1)
+  later = burned_from(route, payload, from + 1)
   carried = if leg.has_payload { payload } else { 0 }
-  later + rocket.exact_burn(leg.hardware + carried + later, leg.ratio)
+  later + rocket.exact_burn(leg.hardware + carried + leg.unusable + later, leg.ratio)
+}
+
+// The part of that which comes out of one tank.
+pub spec fn drawn_from(route: Route, payload: Size, tank_id: Int, from: Size) -> Grams {
+  decreases route.legs.size - from
+  claim 0 <= result <= burned_from(route, payload, from)
+
+  if from >= route.legs.size { return 0 }
+  later = drawn_from(route, payload, tank_id, from + 1)
+  if route.legs[from].tank_id != tank_id { return later }
+  later + burned_from(route, payload, from) - burned_from(route, payload, from + 1)
+}
+
+// The propellant that has to be aboard at launch.
+pub spec fn needed(route: Route, payload: Size) -> Grams {
+  burned_from(route, payload, 0) + route.unusable
+}
+
+// A tank's load is what its phases burn, plus its unusable propellant.
+pub spec fn needed_in(route: Route, payload: Size, tank: Tank) -> Grams {
+  drawn_from(route, payload, tank.id, 0) + tank.unusable.units
 }
 
 pub spec fn is_burn_at(burn: Burn, route: Route, payload: Size, at: Size) -> Bool {
   at < route.legs.size
     and burn.hardware == route.legs[at].hardware
     and burn.payload == (if route.legs[at].has_payload { payload } else { 0 })
-    and burn.left == needed(route, payload, at + 1)
-    and burn.left + burn.burned == needed(route, payload, at)
+    and burn.tank_id == route.legs[at].tank_id
+    and burn.unusable == route.legs[at].unusable
+    and burn.left == burned_from(route, payload, at + 1) + burn.unusable
+    and burn.left + burn.burned == burned_from(route, payload, at) + burn.unusable
+}
+
+pub spec fn is_flight_of(flown: Flight, route: Route, payload: Size) -> Bool {
+  flown.propellant == needed(route, payload)
+    and flown.launch_mass == route.dry + payload + flown.propellant
+    and flown.burns.size == route.legs.size
+    and every at, burn in flown.burns { is_burn_at(burn, route, payload, at) }
 }
 
 spec fn just_reaches(burn: Burn, ratio: Ratio) -> Bool {
@@ -46,18 +99,13 @@ spec fn just_reaches(burn: Burn, ratio: Ratio) -> Bool {
 
 // Returns none if the propellant is off the scale.
 pub fn fly(route: Route, payload: Size) -> Flight? {
-  claim (result is none) == (needed(route, payload, 0) > most_propellant)
-  claim if result is some(flight) {
-    flight.propellant == needed(route, payload, 0)
-      and flight.launch_mass == route.dry + payload + flight.propellant
-      and flight.burns.size == route.legs.size
-      and every at, burn in flight.burns { is_burn_at(burn, route, payload, at) }
-  }
+  claim (result is none) == (needed(route, payload) > most_propellant)
+  claim if result is some(flight) { is_flight_of(flight, route, payload) }
 
-  // The tanks never run dry, and every gram that's loaded is either burned or residual.
+  // The tanks never run dry, and every gram that's loaded is either burned or unusable.
   claim if result is some(flight) {
-    (every burn in flight.burns { burn.burned >= 0 and burn.left >= route.residual })
-      and flight.propellant == flight.burns.sum(burn => burn.burned) + route.residual
+    (every burn in flight.burns { burn.burned >= 0 and burn.left >= burn.unusable })
+      and flight.propellant == flight.burns.sum(burn => burn.burned) + route.unusable
   }
 
   // Going by the masses that are reported, each burn reaches its ratio, and a gram less wouldn't.
@@ -65,46 +113,59 @@ pub fn fly(route: Route, payload: Size) -> Flight? {
     every at, burn in flight.burns { just_reaches(burn, route.legs[at].ratio) }
   }
 
-  var burns = List<Burn>(), left: Grams = route.residual
+  var burns = List<Burn>(), later: Grams = 0
   for at, leg in reverse route.legs {
-    invariant left == needed(route, payload, at) == burns.sum(burn => burn.burned) + route.residual
+    invariant later == burned_from(route, payload, at) == burns.sum(burn => burn.burned)
     invariant every i, burn in burns { is_burn_at(burn, route, payload, at + i) }
 
     carried = if leg.has_payload { payload } else { 0 }
+    left = later + leg.unusable
     burned = rocket.burn(leg.hardware + carried + left, leg.ratio)
     proof most_is_needed_at_launch(route, payload, at)
-    if left + burned > most_propellant { return none }
-    burns.insert(0, Burn { hardware: leg.hardware, payload: carried, burned: Int(burned), left })
-    left += Int(burned)
+    if later + burned > most_propellant { return none }
+    burns.insert(0, Burn {
+      hardware: leg.hardware,
+      payload: carried,
+      tank_id: leg.tank_id,
+      burned: Int(burned),
+      left,
+      unusable: leg.unusable,
+    })
+
+    later += Int(burned)
   }
 
-  if left > most_propellant { return none }
-  Flight { burns, propellant: left, launch_mass: route.dry + payload + left }
+  propellant = later + route.unusable
+  if propellant > most_propellant { return none }
+  Flight { burns, propellant, launch_mass: route.dry + payload + propellant }
 }
 
 proof fn most_is_needed_at_launch(route: Route, payload: Size, at: Size) {
-  claim needed(route, payload, at) <= needed(route, payload, 0)
+  claim burned_from(route, payload, at) <= burned_from(route, payload, 0)
 
   if at > 0 { most_is_needed_at_launch(route, payload, at - 1) }
 }
 
-// More payload never takes less propellant.
+// More payload never takes less propellant, in all or from any one tank.
 pub proof fn more_needs_more(route: Route, less: Size, more: Size, from: Size) {
   require less <= more
   decreases route.legs.size - from
 
-  claim needed(route, less, from) <= needed(route, more, from)
+  claim burned_from(route, less, from) <= burned_from(route, more, from)
+  claim every tank in route.tanks {
+    drawn_from(route, less, tank.id, from) <= drawn_from(route, more, tank.id, from)
+  }
 
   if from < route.legs.size { more_needs_more(route, less, more, from + 1) }
 }
 
 // What was aboard for earlier legs has no bearing on the propellant for later ones.
 pub proof fn earlier_legs_are_ignored(a: Route, b: Route, payload: Size, from: Size) {
-  require a.residual == b.residual and a.legs.size == b.legs.size
+  require a.legs.size == b.legs.size
   require every at in from..a.legs.size { a.legs[at] == b.legs[at] }
   decreases a.legs.size - from
 
-  claim needed(a, payload, from) == needed(b, payload, from)
+  claim burned_from(a, payload, from) == burned_from(b, payload, from)
 
   if from < a.legs.size { earlier_legs_are_ignored(a, b, payload, from + 1) }
 }

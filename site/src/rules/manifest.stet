@@ -1,8 +1,9 @@
 // Works out what's aboard for each of a lander's burns.
-import ./flight { Leg, Route, needed }
+import ./flight { Leg, Route, burned_from }
 import ./lander { Lander, Phase }
 import ./parts { Part, totals }
 import ./rocket
+import ./tanks { main_tank }
 import ./units { Grams }
 
 // A thing is aboard for the burn of the phase that it leaves after, and for none that's later.
@@ -41,18 +42,20 @@ fn leg_at(lander: Lander, at: Size) -> Leg {
     ratio: rocket.mass_ratio(phase.delta_v, phase.isp, lander.terms.reserve),
     hardware: totals(parts_aboard(lander, at), lander.terms.allowances).predicted,
     has_payload: is_aboard(lander.phases, lander.payload_leaves_after, at),
+    unusable: lander.terms.residual.units,
   }
 }
 
 pub fn route_of(lander: Lander) -> Route {
   claim result.dry == lander.parts.sum(part => part.predicted(lander.terms.allowances))
-  claim result.residual == lander.terms.residual.units
+  claim result.unusable == lander.terms.residual.units
   claim result.legs.size == lander.phases.size
   claim every at, leg in result.legs { is_leg_at(leg, lander, at) }
 
   Route {
     dry: totals(lander.parts, lander.terms.allowances).predicted,
-    residual: lander.terms.residual.units,
+    unusable: lander.terms.residual.units,
+    tanks: [main_tank(lander.terms.limits.tank, unusable: lander.terms.residual)],
     legs: List.filled_by(lander.phases.size, at => leg_at(lander, at)),
   }
 }
@@ -74,7 +77,7 @@ pub proof fn released_parts_weigh_nothing(
   require bare.payload_leaves_after == full.payload_leaves_after
   require route_of(full) returns _ and route_of(bare) returns _
 
-  claim needed(route_of(full), payload, later) == needed(route_of(bare), payload, later)
+  claim burned_from(route_of(full), payload, later) == burned_from(route_of(bare), payload, later)
 
   // The part isn't aboard for any later leg, so those are the same in both routes.
   prove every at in later..full.phases.size { route_of(full).legs[at] == route_of(bare).legs[at] }

@@ -27,7 +27,7 @@ pub view Summary() {
       <Margin
         title="Tank margin"
         limit={terms.limits.tank.units}
-        spare={loaded?.tank_margin}
+        spare={loaded.map(it => it.tank_margins[0])}
         what="of propellant"
       />
       <MassField
@@ -53,10 +53,9 @@ pub view Summary() {
   </aside>
 }
 
-table describe(bottleneck: Bottleneck) -> Str {
-  :tank   => "The tank fills up first."
-  :launch => "The launch limit is reached first."
-  :both   => "Both limits are reached together."
+fn describe(bottleneck: Bottleneck) -> Str {
+  if not bottleneck.tanks[0] { return "The launch limit is reached first." }
+  if bottleneck.launch { "Both limits are reached together." } else { "The tank fills up first." }
 }
 
 view Capacity() {
