@@ -8,6 +8,7 @@ import ./rules/manifest { route_of }
 import ./rules/parts { totals }
 import ./rules/releases { names_leaving, release_after, releases_of }
 import ./rules/timeline { timeline_of }
+import ./rules/tanks { Tank }
 import ./samples
 import ./wording { up_to_three }
 
@@ -45,7 +46,7 @@ pub fn change(make_change: fn(edit Lander) fails Refusal) -> ignorable Bool {
   @saved.read_again()
   var next = copy @current
   make_change(edit next) catch refusal {
-    toasts.show(explain(refusal, next), kind: :error)
+    toasts.show(explain(refusal, @current), kind: :error)
     return false
   }
 
@@ -55,6 +56,15 @@ pub fn change(make_change: fn(edit Lander) fails Refusal) -> ignorable Bool {
   }
 
   true
+}
+
+// Changes one tank as it is now, which may not be as it was drawn.
+pub fn change_tank(id: Int, make_change: fn(edit Tank)) {
+  change(lander => {
+    var tank = lander.tanks.first_where(each => each.id == id) else fail Refusal.no_such_tank
+    make_change(edit tank)
+    lander.replace_tanks([tank])
+  })
 }
 
 pub fn step_back() {
@@ -79,7 +89,9 @@ pub fn discard_unreadable() {
 fn explain(refusal: Refusal, lander: Lander) -> Text {
   match refusal {
     :no_such_phase => "That phase has been renamed or removed."
+    :no_such_tank => "That tank has been renamed or removed."
     :phase_has_releases(phase_id) => explain_releases(lander, phase_id)
+    :tank_has_left(_, _) => "A phase with a Δv can't draw on a tank that has left."
     :too_many_parts => "A lander can have up to {most_parts.with_commas()} parts."
     :too_many_phases => "A mission can have up to {most_phases} phases."
     :allowances_out_of_order => "A less mature part has to get a larger allowance."

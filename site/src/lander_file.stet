@@ -1,8 +1,8 @@
 // A lander as the file that Save a copy writes, and back.
 import json { Json }
-import ./rules/capacity { Limits }
 import ./rules/growth { Maturity }
 import ./rules/lander { Lander }
+import ./rules/lander_v1 { LimitsV1 }
 import ./rules/parts { Quantity, Subsystem }
 import ./rules/rocket { DeltaV, Isp, Reserve }
 import ./rules/units { Mass, Name, Percent }
@@ -11,8 +11,19 @@ pub fn write(lander: Lander) -> Text { json.pretty(json.encode(lander)) }
 
 pub fn read(text: Str) -> Lander {
   // This comes first, or a default could put the allowances out of order and hide what's missing.
-  _ = json.decode_strict<FullLander>(text)
+  if is_older(text) {
+    _ = json.decode_strict<FullLanderV1>(text)
+  } else {
+    _ = json.decode_strict<FullLander>(text)
+  }
+
   json.decode_strict<Lander>(text)
+}
+
+// Either field marks a file as newer, so one that has lost its tanks isn't given a main tank.
+fn is_older(text: Str) -> Bool {
+  file = json.parse(text)
+  file.root().get("stet_version") is none and file.root().get("tanks") is none
 }
 
 // A copy never opens as a different lander. That it does open is left to the tests.
@@ -25,21 +36,17 @@ pub proof fn a_copy_is_exact(lander: Lander) {
 // What a file has to give. These are a lander's own fields without their defaults, which are for a
 // new row or lander, and mustn't stand in for a figure that a file has lost.
 data FullLander is Json {
+  stet_version: Int,
   name: Name,
   terms: FullTerms,
   parts: List<FullPart>,
   phases: List<FullPhase>,
+  tanks: List<FullTank>,
   payload_leaves_after: Int?,
   next_id: Size,
 }
 
-data FullTerms {
-  limits: Limits,
-  payload: Mass,
-  residual: Mass,
-  reserve: Reserve,
-  allowances: FullAllowances,
-}
+data FullTerms { launch_limit: Mass, payload: Mass, reserve: Reserve, allowances: FullAllowances }
 
 data FullAllowances {
   estimated: Percent,
@@ -59,4 +66,26 @@ data FullPart {
   leaves_after: Int?,
 }
 
-data FullPhase { id: Int, name: Name, delta_v: DeltaV, isp: Isp }
+data FullPhase { id: Int, name: Name, delta_v: DeltaV, isp: Isp, tank_id: Int }
+
+data FullTank { id: Int, name: Name, size: Mass, unusable: Mass, leaves_after: Int? }
+
+// The same for a file from before there were tanks.
+data FullLanderV1 is Json {
+  name: Name,
+  terms: FullTermsV1,
+  parts: List<FullPart>,
+  phases: List<FullPhaseV1>,
+  payload_leaves_after: Int?,
+  next_id: Size,
+}
+
+data FullTermsV1 {
+  limits: LimitsV1,
+  payload: Mass,
+  residual: Mass,
+  reserve: Reserve,
+  allowances: FullAllowances,
+}
+
+data FullPhaseV1 { id: Int, name: Name, delta_v: DeltaV, isp: Isp }

@@ -1,5 +1,7 @@
+import ./older_save { older_round_trip }
 import ./rules/lander { Phase, Terms }
 import ./rules/parts { Part }
+import ./rules/tanks { Tank }
 import ./rules/units { Name }
 import ./samples
 
@@ -79,4 +81,31 @@ test "a file may leave out a release, and then just that thing stays aboard" {
   expect read(file) == expected
   expected.replace_part(Part { ..expected.parts[2], leaves_after: none })
   expect read(without_field(file, "parts[2].leaves_after")) == expected
+}
+
+test "an older copy opens with one main tank, which stays aboard and feeds every phase" {
+  lander = read(older_round_trip)
+  expect lander.tanks == [Tank { id: 0, name: "Main tank", size: 1950, unusable: 4 }]
+  expect lander.phases.map(phase => phase.tank_id) == [0, 0, 0, 0, 0]
+  expect lander.terms == Terms { launch_limit: 2750, payload: 20, reserve: 2 }
+  expect lander.parts == json.parse(older_round_trip).at("parts").decode<List<Part>>()
+}
+
+test "an older copy keeps its allowances and its payload's release, whatever its next id is" {
+  file = older_round_trip
+    .replace(`"layout":15.0`, `"layout":16.5`)
+    .replace(`"next_id":17`, `"payload_leaves_after":3,"next_id":72057594037927936`)
+  expect read(file).terms.allowances.layout == 16.5 and read(file).payload_leaves_after == some(3)
+}
+
+test "an older copy is still refused if it lacks any field but a release" {
+  for path in fields_in(json.parse(older_round_trip).root(), "") {
+    if path.ends_with("leaves_after") { continue }
+    expect problem_with(without_field(older_round_trip, path)) == some("\"{path}\": is needed")
+  }
+}
+
+test "a newer file that has lost both its version and its tanks doesn't pass for an older one" {
+  file = without_field(without_field(write(samples.cargo), "tanks"), "stet_version")
+  expect problem_with(file) is not none
 }

@@ -4,6 +4,7 @@ import json
 import test_tabs { BrowserTab, open_tab }
 import ./rules/lander { Lander, Phase, Terms }
 import ./rules/parts { Part }
+import ./rules/tanks { main_tank }
 import ./samples
 
 pub type OddLander = round_trip | grounded | shuffled
@@ -25,7 +26,8 @@ pub fn open_with(odd: OddLander) -> BrowserTab {
 
 // It has no phases.
 fn grounded() -> Lander {
-  var lander = Lander("Grounded", terms: Terms { payload: 3, residual: 0.5 })
+  var lander = Lander("Grounded", terms: Terms { payload: 3 })
+  lander.replace_tanks([main_tank(1000, unusable: 0.5)])
   lander.add_part(Part { id: 0, name: "Frame", unit_mass: 10.001 })
   lander
 }
@@ -33,11 +35,11 @@ fn grounded() -> Lander {
 // Its phases share a name and aren't in the order of their ids. The payload leaves with two parts
 // after the first burn, and nothing is left after the last. Its tank is the tighter limit.
 fn shuffled() -> Lander {
-  var lander = Lander("Shuffled", terms: Terms { payload: 33.333, residual: 1.001, reserve: 3 })
+  var lander = Lander("Shuffled", terms: Terms { payload: 33.333, reserve: 3 })
   second = lander.add_phase(Phase { id: 0, name: "Hop", delta_v: 310 })
   first = lander.add_phase(Phase { id: 0, name: "Hop", delta_v: 520 })
   last = lander.add_phase(Phase { id: 0, name: "Hop", delta_v: 170 })
-  lander.terms.limits.tank = 90
+  lander.replace_tanks([main_tank(90, unusable: 1.001)])
   lander.move_phase(first, -1)
   lander.release_payload_after(first)
   for part in [

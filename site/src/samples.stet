@@ -1,9 +1,9 @@
 // Landers to start from. Their figures are plausible, but they aren't those of any real vehicle.
-import ./rules/capacity { Limits }
 import ./rules/growth { Maturity }
 import ./rules/lander { Lander, Phase, Terms }
 import ./rules/parts { Part, Quantity, Subsystem }
 import ./rules/rocket { DeltaV, Isp }
+import ./rules/tanks { main_tank }
 import ./rules/units { Mass, Name }
 
 pub const empty: Lander = Lander("New lander")
@@ -30,9 +30,9 @@ fn part(
 }
 
 fn cargo_lander() -> Lander {
-  limits = Limits { tank: 900, launch: 1500 }
-  terms = Terms { limits, payload: 110, residual: 14, reserve: 2 }
+  terms = Terms { launch_limit: 1500, payload: 110, reserve: 2 }
   var lander = Lander("Kittiwake cargo lander", terms: terms)
+  lander.replace_tanks([main_tank(900, unusable: 14)])
   separation = lander.add_phase(phase("Separation", 0, 318))
   cruise = lander.add_phase(phase("Course trims", 60, 290))
   capture = lander.add_phase(phase("Orbit capture", 860, 318))
@@ -67,9 +67,9 @@ fn cargo_lander() -> Lander {
 
 // Most of this one stays on the Moon, and its payload goes all the way out and back.
 fn return_lander() -> Lander {
-  limits = Limits { tank: 1950, launch: 2750 }
-  terms = Terms { limits, payload: 20, residual: 4, reserve: 2 }
+  terms = Terms { launch_limit: 2750, payload: 20, reserve: 2 }
   var lander = Lander("Tern round trip", terms: terms)
+  lander.replace_tanks([main_tank(1950, unusable: 4)])
   separation = lander.add_phase(phase("Separation", 0, 320))
   lander.add_phase(phase("Orbit capture", 920, 320))
   landing = lander.add_phase(phase("Landing", 1950, 320))

@@ -19,7 +19,7 @@ pub data Capacity { payload: Size, margin: Grams, bottleneck: Bottleneck }
 pub data Budget { loaded: Loaded?, capacity: Capacity? }
 
 pub fn budget_of(route: Route, terms: Terms) -> Budget {
-  spec limit = terms.limits.launch
+  spec limit = terms.launch_limit
   spec booked = terms.payload.units
   claim every payload: Size {
     is_within(route, limit, payload) == (result.capacity is some(most) and payload <= most.payload)
@@ -61,17 +61,17 @@ fn load(route: Route, terms: Terms) -> Loaded? {
   flown = try fly(route, terms.payload.units)
   Loaded {
     tank_margins: route.tanks.map(tank => tank.size.units - flown.load(tank)),
-    launch_margin: terms.limits.launch.units - flown.launch_mass,
+    launch_margin: terms.launch_limit.units - flown.launch_mass,
     flight: flown,
   }
 }
 
 fn capacity_of(route: Route, terms: Terms) -> Capacity? {
-  payload = try largest_payload(route, terms.limits.launch)
+  payload = try largest_payload(route, terms.launch_limit)
   Capacity {
     payload,
     margin: payload - terms.payload.units,
-    bottleneck: limits_broken_by(route, terms.limits.launch, payload + 1),
+    bottleneck: limits_broken_by(route, terms.launch_limit, payload + 1),
   }
 }
 

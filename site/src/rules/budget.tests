@@ -1,4 +1,3 @@
-import ./capacity { Limits }
 import ./flight { Leg }
 import ./lander { Lander, Phase }
 import ./manifest { route_of }
@@ -14,7 +13,7 @@ const doubling = Route {
 }
 
 test "the margins are those of the booked payload" {
-  budget = budget_of(doubling, Terms { limits: Limits { tank: 130, launch: 300 }, payload: 40 })
+  budget = budget_of(doubling, Terms { launch_limit: 300, payload: 40 })
   expect budget.loaded?.tank_margins == some([-10_000])
   expect budget.loaded?.launch_margin == some(20_000)
   bottleneck = Bottleneck { tanks: [true], launch: false }
@@ -22,9 +21,9 @@ test "the margins are those of the booked payload" {
 }
 
 test "the bottleneck is the limit that one more gram would break" {
-  expect capacity_of(doubling, Terms { limits: Limits { tank: 130, launch: 250 } })?.bottleneck
+  expect capacity_of(doubling, Terms { launch_limit: 250 })?.bottleneck
     == some(Bottleneck { tanks: [false], launch: true })
-  expect capacity_of(doubling, Terms { limits: Limits { tank: 130, launch: 260 } })?.bottleneck
+  expect capacity_of(doubling, Terms { launch_limit: 260 })?.bottleneck
     == some(Bottleneck { tanks: [true], launch: true })
 }
 
@@ -57,12 +56,10 @@ data Step { speed: u8, isp: u8, dropped: u8 }
 // This flies forward, with logarithms, so it shares no arithmetic with the code.
 test "the propellant that's loaded gives each speed change" (drawn: List<Step>, payload: u8) {
   steps = drawn[..min(drawn.size, 8)]
-  var lander = Lander("Test", terms: Terms {
-    payload: units.Kg.units(Int(payload) * 1000),
-    residual: 7,
-    reserve: 2,
-  })
+  var lander =
+    Lander("Test", terms: Terms { payload: units.Kg.units(Int(payload) * 1000), reserve: 2 })
 
+  lander.replace_tanks([main_tank(1000, unusable: 7)])
   lander.add_part(Part { id: 0, name: "Core", unit_mass: 400 })
   for step in steps {
     id = lander.add_phase(Phase {

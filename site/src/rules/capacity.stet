@@ -1,13 +1,8 @@
 // Finds the largest payload that a route can carry.
-import json { Json }
 import ./flight { Route, burned_from, drawn_from, fly, needed, needed_in }
 import ./rocket
 import ./tanks { Tank }
 import ./units { Grams, Mass }
-
-// `tank` is the propellant that the tanks hold, and `launch` is the most that the launcher takes.
-pub data Limits { tank: Mass, launch: Mass }
-pub Limits is Json
 
 pub spec fn is_within(route: Route, launch_limit: Mass, payload: Size) -> Bool {
   route.dry + payload + needed(route, payload) <= launch_limit.units

@@ -2,8 +2,8 @@
 import ./budget { budget_of }
 import ./capacity { largest_payload }
 import ./flight { Route, burned_from, fly }
-import ./lander { Lander, most_parts }
-import ./manifest { hardware_aboard, is_aboard, route_of }
+import ./lander { Lander, is_aboard, most_parts }
+import ./manifest { hardware_aboard, route_of }
 import ./parts { Part }
 import ./releases { Release, release_after, releases_of }
 import ./rocket
@@ -123,7 +123,7 @@ pub fn extra_cost_comes_true(lander: Lander, part: Part, release: Release) -> Bo
   (terms, route) = (lander.terms, route_of(lander))
   extra = part.predicted(terms.allowances)
   quoted = cost_of(route, terms.payload.units, extra, release.leg_count)
-  quoted_capacity = capacity_with(route, terms.limits.launch, extra, release.leg_count)
+  quoted_capacity = capacity_with(route, terms.launch_limit, extra, release.leg_count)
 
   var heavier = copy lander
   heavier.add_part(part)
@@ -144,7 +144,7 @@ pub fn extra_cost_comes_true(lander: Lander, part: Part, release: Release) -> Bo
 
 proof fn routes_are_one_part_apart(full: Lander, bare: Lander, at: Size, release: Release) {
   require at < full.parts.size and bare.parts == full.parts.without(at)
-  require bare.phases == full.phases and bare.terms == full.terms
+  require bare.phases == full.phases and bare.tanks == full.tanks and bare.terms == full.terms
   require bare.payload_leaves_after == full.payload_leaves_after
   require releases_of(full.phases).has(release) and release.phase_id == full.parts[at].leaves_after
   require route_of(full) returns _ and route_of(bare) returns _

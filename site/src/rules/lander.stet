@@ -1,9 +1,10 @@
 // All that an engineer has typed about one lander, and the ways in which that can be changed.
 import json { Json }
-import ./capacity { Limits }
 import ./growth { Allowances, Maturity }
+import ./lander_v1 { LanderV1 }
 import ./parts { Part }
 import ./rocket { DeltaV, Isp, Reserve }
+import ./tanks { Tank, main_tank }
 import ./units { Mass, Name, Percent }
 
 // The page draws a column for each phase, and flies the mission many times over for each.
@@ -12,14 +13,15 @@ pub const most_phases = 30
 // Every edit saves the whole lander and works its budget out again, which has to stay quick.
 pub const most_parts = 2000
 
-// A phase is one burn, and then the release of whatever leaves after it.
-pub data Phase { key id: Int, name: Name, delta_v: DeltaV = 0, isp: Isp = 310 }
+pub const most_tanks = 8
+
+// A phase is one burn from one tank, and then the release of whatever leaves after it.
+pub data Phase { key id: Int, name: Name, delta_v: DeltaV = 0, isp: Isp = 310, tank_id: Int = 0 }
 
 // `payload` is what customers have booked, which the margins are measured with.
 pub data Terms {
-  limits: Limits = Limits { tank: 1000, launch: 1500 },
+  launch_limit: Mass = 1500,
   payload: Mass = 0,
-  residual: Mass = 0,
   reserve: Reserve = 0,
   allowances: Allowances = Allowances {},
 }
@@ -29,29 +31,70 @@ pub type Lander {
   pub terms: Terms,
   pub readonly parts: List<Part>,
   pub readonly phases: List<Phase>,
+  pub readonly tanks: List<Tank>,
   pub readonly payload_leaves_after: Int? = none,
   next_id: Size,
 }
   claim @phases.size <= most_phases and @parts.size <= most_parts
+  claim 1 <= @tanks.size <= most_tanks
   // Nothing leaves after a phase that isn't there.
-  // allow(slow-guard): The first claim limits the sizes.
+  // allow(slow-guard): The first claims limit the sizes.
   claim every part in @parts { is_known(@phases, part.leaves_after) }
   claim is_known(@phases, @payload_leaves_after)
-  // No two parts, and no two phases, have the same id.
-  // allow(slow-guard): The first claim limits the sizes.
+  // allow(slow-guard): The first claims limit the sizes.
+  claim every tank in @tanks { is_known(@phases, tank.leaves_after) }
+  // No two parts, no two phases and no two tanks have the same id.
+  // allow(slow-guard): The first claims limit the sizes.
   claim every at, part in @parts {
     part.id < @next_id and every earlier in 0..at { @parts[earlier].id != part.id }
   }
-  // allow(slow-guard): The first claim limits the sizes.
+  // allow(slow-guard): The first claims limit the sizes.
   claim every at, phase in @phases {
     phase.id < @next_id and every earlier in 0..at { @phases[earlier].id != phase.id }
   }
+  // allow(slow-guard): The first claims limit the sizes.
+  claim every at, tank in @tanks {
+    tank.id < @next_id and every earlier in 0..at { @tanks[earlier].id != tank.id }
+  }
+  // allow(slow-guard): The first claims limit the sizes.
+  claim every phase in @phases { has_tank(@tanks, phase.tank_id) }
+  claim draws_in_time(@phases, @tanks)
 
-pub Lander is Json
+pub Lander is Json {
+  is_saved = true
+  version = 2
+  fn upgrade(take old: LanderV1) -> Lander { with_main_tank(old) }
+}
+
+fn with_main_tank(older: LanderV1) -> Lander {
+  tank = main_tank(older.terms.limits.tank, unusable: older.terms.residual)
+  Lander {
+    name: older.name,
+    terms: Terms {
+      launch_limit: older.terms.limits.launch,
+      payload: older.terms.payload,
+      reserve: older.terms.reserve,
+      allowances: older.terms.allowances,
+    },
+    parts: older.parts,
+    phases: older.phases.map(phase => Phase {
+      id: phase.id,
+      name: phase.name,
+      delta_v: phase.delta_v,
+      isp: phase.isp,
+      tank_id: tank.id,
+    }),
+    tanks: [tank],
+    payload_leaves_after: older.payload_leaves_after,
+    next_id: max(older.next_id, tank.id + 1),
+  }
+}
 
 pub type Refusal =
   | no_such_phase
+  | no_such_tank
   | phase_has_releases(phase_id: Int)
+  | tank_has_left(phase_id: Int, tank_id: Int)
   | too_many_parts
   | too_many_phases
   | allowances_out_of_order
@@ -63,8 +106,61 @@ fn is_known(phases: [Phase], leaves_after: Int?) -> Bool {
   phases.any(phase => phase.id == id)
 }
 
+fn has_tank(tanks: [Tank], id: Int) -> Bool {
+  claim result == any tank in tanks { tank.id == id }
+
+  tanks.any(tank => tank.id == id)
+}
+
+// A thing is aboard for the burn of the phase that it leaves after, and for none that's later.
+pub fn is_aboard(phases: [Phase], leaves_after: Int?, at: Size) -> Bool {
+  require at <= phases.size
+
+  claim result == every earlier in 0..at { leaves_after != some(phases[earlier].id) }
+
+  not phases[..at].any(phase => leaves_after == some(phase.id))
+}
+
+// Whether the phase at this place has a Δv, and draws on a tank that has left by then.
+fn is_stranded(phases: [Phase], tanks: [Tank], at: Size) -> Bool {
+  require at < phases.size
+
+  phases[at].delta_v > 0
+    and tanks.any(
+      tank => tank.id == phases[at].tank_id and not is_aboard(phases, tank.leaves_after, at)
+    )
+}
+
+fn first_stranded(phases: [Phase], tanks: [Tank]) -> Size? {
+  claim every at in 0..(result else phases.size) { not is_stranded(phases, tanks, at) }
+  claim if result is some(at) { at < phases.size and is_stranded(phases, tanks, at) }
+
+  for at in 0..phases.size {
+    if is_stranded(phases, tanks, at) { return at }
+  }
+
+  none
+}
+
+fn draws_in_time(phases: [Phase], tanks: [Tank]) -> Bool {
+  claim result == every at, phase in phases {
+    every tank in tanks {
+      if phase.delta_v > 0 and phase.tank_id == tank.id { is_aboard(phases, tank.leaves_after, at) }
+    }
+  }
+
+  first_stranded(phases, tanks) is none
+}
+
+fn check_draws(phases: [Phase], tanks: [Tank]) {
+  claim succeeds == draws_in_time(phases, tanks)
+
+  at = first_stranded(phases, tanks) else return
+  fail Refusal.tank_has_left(phases[at].id, phases[at].tank_id)
+}
+
 pub fn Lander.new(take name: Name, terms: Terms = Terms {}) -> Lander {
-  Lander { name, terms, parts: [], phases: [], next_id: 1 }
+  Lander { name, terms, parts: [], phases: [], tanks: [main_tank(1000)], next_id: 1 }
 }
 
 pub fn Lander.replace_with(edit self, other: Lander) {
@@ -77,17 +173,31 @@ pub fn Lander.replace_with(edit self, other: Lander) {
     every former in old @phases { phase.id != former.id }
   }
 
+  claim every tank in @tanks {
+    every former in old @tanks { tank.id != former.id }
+  }
+
   claim is_alike(self, other)
 
   self = other.numbered_from(@next_id)
 }
 
-// The same lander with new ids, which run through the phases and then the parts.
+// The same lander with new ids, which run through the phases, the tanks and then the parts.
 fn Lander.numbered_from(self, first_id: Size) -> Lander {
-  first_part_id = first_id + @phases.size
+  first_tank_id = first_id + @phases.size
+  first_part_id = first_tank_id + @tanks.size
   Lander {
     ..self,
-    phases: List.filled_by(@phases.size, at => Phase { ..@phases[at], id: first_id + at }),
+    phases: List.filled_by(@phases.size, at => Phase {
+      ..@phases[at],
+      id: first_id + at,
+      tank_id: first_tank_id + @tank_place(@phases[at].tank_id),
+    }),
+    tanks: List.filled_by(@tanks.size, at => Tank {
+      ..@tanks[at],
+      id: first_tank_id + at,
+      leaves_after: @new_phase_id(@tanks[at].leaves_after, first_id),
+    }),
     parts: List.filled_by(@parts.size, at => Part {
       ..@parts[at],
       id: first_part_id + at,
@@ -107,19 +217,28 @@ pub fn Lander.equals_but_for_ids(self, other: Lander) -> Bool {
   @numbered_from(1) == other.numbered_from(1)
 }
 
-// They differ at most in their ids, and each thing leaves at the same place in the mission.
+// They differ at most in their ids. Each thing leaves at the same place in the mission, and each
+// phase draws on the same one of the tanks.
 spec fn is_alike(a: Lander, b: Lander) -> Bool {
   a.name == b.name
     and a.terms == b.terms
     and a.parts.size == b.parts.size
     and a.phases.size == b.phases.size
+    and a.tanks.size == b.tanks.size
+    and (every at, tank in a.tanks {
+      tank == Tank { ..b.tanks[at], id: tank.id, leaves_after: tank.leaves_after }
+    })
     and (every at, part in a.parts {
       part == Part { ..b.parts[at], id: part.id, leaves_after: part.leaves_after }
     })
     and every place, phase in a.phases {
       (in_a, in_b) = (some(phase.id), some(b.phases[place].id))
-      phase == Phase { ..b.phases[place], id: phase.id }
+      phase == Phase { ..b.phases[place], id: phase.id, tank_id: phase.tank_id }
         and (a.payload_leaves_after == in_a) == (b.payload_leaves_after == in_b)
+        and (every at, tank in a.tanks {
+          (tank.leaves_after == in_a) == (b.tanks[at].leaves_after == in_b)
+            and (phase.tank_id == tank.id) == (b.phases[place].tank_id == b.tanks[at].id)
+        })
         and every at, part in a.parts {
           (part.leaves_after == in_a) == (b.parts[at].leaves_after == in_b)
         }
@@ -184,26 +303,39 @@ pub fn Lander.remove_part(edit self, id: Int) {
   _ = @parts.remove(at)
 }
 
-// Puts the phase last and gives it a new id, which it returns.
+// Puts the phase last, and gives it the tank of the one before it and a new id, which it returns.
 pub fn Lander.add_phase(edit self, take phase: Phase) -> ignorable Int {
-  claim succeeds == (old @phases.size < most_phases)
+  spec before = old @phases
+  spec tank_id = if before.size == 0 { (old @tanks)[0].id } else { before[before.size - 1].tank_id }
+  spec has_left = any tank in old @tanks { tank.id == tank_id and tank.leaves_after is not none }
+  claim succeeds == (before.size < most_phases and not (old phase.delta_v > 0 and has_left))
   claim if fails { identical(self, old self) }
-  claim if succeeds { @phases == old @phases + [Phase { ..old phase, id: result }] }
+  claim if succeeds {
+    @phases == before + [Phase { ..old phase, id: result, tank_id }]
+  }
+
   claim identical(self, Lander { ..old self, phases: @phases, next_id: @next_id })
 
   if @phases.size >= most_phases { fail Refusal.too_many_phases }
-  @phases.push(Phase { ..phase, id: @next_id })
+  var longer = copy @phases
+  longer.push(Phase { ..phase, id: @next_id, tank_id: @phases.last()?.tank_id else @tanks[0].id })
+  check_draws(longer, @tanks)
+  @phases = longer
   @next_id += 1
   @next_id - 1
 }
 
 // Replaces the phase that has the same id, if it's still there.
 pub fn Lander.replace_phase(edit self, take phase: Phase) {
-  claim @phases == (old @phases).map(each => if each.id == old phase.id { old phase } else { each })
+  spec wanted = (old @phases).map(each => if each.id == old phase.id { old phase } else { each })
+  claim succeeds == (has_tank(old @tanks, old phase.tank_id) and draws_in_time(wanted, old @tanks))
+  claim if fails { identical(self, old self) } else { @phases == wanted }
   claim identical(self, Lander { ..old self, phases: @phases })
 
-  at = @place_of(phase.id) else return
-  @phases[at] = phase
+  if not has_tank(@tanks, phase.tank_id) { fail Refusal.no_such_tank }
+  changed = @phases.map(each => if each.id == phase.id { phase } else { each })
+  check_draws(changed, @tanks)
+  @phases = changed
 }
 
 // Swaps a phase with the one that's `step` places on. What leaves after it goes with it.
@@ -212,20 +344,25 @@ pub fn Lander.move_phase(edit self, id: Int, step: Int) {
   claim every from, phase in order {
     if phase.id == id {
       to = from + step
-      @phases
-        == if 0 <= to < order.size {
-          order.with_item_at(from, order[to]).with_item_at(to, phase)
-        } else {
-          order
-        }
+      if 0 <= to < order.size {
+        wanted = order.with_item_at(from, order[to]).with_item_at(to, phase)
+        succeeds == draws_in_time(wanted, old @tanks) and if succeeds { @phases == wanted }
+      } else {
+        succeeds and @phases == order
+      }
     }
   }
 
-  claim if not is_known(order, id) { @phases == order }
+  claim if not is_known(order, id) { succeeds and @phases == order }
+  claim if fails { identical(self, old self) }
   claim identical(self, Lander { ..old self, phases: @phases })
 
   at = @place_of(id) else return
-  if 0 <= at + step < @phases.size { @phases.swap(at, at + step) }
+  if not (0 <= at + step < @phases.size) { return }
+  var moved = copy @phases
+  moved.swap(at, at + step)
+  check_draws(moved, @tanks)
+  @phases = moved
 }
 
 // It's refused while anything leaves after the phase, even a thing that weighs nothing.
@@ -235,16 +372,42 @@ pub fn Lander.remove_phase(edit self, id: Int) {
 
   claim fails
     == (old @payload_leaves_after == some(id)
+      or (any tank in old @tanks { tank.leaves_after == some(id) })
       or any part in old @parts { part.leaves_after == some(id) })
   claim if fails { identical(self, old self) }
   claim if succeeds { @phases == (old @phases).filter(phase => phase.id != id) }
 
-  if @payload_leaves_after == some(id) or @parts.any(part => part.leaves_after == some(id)) {
+  if @payload_leaves_after == some(id)
+      or @tanks.any(tank => tank.leaves_after == some(id))
+      or @parts.any(part => part.leaves_after == some(id)) {
     fail Refusal.phase_has_releases(id)
   }
 
   at = @place_of(id) else return
   _ = @phases.remove(at)
+}
+
+// Replaces the tanks that have the same ids, if they're still there. They change together, so that
+// a refusal names the first phase that any of them would leave without its tank.
+pub fn Lander.replace_tanks(edit self, edited: [Tank]) {
+  spec wanted = (old @tanks).map(each => edited.first_where(tank => tank.id == each.id) else each)
+  claim succeeds
+    == ((every tank in wanted { is_known(old @phases, tank.leaves_after) })
+      and draws_in_time(old @phases, wanted))
+  claim if fails { identical(self, old self) } else { @tanks == wanted }
+  claim identical(self, Lander { ..old self, tanks: @tanks })
+
+  changed = @tanks.map(each => edited.first_where(tank => tank.id == each.id) else each)
+  if not changed.all(tank => is_known(@phases, tank.leaves_after)) { fail Refusal.no_such_phase }
+  check_draws(@phases, changed)
+  @tanks = changed
+}
+
+pub fn Lander.tank_place(self, tank_id: Int) -> Size {
+  claim result < @tanks.size and @tanks[result].id == tank_id
+
+  @tanks.find_where(tank => tank.id == tank_id)
+    else panic("a lander only refers to tanks that it has")
 }
 
 fn Lander.place_of(self, phase_id: Int) -> Size? {

@@ -1,4 +1,4 @@
-// The phases have the ids 1 to 3, and the tank has 4.
+// The phases have the ids 1 to 3, the part has 4, and the main tank has 0.
 fn three_phases() -> Lander {
   var lander = Lander("Test")
   for name in ["Cruise", "Capture", "Descent"] { lander.add_phase(Phase { id: 0, name }) }
@@ -34,6 +34,9 @@ test "nothing can leave after a phase that isn't there" {
   expect lander.add_part(stray) fails Refusal.no_such_phase
   expect lander.replace_part(stray) fails Refusal.no_such_phase
   expect lander.release_payload_after(9) fails Refusal.no_such_phase
+  expect lander.replace_tanks([
+    Tank { ..lander.tanks[0], leaves_after: 9 },
+  ]) fails Refusal.no_such_phase
 }
 
 test "a part that has gone isn't brought back by a late edit" {
@@ -41,6 +44,33 @@ test "a part that has gone isn't brought back by a late edit" {
   lander.remove_part(4)
   lander.replace_part(Part { id: 4, name: "Tank" })
   expect lander.parts.is_empty()
+}
+
+test "no edit has a phase with a Δv draw on a tank that has left" {
+  var lander = three_phases()
+  lander.replace_phase(Phase { ..lander.phases[1], delta_v: 0.1 })
+  expect lander.replace_tanks([
+    Tank { ..lander.tanks[0], leaves_after: 1 },
+  ]) fails Refusal.tank_has_left(2, 0)
+
+  // A tank is there for the burn that it leaves after, and a coast may name it later.
+  lander.replace_tanks([Tank { ..lander.tanks[0], leaves_after: 3 }])
+  lander.replace_phase(Phase { ..lander.phases[2], delta_v: 5 })
+  coast = lander.add_phase(Phase { id: 0, name: "Coast" })
+  before = copy lander
+  expect lander.replace_phase(Phase {
+    ..lander.phases[3],
+    delta_v: 0.1,
+  }) fails Refusal.tank_has_left(coast, 0)
+
+  expect lander.add_phase(Phase { id: 0, name: "Hop", delta_v: 1 }) fails Refusal.tank_has_left(
+    _,
+    0,
+  )
+  expect lander.move_phase(3, -1) fails Refusal.tank_has_left(2, 0)
+  expect lander.move_phase(2, 1) fails Refusal.tank_has_left(2, 0)
+  expect lander.remove_phase(3) fails Refusal.phase_has_releases(3)
+  expect lander == before
 }
 
 test "there are at most thirty phases" {
@@ -55,6 +85,7 @@ test "a saved lander reads back, unless it breaks a rule" {
   for (sound, broken) in [
     (`"leaves_after":2`, `"leaves_after":9`),
     (`"id":3`, `"id":1`),
+    (`"tank_id":0`, `"tank_id":9`),
     (`"layout":15`, `"layout":30`),
     (`"quantity":1`, `"quantity":-1`),
   ] {
@@ -66,7 +97,7 @@ test "a lander whose file has used up its ids can still be added to" {
   saved = json.encode(three_phases()).replace(`"next_id":5`, `"next_id":72057594037927936`)
   var lander = Lander("Before")
   lander.replace_with(json.decode<Lander>(saved))
-  expect lander.add_part(Part { id: 0, name: "Bolt" }) == 5
+  expect lander.add_part(Part { id: 0, name: "Bolt" }) == 6
 }
 
 const number_bytes = ascii_set("0123456789.")

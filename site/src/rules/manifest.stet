@@ -1,19 +1,9 @@
 // Works out what's aboard for each of a lander's burns.
 import ./flight { Leg, Route, burned_from }
-import ./lander { Lander, Phase }
+import ./lander { Lander, Phase, is_aboard }
 import ./parts { Part, totals }
 import ./rocket
-import ./tanks { main_tank }
 import ./units { Grams }
-
-// A thing is aboard for the burn of the phase that it leaves after, and for none that's later.
-pub fn is_aboard(phases: [Phase], leaves_after: Int?, at: Size) -> Bool {
-  require at <= phases.size
-
-  claim result == every earlier in 0..at { leaves_after != some(phases[earlier].id) }
-
-  not phases[..at].any(phase => leaves_after == some(phase.id))
-}
 
 // The parts that are aboard for the phase at this place. One past the last is the mission's end.
 pub fn parts_aboard(lander: Lander, at: Size) -> List<Part> {
@@ -26,11 +16,24 @@ pub spec fn hardware_aboard(lander: Lander, at: Size) -> Grams {
   aboard.sum(part => part.predicted(lander.terms.allowances))
 }
 
+// The unusable propellant in the tanks that are aboard for the phase at this place.
+pub fn unusable_aboard(lander: Lander, at: Size) -> Grams {
+  require at <= lander.phases.size
+
+  lander.tanks.sum(tank => if is_aboard(lander.phases, tank.leaves_after, at) {
+    tank.unusable.units
+  } else {
+    0
+  })
+}
+
 spec fn is_leg_at(leg: Leg, lander: Lander, at: Size) -> Bool {
   if at >= lander.phases.size { return false }
   phase = lander.phases[at]
   leg.hardware == hardware_aboard(lander, at)
     and leg.has_payload == is_aboard(lander.phases, lander.payload_leaves_after, at)
+    and leg.tank_id == phase.tank_id
+    and leg.unusable == unusable_aboard(lander, at)
     and leg.ratio == rocket.mass_ratio(phase.delta_v, phase.isp, lander.terms.reserve)
 }
 
@@ -42,20 +45,22 @@ fn leg_at(lander: Lander, at: Size) -> Leg {
     ratio: rocket.mass_ratio(phase.delta_v, phase.isp, lander.terms.reserve),
     hardware: totals(parts_aboard(lander, at), lander.terms.allowances).predicted,
     has_payload: is_aboard(lander.phases, lander.payload_leaves_after, at),
-    unusable: lander.terms.residual.units,
+    tank_id: phase.tank_id,
+    unusable: unusable_aboard(lander, at),
   }
 }
 
 pub fn route_of(lander: Lander) -> Route {
   claim result.dry == lander.parts.sum(part => part.predicted(lander.terms.allowances))
-  claim result.unusable == lander.terms.residual.units
+  claim result.unusable == lander.tanks.sum(tank => tank.unusable.units)
+  claim result.tanks == lander.tanks
   claim result.legs.size == lander.phases.size
   claim every at, leg in result.legs { is_leg_at(leg, lander, at) }
 
   Route {
     dry: totals(lander.parts, lander.terms.allowances).predicted,
-    unusable: lander.terms.residual.units,
-    tanks: [main_tank(lander.terms.limits.tank, unusable: lander.terms.residual)],
+    unusable: unusable_aboard(lander, 0),
+    tanks: lander.tanks,
     legs: List.filled_by(lander.phases.size, at => leg_at(lander, at)),
   }
 }
@@ -73,7 +78,7 @@ pub proof fn released_parts_weigh_nothing(
   require part < full.parts.size and release < later <= full.phases.size
   require full.parts[part].leaves_after == some(full.phases[release].id)
   require bare.parts == full.parts.without(part)
-  require bare.phases == full.phases and bare.terms == full.terms
+  require bare.phases == full.phases and bare.tanks == full.tanks and bare.terms == full.terms
   require bare.payload_leaves_after == full.payload_leaves_after
   require route_of(full) returns _ and route_of(bare) returns _
 
@@ -97,6 +102,7 @@ pub fn removal_keeps_the_loads(lander: Lander, gone: Size, kept: Size) -> ProofO
   proof_only(
     is_aboard(shorter.phases, shorter.payload_leaves_after, place)
         == is_aboard(lander.phases, lander.payload_leaves_after, kept)
+      and unusable_aboard(shorter, place) == unusable_aboard(lander, kept)
       and every at,
     part in lander.parts {
       is_aboard(shorter.phases, shorter.parts[at].leaves_after, place)

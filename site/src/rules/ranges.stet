@@ -42,5 +42,5 @@ pub fn extra_cost_has_an_answer(lander: Lander, extra: Mass, leg_count: Size) {
 
   (terms, route) = (lander.terms, route_of(lander))
   _ = cost_of(route, terms.payload.units, extra.units, leg_count)
-  _ = capacity_with(route, terms.limits.launch, extra.units, leg_count)
+  _ = capacity_with(route, terms.launch_limit, extra.units, leg_count)
 }

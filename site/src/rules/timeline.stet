@@ -1,8 +1,8 @@
 // Follows the lander's mass from launch to the end of the mission.
 import ./budget { Loaded, budget_of }
 import ./flight { Flight }
-import ./lander { Lander }
-import ./manifest { hardware_aboard, is_aboard, parts_aboard, route_of }
+import ./lander { Lander, is_aboard }
+import ./manifest { hardware_aboard, parts_aboard, route_of, unusable_aboard }
 import ./parts { Group, Subsystem, subtotals, totals }
 import ./releases { mass_released }
 import ./units { Grams }
@@ -32,7 +32,7 @@ pub inline fn timeline_of(lander: Lander, flown: Flight) -> List<Aboard> {
   timeline.push(Aboard {
     hardware: totals(parts_aboard(lander, lander.phases.size), lander.terms.allowances).predicted,
     payload: if lander.payload_leaves_after is none { lander.terms.payload.units } else { 0 },
-    propellant: lander.terms.residual.units,
+    propellant: unusable_aboard(lander, lander.phases.size),
   })
 
   timeline
@@ -109,7 +109,8 @@ pub proof fn every_gram_is_followed(lander: Lander, loaded: Loaded) {
   claim end.hardware == kept.sum(part => part.predicted(lander.terms.allowances))
   claim end.payload
     == if lander.payload_leaves_after is none { lander.terms.payload.units } else { 0 }
-  claim end.propellant == lander.terms.residual.units
+  claim end.propellant
+    == lander.tanks.filter(tank => tank.leaves_after is none).sum(tank => tank.unusable.units)
 }
 
 // From one burn to the next, the lander loses what leaves after that phase, and nothing else.

@@ -152,6 +152,7 @@ view MassCell(mass: Kg?) {
 
 view Reserves() {
   reserve: Tenths = design.current.terms.reserve
+  tank = design.current.tanks[0]
 
   <div class="reserves">
     <Field label="Δv reserve" unit="%">
@@ -164,8 +165,8 @@ view Reserves() {
     </Field>
     <MassField
       label="Unusable propellant"
-      mass={design.current.terms.residual}
-      on.change={design.change(lander => lander.terms.residual = value)}
+      mass={tank.unusable}
+      on.change={design.change_tank(tank.id, it => it.unusable = value)}
     />
   </div>
   <p class="note">

@@ -60,7 +60,7 @@ data CostRow is fields.Fields {
 fn row_of(release: Release, extra: Size) -> CostRow? {
   terms = design.current.terms
   found = try cost_for(extra, release.leg_count)
-  after = capacity_with(design.route, terms.limits.launch, extra, release.leg_count)
+  after = capacity_with(design.route, terms.launch_limit, extra, release.leg_count)
   CostRow {
     label: release.label,
     burned: found.burned,

@@ -1,5 +1,6 @@
 import json
 import test_tabs { BrowserTab, css, open_tab }
+import ../older_save { older_round_trip }
 import ../reading { cell, enter, example_headlines, headlines }
 import ../rules/lander { Phase }
 import ../rules/parts { Part }
@@ -33,6 +34,28 @@ test "a copy of the round trip, where some things have no release, opens in anot
   other.add_file(saved.name, "application/json", saved.body)
   other.type(css("input[type=file]"), saved.name)
   expect headlines(other) == ["43.831 kg", "129.594 kg", "167.654 kg"]
+}
+
+test "a copy or a save from before there were tanks gives the figures that it did" {
+  tab = open_tab("/")
+  if each(true, false) {
+    tab.add_file("tern.json", "application/json", json.pretty(older_round_trip).bytes)
+    tab.type(css("input[type=file]"), "tern.json")
+  } else {
+    tab.store(:unsent, "lander", older_round_trip)
+    tab.reload()
+  }
+
+  expect headlines(tab) == ["43.831 kg", "129.594 kg", "167.654 kg"]
+  expect tab.value("Tank size") == "1950.000" and tab.is_visible("1,820.406 kg of propellant")
+  tab.click("Burns")
+  expect tab.value("Unusable propellant") == "4.000"
+
+  // It's saved in the new form at the next change.
+  enter(tab, "Lander name", "Tern II")
+  tab.reload()
+  expect headlines(tab) == ["43.831 kg", "129.594 kg", "167.654 kg"]
+  expect tab.value("Lander name") == "Tern II" and tab.count(css(".alert")) == 0
 }
 
 test "the largest lander, with awkward names, is saved and opened again" {
@@ -72,7 +95,7 @@ test "a file with a misspelled field is refused, and doesn't get a default in it
 }
 
 test "a saved copy that has lost a field is refused, and the message says which" {
-  place = each("parts[0].unit_mass", "phases[4].delta_v", "terms.reserve", "terms.limits")
+  place = each("parts[0].unit_mass", "phases[4].delta_v", "terms.reserve", "terms.launch_limit")
   tab = open_tab("/")
   tab.click("Save a copy")
   cut = lander_file.without_field(tab.downloads()[0].text(), place)

@@ -7,7 +7,7 @@ import ../wording { rounded, share }
 
 pub view FlightChart(states: [Aboard], chosen: Size, on.choose: Int) {
   phases = design.current.phases
-  limit = design.current.terms.limits.launch.units
+  limit = design.current.terms.launch_limit.units
   full_scale = max(limit, states[0].total())
 
   <div class="scroller">

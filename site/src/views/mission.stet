@@ -40,7 +40,7 @@ fn largest(burns: [Burn]) -> Size {
 }
 
 view CloseUp(phase: Phase, burn: Burn) {
-  tank = design.current.terms.limits.tank.units
+  tank = design.current.tanks[0].size.units
   leaving = departures(design.current, phase.id).map(departure => departure.name)
 
   <div class="close-up">

@@ -10,6 +10,7 @@ import ./numbers { Kilograms, MassField }
 
 pub view Summary() {
   terms = design.current.terms
+  tank = design.current.tanks[0]
   loaded = design.figures.loaded
 
   <aside class="summary" aria-label="Margins">
@@ -26,27 +27,27 @@ pub view Summary() {
     <section id="tank">
       <Margin
         title="Tank margin"
-        limit={terms.limits.tank.units}
+        limit={tank.size.units}
         spare={loaded.map(it => it.tank_margins[0])}
         what="of propellant"
       />
       <MassField
         label="Tank size"
-        mass={terms.limits.tank}
-        on.change={design.change(it => it.terms.limits.tank = value)}
+        mass={tank.size}
+        on.change={design.change_tank(tank.id, it => it.size = value)}
       />
     </section>
     <section id="launch">
       <Margin
         title="Launch margin"
-        limit={terms.limits.launch.units}
+        limit={terms.launch_limit.units}
         spare={loaded?.launch_margin}
         what="at launch"
       />
       <MassField
         label="Launch limit"
-        mass={terms.limits.launch}
-        on.change={design.change(it => it.terms.limits.launch = value)}
+        mass={terms.launch_limit}
+        on.change={design.change(it => it.terms.launch_limit = value)}
       />
     </section>
     <section id="kilogram"><OneMoreKilogram/></section>
