@@ -3,12 +3,12 @@ import storage
 import extra/undo
 import widgets/toasts
 import ./rules/budget { budget_of }
-import ./rules/lander { Lander, Refusal, most_parts, most_phases }
+import ./rules/lander { Lander, Refusal, most_parts, most_phases, most_tanks }
 import ./rules/manifest { route_of }
 import ./rules/parts { totals }
 import ./rules/releases { names_leaving, release_after, releases_of }
 import ./rules/timeline { timeline_of }
-import ./rules/tanks { Tank }
+import ./rules/tanks { Tank, tank_labels }
 import ./samples
 import ./wording { up_to_three }
 
@@ -33,6 +33,7 @@ pub live current: Lander = @saved.value
 pub live has_unreadable = @saved.is_unreadable or not @set_aside.value.is_empty()
 pub live dry = totals(@current.parts, @current.terms.allowances)
 pub live choices = releases_of(@current.phases)
+pub live tank_choices = tank_labels(@current.tanks)
 pub live route = route_of(@current)
 pub live figures = budget_of(@route, @current.terms)
 pub live states = @figures.loaded.map(loaded => timeline_of(@current, loaded.flight))
@@ -91,15 +92,36 @@ fn explain(refusal: Refusal, lander: Lander) -> Text {
     :no_such_phase => "That phase has been renamed or removed."
     :no_such_tank => "That tank has been renamed or removed."
     :phase_has_releases(phase_id) => explain_releases(lander, phase_id)
-    :tank_has_left(_, _) => "A phase with a Δv can't draw on a tank that has left."
+    :tank_has_left(phase_id, tank_id) =>
+      "{phase_label(lander, phase_id)} would draw on {tank_label(lander, tank_id)} after that tank "
+        + "has left. Only a phase with no Δv may do that."
+    :tank_is_in_use(tank_id) => explain_draws(lander, tank_id)
+    :only_tank => "{tank_label(lander, lander.tanks[0].id)} can't be removed, since it's the only tank."
     :too_many_parts => "A lander can have up to {most_parts.with_commas()} parts."
     :too_many_phases => "A mission can have up to {most_phases} phases."
+    :too_many_tanks => "A lander can have up to {most_tanks} tanks."
     :allowances_out_of_order => "A less mature part has to get a larger allowance."
   }
 }
 
+fn phase_label(lander: Lander, phase_id: Int) -> Text {
+  release_after(releases_of(lander.phases), phase_id).label
+}
+
+fn tank_label(lander: Lander, tank_id: Int) -> Text {
+  tank_labels(lander.tanks)[lander.tank_place(tank_id)]
+}
+
+fn explain_draws(lander: Lander, tank_id: Int) -> Text {
+  drawing = lander.phases.filter(phase => phase.tank_id == tank_id)
+  names = drawing.map(phase => phase_label(lander, phase.id))
+  (draw, them) = if names.size == 1 { ("draws", "that phase") } else { ("draw", "them") }
+  "{tank_label(lander, tank_id)} can't be removed while {up_to_three(names)} {draw} on it. "
+    + "Give {them} another tank first."
+}
+
 fn explain_releases(lander: Lander, phase_id: Int) -> Text {
-  phase = release_after(releases_of(lander.phases), phase_id).label
+  phase = phase_label(lander, phase_id)
   names = names_leaving(lander, phase_id)
   (leave, them) = if names.size == 1 { ("leaves", "it") } else { ("leave", "them") }
   "{phase} can't be removed while {up_to_three(names)} {leave} after it. "

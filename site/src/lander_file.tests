@@ -8,13 +8,34 @@ import ./samples
 // A few rows are enough, since each field of each one is tried.
 type Phases = List<Phase> where it.size <= 3
 type Parts = List<Part> where it.size <= 3
+type Tanks = List<Tank> where 1 <= it.size <= 3
 
-// What a lander is made from. A release is taken as a count through the choices.
-data Plan { name: Name, terms: Terms, phases: Phases, parts: Parts, payload_leaves_after: Int? }
+// What a lander is made from. A release or a tank is taken as a count through the choices.
+data Plan {
+  name: Name,
+  terms: Terms,
+  phases: Phases,
+  parts: Parts,
+  tanks: Tanks,
+  payload_leaves_after: Int?,
+}
 
 fn lander_of(plan: Plan) -> Lander {
   var lander = Lander(plan.name, terms: plan.terms)
+  tank_ids = plan.tanks.map(tank => lander.add_tank(Tank { ..tank, leaves_after: none }))
+  lander.remove_tank(0)
   ids = plan.phases.map(phase => lander.add_phase(phase))
+  for at, phase in plan.phases {
+    tank_id = tank_ids[phase.tank_id.floor_mod(tank_ids.size)]
+    lander.replace_phase(Phase { ..phase, id: ids[at], tank_id })
+  }
+
+  // A tank that a later burn needs stays aboard.
+  for at, tank in plan.tanks {
+    leaving = Tank { ..tank, id: tank_ids[at], leaves_after: pick(ids, tank.leaves_after) }
+    lander.replace_tanks([leaving]) catch :tank_has_left(_, _) { continue }
+  }
+
   for part in plan.parts {
     lander.add_part(Part { ..part, leaves_after: pick(ids, part.leaves_after) })
   }
@@ -81,6 +102,16 @@ test "a file may leave out a release, and then just that thing stays aboard" {
   expect read(file) == expected
   expected.replace_part(Part { ..expected.parts[2], leaves_after: none })
   expect read(without_field(file, "parts[2].leaves_after")) == expected
+}
+
+test "a lander that's opened keeps each tank's phases and release, under new ids" (plan: Plan) {
+  saved = lander_of(plan)
+  var lander = copy samples.cargo
+  lander.replace_with(saved)
+  expect lander.equals_but_for_ids(saved)
+  expect lander.phases.map(phase => lander.tank_place(phase.tank_id))
+    == saved.phases.map(phase => saved.tank_place(phase.tank_id))
+  expect lander.tanks.all(tank => tank.id != samples.cargo.tanks[0].id)
 }
 
 test "an older copy opens with one main tank, which stays aboard and feeds every phase" {

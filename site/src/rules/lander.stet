@@ -95,8 +95,11 @@ pub type Refusal =
   | no_such_tank
   | phase_has_releases(phase_id: Int)
   | tank_has_left(phase_id: Int, tank_id: Int)
+  | tank_is_in_use(tank_id: Int)
+  | only_tank
   | too_many_parts
   | too_many_phases
+  | too_many_tanks
   | allowances_out_of_order
 
 fn is_known(phases: [Phase], leaves_after: Int?) -> Bool {
@@ -387,6 +390,20 @@ pub fn Lander.remove_phase(edit self, id: Int) {
   _ = @phases.remove(at)
 }
 
+// Puts the tank last and gives it a new id, which it returns.
+pub fn Lander.add_tank(edit self, take tank: Tank) -> ignorable Int {
+  claim succeeds == (is_known(old @phases, old tank.leaves_after) and old @tanks.size < most_tanks)
+  claim if fails { identical(self, old self) }
+  claim if succeeds { @tanks == old @tanks + [Tank { ..old tank, id: result }] }
+  claim identical(self, Lander { ..old self, tanks: @tanks, next_id: @next_id })
+
+  if not is_known(@phases, tank.leaves_after) { fail Refusal.no_such_phase }
+  if @tanks.size >= most_tanks { fail Refusal.too_many_tanks }
+  @tanks.push(Tank { ..tank, id: @next_id })
+  @next_id += 1
+  @next_id - 1
+}
+
 // Replaces the tanks that have the same ids, if they're still there. They change together, so that
 // a refusal names the first phase that any of them would leave without its tank.
 pub fn Lander.replace_tanks(edit self, edited: [Tank]) {
@@ -401,6 +418,21 @@ pub fn Lander.replace_tanks(edit self, edited: [Tank]) {
   if not changed.all(tank => is_known(@phases, tank.leaves_after)) { fail Refusal.no_such_phase }
   check_draws(@phases, changed)
   @tanks = changed
+}
+
+// It's refused while any phase draws on the tank, even a phase that burns nothing.
+pub fn Lander.remove_tank(edit self, id: Int) {
+  claim identical(self, Lander { ..old self, tanks: @tanks })
+  claim fails
+    == ((any phase in old @phases { phase.tank_id == id })
+      or (old @tanks.size == 1 and (old @tanks)[0].id == id))
+  claim if fails { identical(self, old self) }
+  claim if succeeds { @tanks == (old @tanks).filter(tank => tank.id != id) }
+
+  at = @tanks.find_where(tank => tank.id == id) else return
+  if @tanks.size == 1 { fail Refusal.only_tank }
+  if @phases.any(phase => phase.tank_id == id) { fail Refusal.tank_is_in_use(id) }
+  _ = @tanks.remove(at)
 }
 
 pub fn Lander.tank_place(self, tank_id: Int) -> Size {

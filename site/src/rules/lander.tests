@@ -7,6 +7,8 @@ fn three_phases() -> Lander {
   lander
 }
 
+const spare = Tank { id: 0, name: "Spare" }
+
 test "a phase is removed only once nothing leaves after it" {
   var lander = three_phases()
   lander.remove_phase(1)
@@ -71,6 +73,45 @@ test "no edit has a phase with a Δv draw on a tank that has left" {
   expect lander.move_phase(2, 1) fails Refusal.tank_has_left(2, 0)
   expect lander.remove_phase(3) fails Refusal.phase_has_releases(3)
   expect lander == before
+}
+
+test "a new phase takes the last phase's tank, or the first tank if there's no phase" {
+  var lander = Lander("Test")
+  (lower, upper) = (lander.add_tank(spare), lander.add_tank(spare))
+  lander.remove_tank(0)
+  lander.add_phase(Phase { id: 0, name: "Descent" })
+  lander.add_phase(Phase { id: 0, name: "Ascent" })
+  lander.replace_phase(Phase { ..lander.phases[1], tank_id: upper })
+  lander.add_phase(Phase { id: 0, name: "Return" })
+  expect lander.phases.map(phase => phase.tank_id) == [lower, upper, upper]
+}
+
+test "tanks that change together are refused for the first phase that any of them strands" {
+  var lander = three_phases()
+  other = lander.add_tank(spare)
+  lander.replace_phase(Phase { ..lander.phases[1], delta_v: 5, tank_id: other })
+  lander.replace_phase(Phase { ..lander.phases[2], delta_v: 5 })
+  early = lander.tanks.map(tank => Tank { ..tank, leaves_after: 1 })
+  expect lander.replace_tanks(early) fails Refusal.tank_has_left(2, other)
+}
+
+test "a tank is removed only if no phase draws on it, and it isn't the only one" {
+  var lander = three_phases()
+  other = lander.add_tank(spare)
+  expect lander.remove_tank(0) fails Refusal.tank_is_in_use(0)
+  lander.remove_tank(other)
+  lander.remove_tank(other)
+  expect lander.remove_tank(0) fails Refusal.only_tank
+  expect lander.replace_phase(Phase {
+    ..lander.phases[0],
+    tank_id: other,
+  }) fails Refusal.no_such_tank
+}
+
+test "there are at most eight tanks" {
+  var lander = Lander("Test")
+  for _ in 0..7 { lander.add_tank(spare) }
+  expect lander.add_tank(spare) fails Refusal.too_many_tanks
 }
 
 test "there are at most thirty phases" {

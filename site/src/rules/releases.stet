@@ -1,6 +1,8 @@
 // The choices for when something leaves the lander: after each phase in turn, and then never.
 import unicode
+import ./labels { can_be_told_apart, with_number }
 import ./lander { Lander, Phase }
+import ./tanks { tank_labels }
 import ./units { Grams }
 
 // `leg_count` is how many burns it's aboard for.
@@ -31,8 +33,6 @@ pub fn releases_of(phases: [Phase]) -> List<Release> {
   })
 }
 
-// A label has to tell its phase apart in a list or a pasted cell, so if any two would be alike,
-// they're all numbered.
 fn labels_of(phases: [Phase]) -> List<Text> {
   claim result.size == phases.size + 1 and result[phases.size] == stays_aboard
   claim every at, label in result {
@@ -41,32 +41,11 @@ fn labels_of(phases: [Phase]) -> List<Text> {
 
   var labels = phases.map(phase => "{unicode.trim(phase.name)}")
   labels.push(stays_aboard)
-  keys = labels.map(label => as_seen(unicode.name_key(label)))
-  if Set.of(keys).size == keys.size { return labels }
+  if can_be_told_apart(labels) { return labels }
 
   var numbered = List.filled_by(phases.size, at => with_number(at + 1, labels[at]))
   numbered.push(stays_aboard)
   numbered
-}
-
-// A browser draws a run of spaces as one, and some characters not at all.
-fn as_seen(text: Str) -> Text {
-  var visible = ""
-  for char in text.chars {
-    if not unicode.is_default_ignorable(char) { visible.push_char(char) }
-  }
-
-  unicode.words(visible).join(" ")
-}
-
-fn with_number(number: Size, name: Str) -> Text {
-  // The number can be read back, whatever the name begins with.
-  claim '0' <= result[0] <= '9'
-  claim value_of_digits(result.bytes[..result.bytes.skip(0, ascii_set("0123456789"))], 10) == number
-
-  label = "{number}. {name}"
-  proof number_reads_back_at(label, 0, number)
-  label
 }
 
 pub fn release_after(releases: [Release], phase_id: Int?) -> Release {
@@ -90,11 +69,25 @@ pub proof fn labels_read_back(phases: [Phase]) {
 
 pub data Departure { name: Text, mass: Grams }
 
+// A tank takes its unusable propellant with it. Its hardware is among the parts.
+fn tanks_leaving(lander: Lander, phase_id: Int) -> List<Departure> {
+  labels = tank_labels(lander.tanks)
+  var found = List<Departure>()
+  for at, tank in lander.tanks {
+    if tank.leaves_after == some(phase_id) {
+      found.push(Departure { name: labels[at], mass: tank.unusable.units })
+    }
+  }
+
+  found
+}
+
 // What leaves the lander after one phase's burn.
 pub fn departures(lander: Lander, phase_id: Int) -> List<Departure> {
-  var found = lander.parts
-    .filter(part => part.leaves_after == some(phase_id))
-    .map(part => Departure { name: part.name, mass: part.predicted(lander.terms.allowances) })
+  var found = tanks_leaving(lander, phase_id)
+    + lander.parts
+      .filter(part => part.leaves_after == some(phase_id))
+      .map(part => Departure { name: part.name, mass: part.predicted(lander.terms.allowances) })
   if lander.payload_leaves_after == some(phase_id) {
     found.push(Departure { name: payload_name, mass: lander.terms.payload.units })
   }
@@ -102,10 +95,10 @@ pub fn departures(lander: Lander, phase_id: Int) -> List<Departure> {
   found
 }
 
-// The names of what leaves after a phase, with the payload first.
+// The names of what leaves after a phase: the payload, then tanks, and then parts.
 pub fn names_leaving(lander: Lander, phase_id: Int) -> List<Text> {
-  var names =
-    lander.parts.filter(part => part.leaves_after == some(phase_id)).map(part => part.name)
+  var names = tanks_leaving(lander, phase_id).map(departure => departure.name)
+    + lander.parts.filter(part => part.leaves_after == some(phase_id)).map(part => part.name)
   if lander.payload_leaves_after == some(phase_id) { names.insert(0, payload_name) }
   names
 }
@@ -118,7 +111,13 @@ pub fn mass_released(lander: Lander, phase_id: Int) -> Grams {
     0
   }
 
-  claim result == leaving.sum(part => part.predicted(lander.terms.allowances)) + payload
+  spec unusable = lander.tanks.sum(tank => if tank.leaves_after == some(phase_id) {
+    tank.unusable.units
+  } else {
+    0
+  })
+
+  claim result == leaving.sum(part => part.predicted(lander.terms.allowances)) + payload + unusable
 
   found = departures(lander, phase_id)
 
