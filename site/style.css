@@ -86,6 +86,7 @@ main { display: grid; grid-template-columns: minmax(0, 1fr); gap: 1rem }
 .sheet td.derived { background-image: linear-gradient(#7c93c914 0 0) }
 .sheet .meaning, .sheet:has(.meaning) th:last-child { padding-inline-start: 2rem; color: var(--muted-foreground) }
 .sheet tr:has(.total) { --row-background: var(--muted); font-weight: 650 }
+.sheet .in-tank { padding-inline-start: 0.8rem; color: var(--muted-foreground) }
 
 /* A grid scrolls all of itself into view when it's pressed, so the second click of a double click
    would land on another row. With these margins it already fills the window, and nothing moves. */

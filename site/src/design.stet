@@ -34,6 +34,7 @@ pub live has_unreadable = @saved.is_unreadable or not @set_aside.value.is_empty(
 pub live dry = totals(@current.parts, @current.terms.allowances)
 pub live choices = releases_of(@current.phases)
 pub live tank_choices = tank_labels(@current.tanks)
+pub live has_several_tanks = @current.tanks.size > 1
 pub live route = route_of(@current)
 pub live figures = budget_of(@route, @current.terms)
 pub live states = @figures.loaded.map(loaded => timeline_of(@current, loaded.flight))

@@ -4,10 +4,11 @@ import json
 import test_tabs { BrowserTab, open_tab }
 import ./rules/lander { Lander, Phase, Terms }
 import ./rules/parts { Part }
-import ./rules/tanks { main_tank }
+import ./rules/tanks { Tank, main_tank }
+import ./rules/units { Name }
 import ./samples
 
-pub type OddLander = round_trip | grounded | shuffled
+pub type OddLander = round_trip | grounded | shuffled | staged
 
 // The window is tall enough for a grid to draw all of its rows.
 pub fn open_with(odd: OddLander) -> BrowserTab {
@@ -15,6 +16,7 @@ pub fn open_with(odd: OddLander) -> BrowserTab {
     :round_trip => samples.round_trip
     :grounded => grounded()
     :shuffled => shuffled()
+    :staged => staged()
   }
 
   tab = open_tab("/")
@@ -52,5 +54,23 @@ fn shuffled() -> Lander {
     lander.add_part(part)
   }
 
+  lander
+}
+
+// Its first and third burns share a tank, which leaves after the third. Another tank leaves before
+// the coast that names it, and is called what a line of Mass by phase is. A third feeds nothing.
+fn staged() -> Lander {
+  var lander = Lander("Staged", terms: Terms { payload: 10 })
+  names: List<Name> = ["Capture", "Trim", "Landing", "Rest"]
+  ids = names.map(name => lander.add_phase(Phase { id: 0, name }))
+  small = lander.add_tank(Tank { id: 0, name: "Total", size: 20, unusable: 1.5, leaves_after: ids[1] })
+  lander.add_tank(Tank { id: 0, name: "Spare", size: 3, unusable: 2 })
+  lander.replace_tanks([Tank { ..main_tank(400, unusable: 7), leaves_after: ids[2] }])
+  lander.replace_phase(Phase { ..lander.phases[0], delta_v: 800 })
+  lander.replace_phase(Phase { ..lander.phases[1], delta_v: 100, tank_id: small })
+  lander.replace_phase(Phase { ..lander.phases[2], delta_v: 1700 })
+  lander.replace_phase(Phase { ..lander.phases[3], tank_id: small })
+  lander.add_part(Part { id: 0, name: "Frame", unit_mass: 100 })
+  lander.add_part(Part { id: 0, name: "Pod", unit_mass: 8, leaves_after: ids[1] })
   lander
 }

@@ -26,7 +26,8 @@ pub fn outline(layer: Layer, states: [Aboard], full_scale: Grams) -> Text {
   var path = "M0 100 V{depth(layer.top(states[0]), full_scale)}"
   for at in 0..states.size - 1 {
     x = at * 100
-    burned_out = Aboard { ..states[at], propellant: states[at + 1].propellant }
+    left = states[at].propellant - states[at].burned_until(states[at + 1])
+    burned_out = Aboard { ..states[at], propellant: left }
     start = depth(layer.top(states[at]), full_scale)
     cutoff = depth(layer.top(burned_out), full_scale)
     path.add(" H{x + 10} C{x + 45} {start} {x + 45} {cutoff} {x + 80} {cutoff}")
@@ -46,4 +47,13 @@ test "a burn lowers only the propellant, and a release lowers all that's above i
     "M0 100 V60.0 H10 C45 60.0 45 60.0 80 60.0 H88 V75.0 H100 V100 Z",
     "M0 100 V70.0 H10 C45 70.0 45 70.0 80 70.0 H88 V75.0 H100 V100 Z",
   ]
+}
+
+test "a tank's unusable propellant goes in the step, and not in the slope" {
+  states = [
+    Aboard { hardware: 30, payload: 0, propellant: 50, unusable: 12 },
+    Aboard { hardware: 30, payload: 0, propellant: 5, unusable: 2 },
+  ]
+  expect outline(:propellant, states, 100)
+    == "M0 100 V20.0 H10 C45 20.0 45 55.0 80 55.0 H88 V65.0 H100 V100 Z"
 }

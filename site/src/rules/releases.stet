@@ -103,6 +103,10 @@ pub fn names_leaving(lander: Lander, phase_id: Int) -> List<Text> {
   names
 }
 
+pub spec fn unusable_released(lander: Lander, phase_id: Int) -> Grams {
+  lander.tanks.sum(tank => if tank.leaves_after == some(phase_id) { tank.unusable.units } else { 0 })
+}
+
 pub fn mass_released(lander: Lander, phase_id: Int) -> Grams {
   spec leaving = lander.parts.filter(part => part.leaves_after == some(phase_id))
   spec payload = if lander.payload_leaves_after == some(phase_id) {
@@ -111,13 +115,8 @@ pub fn mass_released(lander: Lander, phase_id: Int) -> Grams {
     0
   }
 
-  spec unusable = lander.tanks.sum(tank => if tank.leaves_after == some(phase_id) {
-    tank.unusable.units
-  } else {
-    0
-  })
-
-  claim result == leaving.sum(part => part.predicted(lander.terms.allowances)) + payload + unusable
+  claim result
+    == leaving.sum(part => part.predicted(lander.terms.allowances)) + payload + unusable_released(lander, phase_id)
 
   found = departures(lander, phase_id)
 

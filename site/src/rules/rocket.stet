@@ -16,6 +16,11 @@ pub type Ratio = Int where billion <= it <= billion * billion
 
 // The reserve is added to the speed change, and the ratio is rounded up.
 pub fn mass_ratio(delta_v: DeltaV, isp: Isp, reserve: Reserve) -> Ratio {
+  claim if delta_v == 0 { result == billion }
+
+  // A coast may name a tank that has left, so it has to burn exactly nothing.
+  if delta_v == 0 { return billion }
+
   speed_change = F64(delta_v.units * (1000 + reserve.units)) / 10_000.0
   exhaust_speed = F64(isp.units) / 10.0 * standard_gravity
   billionths = ((speed_change / exhaust_speed).exp() * F64(billion)).ceil()

@@ -4,10 +4,12 @@ import ./flight { Flight }
 import ./lander { Lander, is_aboard }
 import ./manifest { hardware_aboard, parts_aboard, route_of, unusable_aboard }
 import ./parts { Group, Subsystem, subtotals, totals }
-import ./releases { mass_released }
+import ./releases { mass_released, unusable_released }
+import ./tanks { Tank }
 import ./units { Grams }
 
-pub data Aboard { hardware: Grams, payload: Grams, propellant: Grams }
+// `unusable` is part of `propellant`.
+pub data Aboard { hardware: Grams, payload: Grams, propellant: Grams, unusable: Grams = 0 }
 
 pub fn Aboard.total(self) -> Grams { @hardware + @payload + @propellant }
 
@@ -19,6 +21,7 @@ pub inline fn timeline_of(lander: Lander, flown: Flight) -> List<Aboard> {
     result[at].hardware == burn.hardware
       and result[at].payload == burn.payload
       and result[at].propellant == burn.left + burn.burned
+      and result[at].unusable == burn.unusable
   }
 
   claim result[flown.burns.size].hardware == hardware_aboard(lander, lander.phases.size)
@@ -27,21 +30,38 @@ pub inline fn timeline_of(lander: Lander, flown: Flight) -> List<Aboard> {
     hardware: burn.hardware,
     payload: burn.payload,
     propellant: burn.left + burn.burned,
+    unusable: burn.unusable,
   })
 
+  unusable = unusable_aboard(lander, lander.phases.size)
   timeline.push(Aboard {
     hardware: totals(parts_aboard(lander, lander.phases.size), lander.terms.allowances).predicted,
     payload: if lander.payload_leaves_after is none { lander.terms.payload.units } else { 0 },
-    propellant: unusable_aboard(lander, lander.phases.size),
+    propellant: unusable,
+    unusable,
   })
 
   timeline
 }
 
-pub fn Aboard.burned_until(self, next: Aboard) -> Grams { @propellant - next.propellant }
+pub fn Aboard.burned_until(self, next: Aboard) -> Grams {
+  (@propellant - @unusable) - (next.propellant - next.unusable)
+}
 
 pub fn Aboard.released_until(self, next: Aboard) -> Grams {
-  @hardware + @payload - next.hardware - next.payload
+  @hardware + @payload + @unusable - next.hardware - next.payload - next.unusable
+}
+
+// What's in a tank as the phase at this place begins. One past the last is the mission's end.
+pub fn held_in(lander: Lander, flown: Flight, tank: Tank, at: Size) -> Grams {
+  unusable = if is_aboard(lander.phases, tank.leaves_after, at) { tank.unusable.units } else { 0 }
+  flown.drawn(tank.id, at) + unusable
+}
+
+// What's in a phase's own tank after its burn, and before anything is released.
+pub fn left_in_tank(lander: Lander, flown: Flight, at: Size) -> Grams {
+  tank = lander.tanks[lander.tank_place(lander.phases[at].tank_id)]
+  held_in(lander, flown, tank, at) - flown.burns[at].burned
 }
 
 pub fn subsystems_in_use(lander: Lander) -> List<Subsystem> {
@@ -96,7 +116,7 @@ pub proof fn every_gram_is_followed(lander: Lander, loaded: Loaded) {
     released = mass_released(lander, phase.id)
     from.total() == burn.mass_before()
       and from.burned_until(to) == burn.burned
-      and to.propellant == burn.left
+      and to.propellant == burn.left - unusable_released(lander, phase.id)
       and from.released_until(to) == released
       and from.total() - burn.burned - released == to.total()
   } by {

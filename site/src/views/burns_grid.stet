@@ -8,6 +8,7 @@ import ../design
 import ../rules/releases { mass_released }
 import ../rules/lander { Lander, Phase }
 import ../rules/rocket { DeltaV, Isp, Reserve }
+import ../rules/timeline { left_in_tank }
 import ../rules/units { Kg, Name, Tenths }
 import ./new_row { name_last_row }
 import ./numbers { Field, Kilograms, MassField }
@@ -36,7 +37,7 @@ fn row_at(at: Size) -> BurnRow {
     ratio: (F64(design.route.legs[at].ratio) / 1e9).to_fixed(4),
     ignition: burn.map(it => Kg.units(it.mass_before())),
     burned: burn.map(it => Kg.units(it.burned)),
-    left: burn.map(it => Kg.units(it.left)),
+    left: design.figures.loaded.map(it => Kg.units(left_in_tank(design.current, it.flight, at))),
     released: Kg.units(mass_released(design.current, phase.id)),
   }
 }

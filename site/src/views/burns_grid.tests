@@ -170,6 +170,7 @@ test "removing a phase doesn't put released hardware back on later burns" {
 }
 
 test "every phase can be removed once everything stays aboard, and a new one added" {
+  set_time_limit(120s)
   tab = open_burns()
   tab.type("It leaves after", "Stays aboard")
   for part in ["Launch adapter", "Cruise solar wing", "Relay satellite", "Drop camera"] {

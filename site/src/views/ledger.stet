@@ -2,12 +2,22 @@
 import fields
 import extra/data_table { Column, column }
 import ../design
-import ../rules/timeline { Aboard, subsystem_masses, subsystems_in_use }
+import ../rules/timeline { Aboard, held_in, subsystem_masses, subsystems_in_use }
 import ../rules/units { Grams }
 import ./numbers { Kilograms }
 
 // `masses` has one for each phase, and perhaps one more for the mission's end.
-data Line is fields.Fields { label: Text, masses: List<Grams>, is_total: Bool = false }
+data Line is fields.Fields {
+  label: Text,
+  masses: List<Grams>,
+  is_total: Bool = false,
+  is_tank: Bool = false,
+}
+
+// A tank may be called "Total", or anything else that another line is.
+fn Line.id(self) -> Text {
+  if @is_tank { "tank {@label}" } else { @label }
+}
 
 fn subsystem_lines() -> List<Line> {
   lander = design.current
@@ -19,20 +29,39 @@ fn subsystem_lines() -> List<Line> {
   })
 }
 
+fn tank_lines() -> List<Line> {
+  if not design.has_several_tanks { return [] }
+  lander = design.current
+  loaded = design.figures.loaded else return []
+  List.filled_by(lander.tanks.size, place => Line {
+    label: design.tank_choices[place],
+    masses: List.filled_by(
+      lander.phases.size + 1,
+      at => held_in(lander, loaded.flight, lander.tanks[place], at),
+    ),
+    is_tank: true,
+  })
+}
+
 fn lines_of(states: [Aboard]) -> List<Line> {
   steps = List.filled_by(states.size - 1, at => (states[at], states[at + 1]))
-  subsystem_lines() + [
-    Line { label: "Dry mass", masses: states.map(state => state.hardware), is_total: true },
-    Line { label: "Payload", masses: states.map(state => state.payload) },
-    Line { label: "Propellant", masses: states.map(state => state.propellant) },
-    Line { label: "Total", masses: states.map(state => state.total()), is_total: true },
-    Line { label: "Burned", masses: steps.map(((from, to)) => from.burned_until(to)) },
-    Line { label: "Released", masses: steps.map(((from, to)) => from.released_until(to)) },
-  ]
+  subsystem_lines()
+    + [
+      Line { label: "Dry mass", masses: states.map(state => state.hardware), is_total: true },
+      Line { label: "Payload", masses: states.map(state => state.payload) },
+      Line { label: "Propellant", masses: states.map(state => state.propellant) },
+    ]
+    + tank_lines()
+    + [
+      Line { label: "Total", masses: states.map(state => state.total()), is_total: true },
+      Line { label: "Burned", masses: steps.map(((from, to)) => from.burned_until(to)) },
+      Line { label: "Released", masses: steps.map(((from, to)) => from.released_until(to)) },
+    ]
 }
 
 fn columns() -> List<Column> {
-  var all: List<Column> = [column("label", "Mass, kg", sortable: false, width: 104)]
+  width = if design.has_several_tanks { 132 } else { 104 }
+  var all: List<Column> = [column("label", "Mass, kg", sortable: false, width: width)]
   for release in design.choices {
     heading = if release.phase_id is none { "At the end" } else { release.label[..] }
     all.push(column("{release.place}", heading, width: 104, numeric: true, has_data: false))
@@ -43,7 +72,7 @@ fn columns() -> List<Column> {
 
 pub view Ledger() {
   live lines = design.states.map(states => lines_of(states)) else []
-  live table = data_table.table(@lines, line => line.label, columns(), is_paged: false)
+  live table = data_table.table(@lines, line => line.id(), columns(), is_paged: false)
 
   <data_table.Table
     table={@table}
@@ -53,7 +82,7 @@ pub view Ledger() {
     empty="The propellant is off the scale."
   >
     view cell(line, field) {
-      <span class.total={line.is_total}>
+      <span class.total={line.is_total} class.in-tank={line.is_tank}>
         if field.to_int() is some(at) {
           if line.masses.get(at) is some(grams) { <Kilograms grams={grams}/> }
         } else {

@@ -29,22 +29,33 @@ test "the mass is followed through every burn and release" {
   expect tab.texts(css("td:last-child .total")) == ["368.483", "492.483"]
 }
 
-fn read_lines(tab: BrowserTab) -> List<List<Int>> {
+fn lines_matching(tab: BrowserTab, filter: Str) -> List<List<Int>> {
   count = tab.count(css(".sheet tr[aria-rowindex]")) - 1
-  List.filled_by(count, at => masses(tab, ".sheet tr[aria-rowindex='{at + 2}']"))
+  List
+    .filled_by(count, at => masses(tab, ".sheet tr[aria-rowindex='{at + 2}']{filter}"))
+    .filter(line => not line.is_empty())
+}
+
+fn read_tank_lines(tab: BrowserTab) -> List<List<Int>> { lines_matching(tab, ":has(.in-tank)") }
+
+// All the lines but the tanks'. With no phases, Burned and Released have no figures.
+fn read_lines(tab: BrowserTab) -> List<List<Int>> {
+  lines = lines_matching(tab, ":not(:has(.in-tank))")
+  if lines[0].size == 1 { lines + [[], []] } else { lines }
 }
 
 test "on other landers too, the columns add up, follow on and agree with Burns" {
   tab = open_with(each(OddLander.all))
   launched = masses(tab, ".dry-sum")[2]
   tab.click("Mass by phase")
-  lines = read_lines(tab)
+  (lines, tanks) = (read_lines(tab), read_tank_lines(tab))
   subsystems = lines[..lines.size - 6]
   [.., dry, payload, propellant, total, burned, released] = lines else panic("it has six sums")
   expect dry[0] == launched and total.size == burned.size + 1
   for at in 0..total.size {
     expect subsystems.sum(line => line[at]) == dry[at]
     expect dry[at] + payload[at] + propellant[at] == total[at]
+    expect tanks.is_empty() or tanks.sum(line => line[at]) == propellant[at]
     if at > 0 {
       expect total[at - 1] - burned[at - 1] - released[at - 1] == total[at]
     }
@@ -53,8 +64,27 @@ test "on other landers too, the columns add up, follow on and agree with Burns" 
   tab.click("Burns")
   expect masses(tab, ".sheet td:nth-child(5)") == total[..burned.size]
   expect masses(tab, ".sheet td:nth-child(6)") == burned
-  expect masses(tab, ".sheet td:nth-child(7)") == propellant[1..]
+  if tanks.is_empty() {
+    expect masses(tab, ".sheet td:nth-child(7)") == propellant[1..]
+  }
+
   expect masses(tab, ".sheet td:nth-child(8)") == released
+}
+
+test "each tank has a line, and Left in tank is the phase's own tank" {
+  tab = open_with(:staged)
+  tab.click("Mass by phase")
+  expect tab.texts(css(".sheet tr[aria-rowindex]"))[4..] == [
+    "Propellant 209.146 127.205 116.896 2.000 2.000",
+    "Main tank 196.837 114.896 114.896 0.000 0.000",
+    "Total 10.309 10.309 0.000 0.000 0.000",
+    "Spare 2.000 2.000 2.000 2.000 2.000",
+    "Total 354.146 272.205 251.896 137.000 137.000",
+    "Burned 81.941 8.809 107.896 0.000",
+    "Released 0.000 11.500 7.000 0.000",
+  ]
+  tab.click("Burns")
+  expect masses(tab, ".sheet td:nth-child(7)") == [114_896, 1500, 7000, 0]
 }
 
 test "the last column has nothing that left after the last burn" {

@@ -4,6 +4,8 @@ import ../profile { Layer }
 import ../rules/releases { departures }
 import ../rules/flight { Burn }
 import ../rules/lander { Phase }
+import ../rules/timeline { left_in_tank }
+import ../rules/units { Grams }
 import ../wording { rounded, share, trimmed }
 import ./flight_chart { FlightChart }
 import ./portrait { Portrait }
@@ -25,7 +27,11 @@ pub view Mission() {
         </header>
         <FlightChart states={states} chosen={chosen} on.choose={@chosen_id = value}/>
       </div>
-      <CloseUp phase={design.current.phases[chosen]} burn={burns[chosen]}/>
+      <CloseUp
+        phase={design.current.phases[chosen]}
+        burn={burns[chosen]}
+        left={left_in_tank(design.current, loaded.flight, chosen)}
+      />
     } else {
       <p class="blank">
         "These burns would take over a million tonnes of propellant. Check each Δv and Isp."
@@ -39,14 +45,17 @@ fn largest(burns: [Burn]) -> Size {
   burns.find_where(burn => some(burn.burned) == most) else panic("there's at least one burn")
 }
 
-view CloseUp(phase: Phase, burn: Burn) {
-  tank = design.current.tanks[0].size.units
+// `left` is what the burn leaves in the phase's own tank.
+view CloseUp(phase: Phase, burn: Burn, left: Grams) {
+  place = design.current.tank_place(phase.tank_id)
+  size = design.current.tanks[place].size.units
+  tank = if design.has_several_tanks { design.tank_choices[place][..] } else { "the tank" }
   leaving = departures(design.current, phase.id).map(departure => departure.name)
 
   <div class="close-up">
     <Portrait
-      percent_before={min(share(burn.left + burn.burned, tank), 100.0)}
-      percent_after={min(share(burn.left, tank), 100.0)}
+      percent_before={min(share(left + burn.burned, size), 100.0)}
+      percent_after={min(share(left, size), 100.0)}
       percent_burned={share(burn.burned, burn.mass_before())}
       has_payload={burn.payload > 0}
     />
@@ -55,9 +64,9 @@ view CloseUp(phase: Phase, burn: Burn) {
       <p>
         if burn.burned > 0 {
           "Burns {rounded(burn.burned)} kg for {trimmed("{phase.delta_v}")} m/s, "
-          "leaving {rounded(burn.left)} kg in the tank."
+          "leaving {rounded(left)} kg in {tank}."
         } else {
-          "Coasts with {rounded(burn.left)} kg in the tank."
+          "Coasts with {rounded(left)} kg in {tank}."
         }
         if not leaving.is_empty() { " Then releases {list_briefly(leaving)}." }
       </p>

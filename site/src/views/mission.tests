@@ -1,4 +1,5 @@
 import test_tabs { css, open_tab }
+import ../odd_landers { open_with }
 import ../reading { cell, enter, set_release }
 
 with test_tabs
@@ -43,6 +44,18 @@ test "the close-up starts on the largest burn, and follows a choice until that p
   tab.click(cell(1, 1))
   tab.click("Remove")
   expect tab.texts(css(".caption")) == [braking]
+}
+
+test "the close-up is of the phase's own tank, and the chart counts what goes with it as released" {
+  tab = open_with(:staged)
+  tab.click("Show Trim")
+  expect tab.texts(css(".caption p"))
+    == ["Burns 8.8 kg for 100 m/s, leaving 1.5 kg in Total. Then releases Total and Pod."]
+  expect (tab.attribute(css(".before"), "style") else "").contains("inset(48%")
+  expect (tab.attribute(css(".after"), "style") else "").contains("inset(93%")
+  expect tab.texts(css(".phase"))[1] == "272 Trim burns 8.8 releases 11.5"
+  tab.click("Show Rest")
+  expect tab.texts(css(".caption p")) == ["Coasts with 0.0 kg in Total."]
 }
 
 test "the drawing has the payload only while it's aboard" {
