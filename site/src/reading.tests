@@ -2,12 +2,16 @@
 // apart from this code, with exact fractions.
 import test_tabs { BrowserTab, css }
 
-// The payload capacity, the tank margin and the launch margin.
+// The payload capacity, each tank's margin and the launch margin.
 pub fn headlines(tab: BrowserTab) -> List<Text> {
   tab.texts(css(":is(#capacity, #tank, #launch) .figure"))
 }
 
 pub const example_headlines: List<Text> = ["148.496 kg", "89.237 kg", "98.894 kg"]
+pub const round_trip_headlines: List<Text> = ["34.092 kg", "117.157 kg", "21.603 kg", "116.820 kg"]
+
+// The note under the largest payload.
+pub fn limit_note(tab: BrowserTab) -> Text { tab.texts(css("#capacity .note")).join("") }
 
 // Reads a figure such as "−1,250.040" or "0.500 kg".
 fn grams(figure: Str) -> Int {

@@ -3,7 +3,7 @@ import ./rules/growth { Maturity }
 import ./rules/lander { Lander, Phase, Terms }
 import ./rules/parts { Part, Quantity, Subsystem }
 import ./rules/rocket { DeltaV, Isp }
-import ./rules/tanks { main_tank }
+import ./rules/tanks { Tank, main_tank }
 import ./rules/units { Mass, Name }
 
 pub const empty: Lander = Lander("New lander")
@@ -69,12 +69,16 @@ fn cargo_lander() -> Lander {
 fn return_lander() -> Lander {
   terms = Terms { launch_limit: 2750, payload: 20, reserve: 2 }
   var lander = Lander("Tern round trip", terms: terms)
-  lander.replace_tanks([main_tank(1950, unusable: 4)])
   separation = lander.add_phase(phase("Separation", 0, 320))
   lander.add_phase(phase("Orbit capture", 920, 320))
   landing = lander.add_phase(phase("Landing", 1950, 320))
   lander.add_phase(phase("Ascent", 1870, 310))
   home = lander.add_phase(phase("Return", 900, 310))
+
+  upper = lander.add_tank(Tank { id: 0, name: "Ascent stage", size: 310, unusable: 4, leaves_after: home })
+  for at in 3..5 { lander.replace_phase(Phase { ..lander.phases[at], tank_id: upper }) }
+  lower = Tank { ..main_tank(1700, unusable: 20), name: "Descent stage", leaves_after: landing }
+  lander.replace_tanks([lower])
 
   for each in [
     part("Launch adapter", :structure, 1, 55, :existing, until: separation),

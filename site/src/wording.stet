@@ -42,10 +42,14 @@ pub fn share(part: Int, whole: Int) -> F64 {
   if whole == 0 { 0.0 } else { 100.0 * F64(part) / F64(whole) }
 }
 
+pub fn list_all(names: [Text]) -> Text {
+  if names.size <= 2 { return names.join(" and ") }
+  "{names[..names.size - 1].join(", ")} and {names[names.size - 1]}"
+}
+
 // The first three names, and then how many more there are.
 pub fn up_to_three(names: [Text]) -> Text {
-  if names.size <= 2 { return names.join(" and ") }
-  if names.size == 3 { return "{names[0]}, {names[1]} and {names[2]}" }
+  if names.size <= 3 { return list_all(names) }
   "{names[..3].join(", ")} and {(names.size - 3).with_commas()} more"
 }
 

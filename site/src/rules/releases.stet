@@ -104,7 +104,11 @@ pub fn names_leaving(lander: Lander, phase_id: Int) -> List<Text> {
 }
 
 pub spec fn unusable_released(lander: Lander, phase_id: Int) -> Grams {
-  lander.tanks.sum(tank => if tank.leaves_after == some(phase_id) { tank.unusable.units } else { 0 })
+  lander.tanks.sum(tank => if tank.leaves_after == some(phase_id) {
+    tank.unusable.units
+  } else {
+    0
+  })
 }
 
 pub fn mass_released(lander: Lander, phase_id: Int) -> Grams {
@@ -116,7 +120,9 @@ pub fn mass_released(lander: Lander, phase_id: Int) -> Grams {
   }
 
   claim result
-    == leaving.sum(part => part.predicted(lander.terms.allowances)) + payload + unusable_released(lander, phase_id)
+    == leaving.sum(part => part.predicted(lander.terms.allowances))
+      + payload
+      + unusable_released(lander, phase_id)
 
   found = departures(lander, phase_id)
 

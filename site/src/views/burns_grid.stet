@@ -153,7 +153,6 @@ view MassCell(mass: Kg?) {
 
 view Reserves() {
   reserve: Tenths = design.current.terms.reserve
-  tank = design.current.tanks[0]
 
   <div class="reserves">
     <Field label="Δv reserve" unit="%">
@@ -164,11 +163,13 @@ view Reserves() {
         on.change={set_reserve(value)}
       />
     </Field>
-    <MassField
-      label="Unusable propellant"
-      mass={tank.unusable}
-      on.change={design.change_tank(tank.id, it => it.unusable = value)}
-    />
+    if design.current.tanks is [tank] {
+      <MassField
+        label="Unusable propellant"
+        mass={tank.unusable}
+        on.change={design.change_tank(tank.id, it => it.unusable = value)}
+      />
+    }
   </div>
   <p class="note">
     "Δv is the change in speed, and Isp is the engine's efficiency. "

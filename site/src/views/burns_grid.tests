@@ -1,7 +1,7 @@
 import test_tabs { BrowserTab, css, open_tab, wait }
 import ../reading {
-  cell, enter, enter_cell, example_headlines, finish_cell, headlines, line_text, set_quantity,
-  set_release,
+  cell, enter, enter_cell, example_headlines, finish_cell, headlines, line_text,
+  round_trip_headlines, set_quantity, set_release,
 }
 
 with test_tabs
@@ -113,17 +113,17 @@ test "a phase that nothing leaves after is removed, until another tab gives it a
   expect phase_count(tab) == 6
 }
 
-test "a refusal names three things, with the payload first, and counts the rest" {
+test "a refusal names three things, with the payload first and then tanks, and counts the rest" {
   tab = open_burns()
   tab.click("New")
   tab.click("Example: round trip")
   expect refusal_of(tab, 3)
-    == "Landing can't be removed while Descent stage frame, Landing leg, Descent engine and 3 more "
+    == "Landing can't be removed while Descent stage, Descent stage frame, Landing leg and 4 more "
       + "leave after it. Give them another phase, or let them stay aboard, first."
-  expect headlines(tab) == ["43.831 kg", "129.594 kg", "167.654 kg"]
+  expect headlines(tab) == round_trip_headlines
   tab.type("It leaves after", "Landing")
   expect refusal_of(tab, 3)
-    .contains("while Customer payload, Descent stage frame, Landing leg and 4 more leave")
+    .contains("while Customer payload, Descent stage, Descent stage frame and 5 more leave")
 }
 
 test "a refusal tells namesake phases apart, as the choices under Leaves after do" {

@@ -17,6 +17,12 @@ test "a kilogram costs more the later it leaves" {
   expect column_texts(tab, 4) == "0.389 0.398 0.527 0.531 0.923 1.000 1.000"
 }
 
+test "a kilogram that stays with the descent stage takes no room in the full ascent stage" {
+  tab = open_with(:round_trip)
+  expect masses(tab, ".costs td:nth-child(3)")[2..4] == [2542, 4762]
+  expect masses(tab, ".costs td:nth-child(4)")[2..4] == [0, 569]
+}
+
 test "a bar has a piece for each burn, in proportion" {
   tab = open_tab("/")
   hardware = tab.bounding_box(css("#kilogram .hardware")).width

@@ -1,7 +1,7 @@
 import json
 import test_tabs { BrowserTab, css, open_tab }
 import ../older_save { older_round_trip }
-import ../reading { cell, enter, example_headlines, headlines }
+import ../reading { cell, enter, example_headlines, headlines, round_trip_headlines }
 import ../rules/lander { Phase }
 import ../rules/parts { Part }
 import ../rules/units { Name }
@@ -33,7 +33,7 @@ test "a copy of the round trip, where some things have no release, opens in anot
   other = open_tab("/", browser: "other")
   other.add_file(saved.name, "application/json", saved.body)
   other.type(css("input[type=file]"), saved.name)
-  expect headlines(other) == ["43.831 kg", "129.594 kg", "167.654 kg"]
+  expect headlines(other) == round_trip_headlines
 }
 
 test "a copy or a save from before there were tanks gives the figures that it did" {
@@ -122,8 +122,8 @@ test "a round trip makes a kilogram much dearer, and doesn't inherit another lan
   expect tab.is_visible("Remove 1 part")
   tab.click("New")
   tab.click("Example: round trip")
-  expect headlines(tab) == ["43.831 kg", "129.594 kg", "167.654 kg"]
-  expect tab.texts(css("#kilogram .figure")) == ["6.436 kg at launch"]
+  expect headlines(tab) == round_trip_headlines
+  expect tab.texts(css("#kilogram .figure")) == ["6.437 kg at launch"]
   expect not tab.is_visible("Remove 1 part")
 }
 
@@ -135,7 +135,7 @@ test "an open cell doesn't change a lander that another tab has opened since" {
   other.click("Example: round trip")
   expect tab.has_text(css(".workbook"), "“1” wasn't kept.")
   tab.press("enter")
-  expect headlines(tab) == ["43.831 kg", "129.594 kg", "167.654 kg"]
+  expect headlines(tab) == round_trip_headlines
 }
 
 test "Undo doesn't carry a tick back to a part of the lander before" {

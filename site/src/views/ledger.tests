@@ -91,7 +91,8 @@ test "the last column has nothing that left after the last burn" {
   tab = open_with(:round_trip)
   tab.click("Mass by phase")
 
-  // It's the entry capsule, the payload and the unusable propellant.
+  // It's the entry capsule and the payload. Each tank has taken its unusable propellant with it.
   expect masses(tab, ".sheet td:last-child")
-    == [0, 0, 0, 0, 41_200, 0, 41_200, 20_000, 4000, 65_200]
+    == [0, 0, 0, 0, 41_200, 0, 41_200, 20_000, 0, 0, 0, 61_200]
+  expect read_tank_lines(tab).map(line => (line[2], line[3])) == [(916_902, 0), (288_397, 288_397)]
 }

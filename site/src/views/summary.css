@@ -7,7 +7,12 @@
   overflow: hidden;
 }
 
-section { display: grid; gap: 0.4rem; align-content: start; padding: 0.9rem 1.1rem; background: var(--card) }
+section, .tank { display: grid; gap: 0.4rem; align-content: start }
+section { padding: 0.9rem 1.1rem; background: var(--card) }
+.tank + .tank { margin-top: 0.4rem; padding-top: 0.8rem; border-top: 1px dashed var(--border) }
+
+/* A tank's name can be any length. */
+h2, .note, .tank :global(.field) { overflow-wrap: anywhere; white-space: normal }
 
 h2 {
   font-size: 0.72rem;

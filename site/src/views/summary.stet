@@ -3,14 +3,14 @@ import icons { Icon }
 import ../design
 import ../rules/releases { release_after, release_labeled }
 import ../rules/budget { Bottleneck, Budget }
+import ../rules/tanks { Tank }
 import ../rules/units { Grams, kilogram }
-import ../wording { exact_kg, share }
+import ../wording { exact_kg, list_all, share }
 import ./extra_mass { CostBar, cost_for }
 import ./numbers { Kilograms, MassField }
 
 pub view Summary() {
   terms = design.current.terms
-  tank = design.current.tanks[0]
   loaded = design.figures.loaded
 
   <aside class="summary" aria-label="Margins">
@@ -25,17 +25,13 @@ pub view Summary() {
       <Verdict/>
     </section>
     <section id="tank">
-      <Margin
-        title="Tank margin"
-        limit={tank.size.units}
-        spare={loaded.map(it => it.tank_margins[0])}
-        what="of propellant"
-      />
-      <MassField
-        label="Tank size"
-        mass={tank.size}
-        on.change={design.change_tank(tank.id, it => it.size = value)}
-      />
+      for at, tank in design.current.tanks {
+        <TankMargin
+          tank={tank}
+          name={if design.has_several_tanks { design.tank_choices[at][..] } else { "Tank" }}
+          spare={loaded.map(it => it.tank_margins[at])}
+        />
+      }
     </section>
     <section id="launch">
       <Margin
@@ -54,16 +50,57 @@ pub view Summary() {
   </aside>
 }
 
-fn describe(bottleneck: Bottleneck) -> Str {
-  if not bottleneck.tanks[0] { return "The launch limit is reached first." }
-  if bottleneck.launch { "Both limits are reached together." } else { "The tank fills up first." }
+view TankMargin(tank: Tank, name: Str, spare: Grams?) {
+  <div class="tank">
+    <Margin title="{name} margin" limit={tank.size.units} spare={spare} what="of propellant"/>
+    <MassField
+      label="{name} size"
+      mass={tank.size}
+      on.change={design.change_tank(tank.id, it => it.size = value)}
+    />
+  </div>
+}
+
+fn describe(bottleneck: Bottleneck, tanks: [Text]) -> Text {
+  var full = List<Text>()
+  for at, label in tanks {
+    if bottleneck.tanks[at] { full.push(label) }
+  }
+
+  if full.is_empty() { return "The launch limit is reached first." }
+  if tanks.size == 1 {
+    return if bottleneck.launch {
+      "Both limits are reached together."
+    } else {
+      "The tank fills up first."
+    }
+  }
+
+  fill = if full.size == 1 { "fills" } else { "fill" }
+  when = if bottleneck.launch { "just as the launch limit is reached" } else { "first" }
+  "{list_all(full)} {fill} up {when}."
+}
+
+test "the note names every limit that a gram more would break" {
+  for (tanks, launch, note) in [
+    ([false, false, false, false], true, "The launch limit is reached first."),
+    ([false, true, false, false], false, "B fills up first."),
+    ([true, false, false, true], false, "A and D fill up first."),
+    ([false, false, true, false], true, "C fills up just as the launch limit is reached."),
+    ([true, true, true, true], true, "A, B, C and D fill up just as the launch limit is reached."),
+  ] {
+    expect describe(Bottleneck { tanks, launch }, ["A", "B", "C", "D"]) == note
+  }
+
+  expect describe(Bottleneck { tanks: [true], launch: true }, ["A"])
+    == "Both limits are reached together."
 }
 
 view Capacity() {
   <h2>"Largest payload that fits"</h2>
   if design.figures.capacity is some(capacity) {
     <p class="figure headline"><Kilograms grams={capacity.payload}/><small>" kg"</small></p>
-    <p class="note">{describe(capacity.bottleneck)}</p>
+    <p class="note">{describe(capacity.bottleneck, design.tank_choices)}</p>
   } else {
     <p class="figure headline negative">"None"</p>
     <p class="note">"Even an empty lander is too heavy."</p>
