@@ -134,7 +134,7 @@ test "the page fits a phone, and the parts grid fits a laptop" {
   tab.resize(1280, 800)
   expect not tab.overflows_horizontally(css(".sheet"))
   tab.resize(390, 800)
-  for sheet in ["Parts", "Burns", "Allowances", "Mass by phase"] {
+  for sheet in ["Parts", "Burns", "Tanks", "Allowances", "Mass by phase"] {
     tab.click(sheet)
     expect not tab.overflows_horizontally(css("html"))
   }
@@ -143,7 +143,7 @@ test "the page fits a phone, and the parts grid fits a laptop" {
 test "every tooltip is on or inside something with a tooltip that the Tab key reaches" {
   tab = open_tab("/")
   reached = ":is(button, input, select, [tabindex='0'])[data-tip]"
-  for sheet in ["Parts", "Burns", "Allowances", "Mass by phase"] {
+  for sheet in ["Parts", "Burns", "Tanks", "Allowances", "Mass by phase"] {
     tab.click(sheet)
     expect tab.count(css("[data-tip]")) > 0
     expect tab.count(css("[data-tip]:not({reached}, {reached} *)")) == 0
@@ -185,7 +185,7 @@ test "the heaviest parts that can be typed don't break any grid" {
 
   tab = open_tab("/")
   tab.store(:unsent, "lander", json.encode(heaviest))
-  for sheet in ["Burns", "Allowances", "Mass by phase"] { tab.click(sheet) }
+  for sheet in ["Burns", "Tanks", "Allowances", "Mass by phase"] { tab.click(sheet) }
   expect headlines(tab) == ["None", "1,000.000 kg", "−24,997,499,998,500.000 kg"]
 }
 

@@ -97,7 +97,8 @@ fn explain(refusal: Refusal, lander: Lander) -> Text {
       "{phase_label(lander, phase_id)} would draw on {tank_label(lander, tank_id)} after that tank "
         + "has left. Only a phase with no Δv may do that."
     :tank_is_in_use(tank_id) => explain_draws(lander, tank_id)
-    :only_tank => "{tank_label(lander, lander.tanks[0].id)} can't be removed, since it's the only tank."
+    :only_tank =>
+      "{tank_label(lander, lander.tanks[0].id)} can't be removed, since it's the only tank."
     :too_many_parts => "A lander can have up to {most_parts.with_commas()} parts."
     :too_many_phases => "A mission can have up to {most_phases} phases."
     :too_many_tanks => "A lander can have up to {most_tanks} tanks."

@@ -63,7 +63,8 @@ fn staged() -> Lander {
   var lander = Lander("Staged", terms: Terms { payload: 10 })
   names: List<Name> = ["Capture", "Trim", "Landing", "Rest"]
   ids = names.map(name => lander.add_phase(Phase { id: 0, name }))
-  small = lander.add_tank(Tank { id: 0, name: "Total", size: 20, unusable: 1.5, leaves_after: ids[1] })
+  small =
+    lander.add_tank(Tank { id: 0, name: "Total", size: 20, unusable: 1.5, leaves_after: ids[1] })
   lander.add_tank(Tank { id: 0, name: "Spare", size: 3, unusable: 2 })
   lander.replace_tanks([Tank { ..main_tank(400, unusable: 7), leaves_after: ids[2] }])
   lander.replace_phase(Phase { ..lander.phases[0], delta_v: 800 })

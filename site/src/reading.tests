@@ -1,6 +1,6 @@
 // Helpers for the page tests. The figures that those expect of the example lander were worked out
 // apart from this code, with exact fractions.
-import test_tabs { BrowserTab, css }
+import test_tabs { BrowserTab, css, wait }
 
 // The payload capacity, each tank's margin and the launch margin.
 pub fn headlines(tab: BrowserTab) -> List<Text> {
@@ -48,6 +48,27 @@ pub fn enter_cell(tab: BrowserTab, line: Int, column: Int, text: Str) {
 pub fn finish_cell(tab: BrowserTab, text: Str) {
   tab.type(editor(), text)
   if tab.count(editor()) > 0 { tab.press("enter") }
+}
+
+pub fn add_tank(tab: BrowserTab, name: Str) {
+  tab.click("Add tank")
+  finish_cell(tab, name)
+}
+
+pub fn remove_line(tab: BrowserTab, line: Int) {
+  tab.click(cell(line, 1))
+  tab.click("Remove")
+}
+
+pub fn toasts_text(tab: BrowserTab) -> Text {
+  tab.texts(css(".toasts [data-kind]")).join("").replace(" ×", "")
+}
+
+// Tries to remove a line, once any earlier toasts have gone, and returns what the page says.
+pub fn refusal_of(tab: BrowserTab, line: Int) -> Text {
+  wait(20s)
+  remove_line(tab, line)
+  toasts_text(tab)
 }
 
 // Edits a part's cell from the Burns grid, and goes back there.

@@ -75,8 +75,18 @@ fn return_lander() -> Lander {
   lander.add_phase(phase("Ascent", 1870, 310))
   home = lander.add_phase(phase("Return", 900, 310))
 
-  upper = lander.add_tank(Tank { id: 0, name: "Ascent stage", size: 310, unusable: 4, leaves_after: home })
-  for at in 3..5 { lander.replace_phase(Phase { ..lander.phases[at], tank_id: upper }) }
+  upper = lander.add_tank(Tank {
+    id: 0,
+    name: "Ascent stage",
+    size: 310,
+    unusable: 4,
+    leaves_after: home,
+  })
+
+  for at in 3..5 {
+    lander.replace_phase(Phase { ..lander.phases[at], tank_id: upper })
+  }
+
   lower = Tank { ..main_tank(1700, unusable: 20), name: "Descent stage", leaves_after: landing }
   lander.replace_tanks([lower])
 

@@ -11,7 +11,7 @@ import ../rules/rocket { DeltaV, Isp, Reserve }
 import ../rules/timeline { left_in_tank }
 import ../rules/units { Kg, Name, Tenths }
 import ./new_row { name_last_row }
-import ./numbers { Field, Kilograms, MassField }
+import ./numbers { Field, MassCell, MassField }
 
 // The masses that depend on the propellant are none if that's off the scale.
 data BurnRow is fields.Fields {
@@ -145,10 +145,6 @@ view PhaseButtons(at: Size) {
   <button on.click={design.change(lander => lander.remove_phase(phase.id))}>
     <Icon name={icons.trash_2}/>"Remove"
   </button>
-}
-
-view MassCell(mass: Kg?) {
-  if mass is some(known) { <Kilograms grams={known.units}/> } else { "–" }
 }
 
 view Reserves() {

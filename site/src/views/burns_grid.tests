@@ -1,7 +1,7 @@
-import test_tabs { BrowserTab, css, open_tab, wait }
+import test_tabs { BrowserTab, css, open_tab }
 import ../reading {
-  cell, enter, enter_cell, example_headlines, finish_cell, headlines, line_text,
-  round_trip_headlines, set_quantity, set_release,
+  cell, enter, enter_cell, example_headlines, finish_cell, headlines, line_text, refusal_of,
+  remove_line, round_trip_headlines, set_quantity, set_release,
 }
 
 with test_tabs
@@ -10,18 +10,6 @@ fn open_burns() -> BrowserTab {
   tab = open_tab("/")
   tab.click("Burns")
   tab
-}
-
-fn remove_line(tab: BrowserTab, line: Int) {
-  tab.click(cell(line, 1))
-  tab.click("Remove")
-}
-
-// Tries to remove a phase, once any earlier toasts have gone, and returns what the page says.
-fn refusal_of(tab: BrowserTab, line: Int) -> Text {
-  wait(20s)
-  remove_line(tab, line)
-  tab.texts(css(".toasts [data-kind]")).join("").replace(" ×", "")
 }
 
 fn phase_count(tab: BrowserTab) -> Size { tab.count(css(".sheet tbody tr[aria-rowindex]")) }

@@ -111,7 +111,7 @@ test "an empty lander says what to do, and Undo brings the old one back" {
   tab.click("Empty lander")
   expect headlines(tab) == ["1,500.000 kg", "1,000.000 kg", "1,500.000 kg"]
   expect tab.is_visible("Add a phase under Burns to see the lander fly.")
-  for sheet in ["Burns", "Allowances", "Mass by phase"] { tab.click(sheet) }
+  for sheet in ["Burns", "Tanks", "Allowances", "Mass by phase"] { tab.click(sheet) }
   tab.click("Undo")
   expect headlines(tab) == example_headlines
 }

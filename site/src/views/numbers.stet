@@ -9,6 +9,10 @@ pub view Kilograms(grams: Grams) {
   <span class="kg" class.negative={grams < 0}>{whole}<span class="grams">{fraction}</span></span>
 }
 
+pub view MassCell(mass: Kg?) {
+  if mass is some(known) { <Kilograms grams={known.units}/> } else { "–" }
+}
+
 // An entry that isn't a mass is turned down, and the field goes back to what it had.
 pub view MassField(label: Str, mass: Kg, on.change: Mass) {
   fn offer(typed: Kg) {

@@ -4,16 +4,17 @@ import icons { Icon }
 import extra/data_table { Column, FilterOption, column }
 import extra/data_table/grid
 import ../design
-import ../rules/releases { release_after, release_labeled, releases_of }
+import ../rules/releases { release_after }
 import ../rules/cost { saved_without }
 import ../rules/growth { Maturity }
-import ../rules/lander { Lander, Refusal }
+import ../rules/lander { Lander }
 import ../rules/parts { Grouping, Part, Quantity, Subsystem, Totals, subtotals }
 import ../rules/units { Kg, Mass, Name }
 import ../wording { rounded, trimmed }
 import ./new_row { name_last_row }
 import ./numbers { Kilograms }
 import ./parts_transfer { PartsTransfer }
+import ./release_cell { ReleaseCell, phase_labeled }
 
 // `release` is the label of one of `design.choices`.
 data PartRow is fields.Fields {
@@ -48,13 +49,6 @@ fn row_of(part: Part) -> PartRow {
   }
 }
 
-// A cell that's been cleared means that the part stays aboard.
-fn phase_labeled(lander: Lander, label: Str) -> Int? {
-  if label.is_empty() { return none }
-  release = release_labeled(releases_of(lander.phases), label) else fail Refusal.no_such_phase
-  release.phase_id
-}
-
 // Another tab may have changed the rest of the row since the cell was opened, so only the fields
 // that were edited are taken.
 fn apply(edit lander: Lander, edited: grid.Edit<PartRow>) {
@@ -82,14 +76,11 @@ fn save(edits: [grid.Edit<PartRow>]) {
 const subsystems = Subsystem.all.map(each => FilterOption { value: each.name, label: each.label })
 const maturities = Maturity.all.map(each => FilterOption { value: each.name, label: each.label })
 
-live release_options =
-  design.choices.map(each => FilterOption { value: each.label, label: each.label })
-
 live columns: List<Column> = [
   column("name", "Part"),
   column("subsystem", "Subsystem", options: subsystems, width: 98),
   column("maturity", "Maturity", options: maturities, width: 134),
-  column("release", "Leaves after", options: @release_options, width: 112),
+  column("release", "Leaves after", options: release_cell.options, width: 112),
   column("quantity", "Qty", width: 56),
   column("unit_mass", "Each, kg", width: 84),
   column("growth", "Growth", width: 80, cell_class: "derived"),
@@ -188,7 +179,7 @@ view PartCell(row: PartRow, field: Str) {
         "{row.maturity.label} "<small>"+{trimmed("{percent}")}%"</small>
       </span>
     }
-    "release" => <span class.muted={row.release == releases.stays_aboard}>{row.release}</span>
+    "release" => <ReleaseCell label={row.release}/>
     "unit_mass" => <Kilograms grams={row.unit_mass.units}/>
     "growth" => <Kilograms grams={row.growth.units}/>
     "predicted" => <Kilograms grams={row.predicted.units}/>

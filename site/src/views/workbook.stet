@@ -3,10 +3,12 @@ import ./allowances_grid { AllowancesGrid }
 import ./burns_grid { BurnsGrid }
 import ./ledger { Ledger }
 import ./parts_grid { PartsGrid }
+import ./tanks_grid { TanksGrid }
 
 table Sheet  | label: Str {
   parts      | "Parts"
   burns      | "Burns"
+  tanks      | "Tanks"
   allowances | "Allowances"
   ledger     | "Mass by phase"
 }
@@ -28,6 +30,7 @@ pub view Workbook() {
       match @shown {
         :parts => <PartsGrid/>
         :burns => <BurnsGrid/>
+        :tanks => <TanksGrid/>
         :allowances => <AllowancesGrid/>
         :ledger => <Ledger/>
       }
