@@ -73,6 +73,7 @@ main { display: grid; grid-template-columns: minmax(0, 1fr); gap: 1rem }
   .toolbar .end { flex: 1 1 10rem; min-width: 0; margin-inline-start: 0 }
   .toolbar .end input { width: 100%; min-width: 0 }
   .field { white-space: nowrap }
+  .workbook [role=tablist] { gap: 0.7rem }
 }
 
 .sheet, .costs { font-size: 0.84rem }

@@ -129,11 +129,16 @@ test "whatever can't be read stays on offer through edits and reloads, until it'
   expect not tab.is_visible("Download what was saved") and tab.value("Tank size") == "800.000"
 }
 
-test "the page fits a phone, and the parts grid fits a laptop" {
+test "the page fits a phone, and the grids that are typed in fit a laptop" {
   tab = open_tab("/")
   tab.resize(1280, 800)
-  expect not tab.overflows_horizontally(css(".sheet"))
+  for sheet in ["Parts", "Burns", "Tanks"] {
+    tab.click(sheet)
+    expect not tab.overflows_horizontally(css(".sheet"))
+  }
+
   tab.resize(390, 800)
+  expect not tab.overflows_horizontally(css("[role=tablist]"))
   for sheet in ["Parts", "Burns", "Tanks", "Allowances", "Mass by phase"] {
     tab.click(sheet)
     expect not tab.overflows_horizontally(css("html"))

@@ -92,6 +92,7 @@ fn explain(refusal: Refusal, lander: Lander) -> Text {
   match refusal {
     :no_such_phase => "That phase has been renamed or removed."
     :no_such_tank => "That tank has been renamed or removed."
+    :needs_a_tank => "Every phase has to name a tank, even one with no Δv."
     :phase_has_releases(phase_id) => explain_releases(lander, phase_id)
     :tank_has_left(phase_id, tank_id) =>
       "{phase_label(lander, phase_id)} would draw on {tank_label(lander, tank_id)} after that tank "

@@ -93,6 +93,7 @@ fn with_main_tank(older: LanderV1) -> Lander {
 pub type Refusal =
   | no_such_phase
   | no_such_tank
+  | needs_a_tank
   | phase_has_releases(phase_id: Int)
   | tank_has_left(phase_id: Int, tank_id: Int)
   | tank_is_in_use(tank_id: Int)

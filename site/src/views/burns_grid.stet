@@ -1,24 +1,27 @@
 // The second grid: each phase's speed change and engine, and the propellant that those take.
 import fields
 import icons { Icon }
-import extra/data_table { Column, column }
+import extra/data_table { Column, FilterOption, column }
 import extra/data_table/grid
 import widgets/toasts
 import ../design
 import ../rules/releases { mass_released }
-import ../rules/lander { Lander, Phase }
+import ../rules/lander { Lander, Phase, Refusal }
 import ../rules/rocket { DeltaV, Isp, Reserve }
+import ../rules/tanks { tank_labels }
 import ../rules/timeline { left_in_tank }
 import ../rules/units { Kg, Name, Tenths }
 import ./new_row { name_last_row }
 import ./numbers { Field, MassCell, MassField }
 
-// The masses that depend on the propellant are none if that's off the scale.
+// `tank` is one of `design.tank_choices`. The masses that depend on the propellant are none if
+// that's off the scale.
 data BurnRow is fields.Fields {
   id: Int,
   name: Name,
   delta_v: DeltaV,
   isp: Isp,
+  tank: Text,
   ratio: Text,
   ignition: Kg?,
   burned: Kg?,
@@ -34,12 +37,19 @@ fn row_at(at: Size) -> BurnRow {
     name: phase.name,
     delta_v: phase.delta_v,
     isp: phase.isp,
+    tank: design.tank_choices[design.current.tank_place(phase.tank_id)],
     ratio: (F64(design.route.legs[at].ratio) / 1e9).to_fixed(4),
     ignition: burn.map(it => Kg.units(it.mass_before())),
     burned: burn.map(it => Kg.units(it.burned)),
     left: design.figures.loaded.map(it => Kg.units(left_in_tank(design.current, it.flight, at))),
     released: Kg.units(mass_released(design.current, phase.id)),
   }
+}
+
+fn tank_labeled(lander: Lander, label: Str) -> Int {
+  place = tank_labels(lander.tanks).find_where(each => each == label)
+    else fail if label.is_empty() { Refusal.needs_a_tank } else { Refusal.no_such_tank }
+  lander.tanks[place].id
 }
 
 // Another tab may have changed the rest of the row since the cell was opened, so only the fields
@@ -52,6 +62,7 @@ fn apply(edit lander: Lander, edited: grid.Edit<BurnRow>) {
       "name" => phase.name = row.name
       "delta_v" => phase.delta_v = row.delta_v
       "isp" => phase.isp = row.isp
+      "tank" => phase.tank_id = tank_labeled(lander, row.tank)
       else => panic("the other columns can't be edited")
     }
   }
@@ -59,7 +70,7 @@ fn apply(edit lander: Lander, edited: grid.Edit<BurnRow>) {
   lander.replace_phase(phase)
 }
 
-fn save(edits: [grid.Edit<BurnRow>]) {
+fn save(edits: [grid.Edit<BurnRow>]) -> Bool {
   design.change(lander => for each in edits { apply(edit lander, each) })
 }
 
@@ -69,16 +80,19 @@ fn set_reserve(typed: Tenths) {
   design.change(lander => lander.terms.reserve = reserve)
 }
 
-fn derived(field: Str, label: Str) -> Column {
-  column(field, label, sortable: false, width: 106, numeric: true, cell_class: "derived")
+live tank_options = design.tank_choices.map(label => FilterOption { value: label, label })
+
+fn derived(field: Str, label: Str, width: data_table.Width = 106) -> Column {
+  column(field, label, sortable: false, width: width, numeric: true, cell_class: "derived")
 }
 
 // The rows are in the order of the mission, so no column sorts.
 live columns: List<Column> = [
   column("name", "Phase", sortable: false),
-  column("delta_v", "Δv, m/s", sortable: false, width: 88),
-  column("isp", "Isp, s", sortable: false, width: 80),
-  derived("ratio", "Mass ratio"),
+  column("delta_v", "Δv, m/s", sortable: false, width: 72),
+  column("isp", "Isp, s", sortable: false, width: 72),
+  column("tank", "Draws on", sortable: false, options: @tank_options, width: 120),
+  derived("ratio", "Mass ratio", width: 88),
   derived("ignition", "At ignition"),
   derived("burned", "Burned"),
   derived("left", "Left in tank"),
@@ -90,9 +104,12 @@ pub view BurnsGrid() {
   live table = data_table.table(@rows, row => "{row.id}", @columns, is_paged: false)
   live cursor = grid.cursor(
     @table,
-    can_edit: (_, field) => field is "name" | "delta_v" | "isp",
-    on.edit: save(value),
+    can_edit: (_, field) => field is "name" | "delta_v" | "isp" | "tank",
+    on.edit: if not save(value) { take_back_news() },
   )
+
+  // The grid says that a paste changed its cells, even if the lander refused it.
+  fn take_back_news() { @cursor.cancel() }
 
   fn add_phase() {
     if not design.change(lander => { lander.add_phase(Phase { id: 0, name: "New phase" }) }) {

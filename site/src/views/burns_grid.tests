@@ -1,7 +1,8 @@
 import test_tabs { BrowserTab, css, open_tab }
+import ../odd_landers { open_with }
 import ../reading {
-  cell, enter, enter_cell, example_headlines, finish_cell, headlines, line_text, refusal_of,
-  remove_line, round_trip_headlines, set_quantity, set_release,
+  add_tank, limit_note, toasts_text, cell, enter, enter_cell, example_headlines, finish_cell,
+  headlines, line_text, refusal_of, remove_line, round_trip_headlines, set_quantity, set_release,
 }
 
 with test_tabs
@@ -17,12 +18,12 @@ fn phase_count(tab: BrowserTab) -> Size { tab.count(css(".sheet tbody tr[aria-ro
 test "every phase shows its propellant" {
   tab = open_burns()
   expect [1, 2, 3, 4, 5, 6].map(line => line_text(tab, line)) == [
-    "Separation 0.0 318.0 1.0000 1,401.106 0.000 810.763 32.960",
-    "Course trims 60.0 290.0 1.0218 1,368.146 29.128 781.635 20.700",
-    "Orbit capture 860.0 318.0 1.3248 1,318.318 323.237 458.398 55.200",
-    "Deorbit 25.0 318.0 1.0082 939.881 7.655 450.743 0.000",
-    "Braking 1690.0 318.0 1.7380 932.226 395.863 54.880 3.000",
-    "Touchdown 230.0 300.0 1.0830 533.363 40.880 14.000 110.000",
+    "Separation 0.0 318.0 Main tank 1.0000 1,401.106 0.000 810.763 32.960",
+    "Course trims 60.0 290.0 Main tank 1.0218 1,368.146 29.128 781.635 20.700",
+    "Orbit capture 860.0 318.0 Main tank 1.3248 1,318.318 323.237 458.398 55.200",
+    "Deorbit 25.0 318.0 Main tank 1.0082 939.881 7.655 450.743 0.000",
+    "Braking 1690.0 318.0 Main tank 1.7380 932.226 395.863 54.880 3.000",
+    "Touchdown 230.0 300.0 Main tank 1.0830 533.363 40.880 14.000 110.000",
   ]
 }
 
@@ -153,7 +154,7 @@ test "removing a phase doesn't put released hardware back on later burns" {
   tab = open_burns()
   set_release(tab, "Relay satellite", "Course trims")
   remove_line(tab, 3)
-  expect line_text(tab, 3) == "Deorbit 25.0 318.0 1.0082 939.881 7.655 450.743 0.000"
+  expect line_text(tab, 3) == "Deorbit 25.0 318.0 Main tank 1.0082 939.881 7.655 450.743 0.000"
   expect headlines(tab)[0] == "331.326 kg"
 }
 
@@ -170,7 +171,7 @@ test "every phase can be removed once everything stays aboard, and a new one add
   tab.click("Add phase")
   for key in ["shift+h", "o", "p"] { tab.press(key) }
   tab.press("enter")
-  expect line_text(tab, 1) == "Hop 0.0 310.0 1.0000 604.343 0.000 14.000 0.000"
+  expect line_text(tab, 1) == "Hop 0.0 310.0 Main tank 1.0000 604.343 0.000 14.000 0.000"
 }
 
 test "a half-typed cell is kept when another grid is opened" {
@@ -198,5 +199,154 @@ test "an engine with no efficiency is refused, and a hopeless burn is off the sc
   enter_cell(tab, 5, 3, "50")
   enter_cell(tab, 5, 2, "8000")
   expect headlines(tab) == ["None", "Off the scale", "Off the scale"]
-  expect line_text(tab, 1) == "Separation 0.0 318.0 1.0000 – – – 32.960"
+  expect line_text(tab, 1) == "Separation 0.0 318.0 Main tank 1.0000 – – – 32.960"
+}
+
+fn open_round_trip() -> BrowserTab {
+  tab = open_with(:round_trip)
+  tab.click("Burns")
+  tab
+}
+
+test "a stage's unusable propellant is left in its tank, and then released" {
+  expect line_text(open_round_trip(), 3)
+    == "Landing 1950.0 320.0 Descent stage 1.8848 1,910.589 896.902 20.000 543.770"
+}
+
+test "a two-stage lander is limited by its upper tank, and not by the pool" {
+  set_time_limit(120s)
+  tab = open_tab("/")
+  tab.click("New")
+  tab.click("Empty lander")
+  tab.click("Burns")
+  for at, (name, delta_v, isp) in [("Descent", "2100", "305"), ("Ascent", "1850", "310")] {
+    tab.click("Add phase")
+    finish_cell(tab, name)
+    enter_cell(tab, at + 1, 2, delta_v)
+    enter_cell(tab, at + 1, 3, isp)
+  }
+
+  for (field, text) in [
+    ("Launch limit", "16400"),
+    ("Δv reserve", "2"),
+    ("Tank size", "10550"),
+    ("Unusable propellant", "150"),
+  ] {
+    enter(tab, field, text)
+  }
+
+  tab.click("Parts")
+  tab.click("Paste a list")
+  tab.type("Rows", "Base, Other, Weighed, Descent, 1, 2030\nCabin, Other, Weighed, , 1, 2400")
+  tab.click("Add to the lander")
+  expect headlines(tab) == ["398.141 kg", "1,117.599 kg", "2,537.599 kg"]
+
+  tab.click("Tanks")
+  add_tank(tab, "Upper")
+  tab.click("Burns")
+  enter_cell(tab, 2, 4, "Upper")
+  tab.click("Tanks")
+  tab.click(cell(1, 1))
+  tab.paste(css("[role=grid]"), "Lower\t8200\t110\tDescent\nUpper\t2350\t40\tStays aboard")
+  expect headlines(tab) == ["245.264 kg", "1,100.268 kg", "210.988 kg", "2,731.256 kg"]
+  expect limit_note(tab) == "Upper fills up first."
+}
+
+test "two burns that are far apart can share a tank" {
+  set_time_limit(120s)
+  tab = open_tab("/")
+  tab.click("Tanks")
+  add_tank(tab, "Hydrazine")
+  enter_cell(tab, 2, 2, "80")
+  enter_cell(tab, 2, 3, "2")
+  tab.click("Burns")
+  for line in [2, 6] { enter_cell(tab, line, 4, "Hydrazine") }
+  expect headlines(tab) == ["146.496 kg", "156.384 kg", "7.717 kg", "93.758 kg"]
+  expect tab.texts(cell(2, 8)) == ["43.046"]
+  tab.click("Tanks")
+  enter_cell(tab, 1, 4, "Braking")
+  expect headlines(tab) == ["147.569 kg", "157.918 kg", "8.937 kg", "96.512 kg"]
+  tab.click("Burns")
+  expect tab.texts(cell(5, 9)) == ["17.000"]
+}
+
+fn is_refused(tab: BrowserTab, phase: Str, tank: Str) -> Bool {
+  toasts_text(tab)
+      == "{phase} would draw on {tank} after that tank has left. Only a phase with no Δv may do that."
+    and headlines(tab) == round_trip_headlines
+}
+
+test "a burn can't draw on a tank that has left" {
+  tab = open_round_trip()
+  enter_cell(tab, 4, 4, "Descent stage")
+  expect is_refused(tab, "Ascent", "Descent stage") and tab.is_disabled("Undo")
+  expect tab.texts(cell(4, 4)) == ["Ascent stage"]
+}
+
+test "a phase can't move so that a burn comes after its tank has left" {
+  (line, button) = each((3, "Earlier"), (2, "Later"))
+  tab = open_round_trip()
+  tab.click(cell(line, 1))
+  tab.click(button)
+  expect is_refused(tab, "Orbit capture", "Descent stage") and tab.is_disabled("Undo")
+}
+
+test "a new phase takes the last one's tank, and can't be given a Δv if that has left" {
+  tab = open_round_trip()
+  tab.click("Add phase")
+  finish_cell(tab, "Entry")
+  expect line_text(tab, 6) == "Entry 0.0 310.0 Ascent stage 1.0000 61.200 0.000 0.000 0.000"
+  expect headlines(tab) == round_trip_headlines
+  enter_cell(tab, 6, 2, "10")
+  expect is_refused(tab, "Entry", "Ascent stage")
+
+  // The last step is still the one that named it.
+  tab.click("Undo")
+  expect tab.texts(cell(6, 1)) == ["New phase"]
+}
+
+test "a paste is judged by where it ends, and a refused one names its first stranded phase" {
+  tab = open_round_trip()
+  tab.click(cell(3, 4))
+  tab.paste(css("[role=grid]"), "Ascent stage\nDescent stage\nDescent stage")
+  expect is_refused(tab, "Ascent", "Descent stage") and tab.is_disabled("Undo")
+  expect not tab.has_text(css(".workbook"), "Changed")
+  tab.click(cell(4, 2))
+  tab.paste(css("[role=grid]"), "0\t310\tDescent stage")
+  expect line_text(tab, 4).starts_with("Ascent 0.0 310.0 Descent stage")
+    and tab.has_text(css(".workbook"), "Changed")
+}
+
+test "a phase's tank can't be cleared" {
+  tab = open_round_trip()
+  tab.click(cell(1, 4))
+  tab.press("delete")
+  expect toasts_text(tab) == "Every phase has to name a tank, even one with no Δv."
+  expect tab.texts(cell(1, 4)) == ["Descent stage"] and tab.is_disabled("Undo")
+}
+
+test "a choice of tank goes by what another tab has just done to it" {
+  (column, text, refusal) = each(
+    (4, "Ascent", "Return would draw on Descent stage after that tank has left."),
+    (1, "Base", "That tank has been renamed or removed."),
+  )
+
+  tab = open_round_trip()
+  other = open_tab("/")
+  other.click("Tanks")
+  enter_cell(other, 1, 4, "Stays aboard")
+  tab.double_click(cell(5, 4))
+  enter_cell(other, 1, column, text)
+  finish_cell(tab, "Descent stage")
+  expect toasts_text(tab).starts_with(refusal) and tab.texts(cell(5, 4)) == ["Ascent stage"]
+}
+
+test "namesake tanks aren't mixed up" {
+  tab = open_with(:round_trip)
+  tab.click("Tanks")
+  enter_cell(tab, 1, 1, "ascent stage")
+  tab.click("Burns")
+  enter_cell(tab, 2, 4, "2. Ascent stage")
+  expect tab.texts(css(".sheet td:nth-child(4)"))[..3]
+    == ["1. ascent stage", "2. Ascent stage", "1. ascent stage"]
 }

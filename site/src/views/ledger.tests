@@ -62,13 +62,13 @@ test "on other landers too, the columns add up, follow on and agree with Burns" 
   }
 
   tab.click("Burns")
-  expect masses(tab, ".sheet td:nth-child(5)") == total[..burned.size]
-  expect masses(tab, ".sheet td:nth-child(6)") == burned
+  expect masses(tab, ".sheet td:nth-child(6)") == total[..burned.size]
+  expect masses(tab, ".sheet td:nth-child(7)") == burned
   if tanks.is_empty() {
-    expect masses(tab, ".sheet td:nth-child(7)") == propellant[1..]
+    expect masses(tab, ".sheet td:nth-child(8)") == propellant[1..]
   }
 
-  expect masses(tab, ".sheet td:nth-child(8)") == released
+  expect masses(tab, ".sheet td:nth-child(9)") == released
 }
 
 test "each tank has a line, and Left in tank is the phase's own tank" {
@@ -84,7 +84,7 @@ test "each tank has a line, and Left in tank is the phase's own tank" {
     "Released 0.000 11.500 7.000 0.000",
   ]
   tab.click("Burns")
-  expect masses(tab, ".sheet td:nth-child(7)") == [114_896, 1500, 7000, 0]
+  expect masses(tab, ".sheet td:nth-child(8)") == [114_896, 1500, 7000, 0]
 }
 
 test "the last column has nothing that left after the last burn" {
