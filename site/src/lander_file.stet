@@ -1,10 +1,13 @@
 // A lander as the file that Save a copy writes, and back.
+import error
 import json { Json }
 import ./rules/growth { Maturity }
-import ./rules/lander { Lander }
+import ./rules/lander { Lander, Phase, first_stranded, most_phases, most_tanks }
 import ./rules/lander_v1 { LimitsV1 }
 import ./rules/parts { Quantity, Subsystem }
+import ./rules/releases { releases_of }
 import ./rules/rocket { DeltaV, Isp, Reserve }
+import ./rules/tanks { Tank, tank_labels }
 import ./rules/units { Mass, Name, Percent }
 
 pub fn write(lander: Lander) -> Text { json.pretty(json.encode(lander)) }
@@ -15,6 +18,7 @@ pub fn read(text: Str) -> Lander {
     _ = json.decode_strict<FullLanderV1>(text)
   } else {
     _ = json.decode_strict<FullLander>(text)
+    check_tanks(text)
   }
 
   json.decode_strict<Lander>(text)
@@ -31,6 +35,31 @@ pub proof fn a_copy_is_exact(lander: Lander) {
   require read(write(lander)) succeeds
 
   claim read(write(lander)) == lander
+}
+
+// A Lander refuses the same files as it's read, but can't say which phase or tank is at fault.
+fn check_tanks(text: Str) {
+  file = json.parse(text)
+  phases = file.at("phases").decode<List<Phase>>()
+  tanks = file.at("tanks").decode<List<Tank>>()
+  if phases.size > most_phases {
+    fail file.at("phases").error("must have at most {most_phases} phases")
+  }
+
+  if not (1 <= tanks.size <= most_tanks) {
+    fail file.at("tanks").error("must have 1 to {most_tanks} tanks")
+  }
+
+  stranded = first_stranded(phases, tanks)
+  for at, phase in phases {
+    field = file.at("phases").item(at).at("tank_id")
+    place = tanks.find_where(tank => tank.id == phase.tank_id)
+      else fail field.error("isn't the id of a tank")
+    if stranded == some(at) {
+      (label, tank) = (releases_of(phases)[at].label, tank_labels(tanks)[place])
+      fail field.error(error.any_text("{label} would draw on {tank} after that tank has left"))
+    }
+  }
 }
 
 // What a file has to give. These are a lander's own fields without their defaults, which are for a

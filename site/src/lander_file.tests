@@ -114,6 +114,22 @@ test "a lander that's opened keeps each tank's phases and release, under new ids
   expect lander.tanks.all(tank => tank.id != samples.cargo.tanks[0].id)
 }
 
+test "a file that breaks a rule about tanks is refused, and says which" {
+  file = json.encode(samples.round_trip)
+  (before, some(rest)) = file.cut_text(`"tanks":[`) else panic("it has tanks")
+  (tanks, some(after)) = rest.cut(']') else panic("the list ends")
+  for listed in ["", [tanks; 5].join(",")] {
+    expect problem_with("{before}\"tanks\":[{listed}]{after}")
+      == some(`"tanks": must have 1 to 8 tanks`)
+  }
+
+  expect problem_with(file.replace(`"tank_id":6`, `"tank_id":99`))
+    == some(`"phases[3].tank_id": isn't the id of a tank`)
+  for broken in ["{tanks},{tanks}", tanks.replace(`"leaves_after":5`, `"leaves_after":99`)] {
+    expect problem_with("{before}\"tanks\":[{broken}]{after}") is not none
+  }
+}
+
 test "an older copy opens with one main tank, which stays aboard and feeds every phase" {
   lander = read(older_round_trip)
   expect lander.tanks == [Tank { id: 0, name: "Main tank", size: 1950, unusable: 4 }]

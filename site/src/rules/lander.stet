@@ -17,6 +17,7 @@ pub const most_tanks = 8
 
 // A phase is one burn from one tank, and then the release of whatever leaves after it.
 pub data Phase { key id: Int, name: Name, delta_v: DeltaV = 0, isp: Isp = 310, tank_id: Int = 0 }
+pub Phase is Json
 
 // `payload` is what customers have booked, which the margins are measured with.
 pub data Terms {
@@ -126,7 +127,7 @@ pub fn is_aboard(phases: [Phase], leaves_after: Int?, at: Size) -> Bool {
 }
 
 // Whether the phase at this place has a Δv, and draws on a tank that has left by then.
-fn is_stranded(phases: [Phase], tanks: [Tank], at: Size) -> Bool {
+pub fn is_stranded(phases: [Phase], tanks: [Tank], at: Size) -> Bool {
   require at < phases.size
 
   phases[at].delta_v > 0
@@ -135,7 +136,7 @@ fn is_stranded(phases: [Phase], tanks: [Tank], at: Size) -> Bool {
     )
 }
 
-fn first_stranded(phases: [Phase], tanks: [Tank]) -> Size? {
+pub fn first_stranded(phases: [Phase], tanks: [Tank]) -> Size? {
   claim every at in 0..(result else phases.size) { not is_stranded(phases, tanks, at) }
   claim if result is some(at) { at < phases.size and is_stranded(phases, tanks, at) }
 

@@ -1,7 +1,7 @@
 import json
-import test_tabs { BrowserTab, css, open_tab }
+import test_tabs { BrowserTab, css, open_tab, wait }
 import ../older_save { older_round_trip }
-import ../reading { cell, enter, example_headlines, headlines, round_trip_headlines }
+import ../reading { cell, enter, example_headlines, headlines, line_text, round_trip_headlines }
 import ../rules/lander { Phase }
 import ../rules/parts { Part }
 import ../rules/units { Name }
@@ -50,6 +50,8 @@ test "a copy or a save from before there were tanks gives the figures that it di
   expect tab.value("Tank size") == "1950.000" and tab.is_visible("1,820.406 kg of propellant")
   tab.click("Burns")
   expect tab.value("Unusable propellant") == "4.000"
+  tab.click("Tanks")
+  expect line_text(tab, 1) == "Main tank 1,950.000 4.000 Stays aboard 1,820.406 129.594"
 
   // It's saved in the new form at the next change.
   enter(tab, "Lander name", "Tern II")
@@ -103,6 +105,29 @@ test "a saved copy that has lost a field is refused, and the message says which"
   tab.type(css("input[type=file]"), "cut.json")
   expect headlines(tab) == example_headlines and tab.is_disabled("Undo")
   expect tab.is_visible("That isn't a saved lander: \"{place}\": is needed")
+}
+
+test "a copy of the round trip is refused without any of its tanks' figures, or with a stranded burn" {
+  file = lander_file.write(samples.round_trip)
+  tab = open_tab("/")
+  for place in ["tanks[0].size", "tanks[1].unusable", "phases[3].tank_id", "tanks"] {
+    tab.add_file("{place}.json", "application/json", lander_file.without_field(file, place).bytes)
+    tab.type(css("input[type=file]"), "{place}.json")
+    expect tab.is_visible("That isn't a saved lander: \"{place}\": is needed")
+    wait(20s)
+  }
+
+  tab.add_file(
+    "edited.json",
+    "application/json",
+    file.replace(`"tank_id": 6`, `"tank_id": 0`).bytes,
+  )
+  tab.type(css("input[type=file]"), "edited.json")
+  expect tab.has_text(
+    css(".toasts"),
+    `"Ascent" would draw on "Descent stage" after that tank has left`,
+  )
+  expect headlines(tab) == example_headlines and tab.is_disabled("Undo")
 }
 
 test "an empty lander says what to do, and Undo brings the old one back" {
