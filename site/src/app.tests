@@ -3,6 +3,7 @@ import test_tabs { css, open_blank_tab, open_tab }
 import ./reading { enter, example_headlines, headlines }
 import ./rules/lander { Lander, Phase }
 import ./rules/parts { Part }
+import ./rules/tanks { Tank }
 import ./samples
 
 with test_tabs
@@ -159,6 +160,20 @@ test "the largest lander takes its last part, far down the grid, and then no mor
   set_time_limit(120s)
   var largest = Lander("Largest")
   ids = List.filled_by(30, _ => largest.add_phase(Phase { id: 0, name: "Hop", delta_v: 50 }))
+  for at in 1..8 {
+    tank_id = largest.add_tank(Tank {
+      id: 0,
+      name: "Tank",
+      size: 50,
+      unusable: 1,
+      leaves_after: ids[at * 4],
+    })
+
+    for place in at * 4 - 3..=at * 4 {
+      largest.replace_phase(Phase { ..largest.phases[place], tank_id })
+    }
+  }
+
   for at in 0..1999 {
     largest.add_part(Part { id: 0, name: "Bolt", unit_mass: 0.101, leaves_after: ids[at % 30] })
   }
@@ -197,4 +212,12 @@ test "the heaviest parts that can be typed don't break any grid" {
 test "random use doesn't break the page" {
   set_time_limit(5m)
   open_tab("/").run_random_steps(150)
+}
+
+test "random use doesn't break a lander with several tanks" {
+  set_time_limit(5m)
+  tab = open_tab("/")
+  tab.store(:unsent, "lander", json.encode(samples.round_trip))
+  tab.click(each("Tanks", "Burns"))
+  tab.run_random_steps(60)
 }

@@ -3,6 +3,7 @@ import ./lander { Lander, Phase }
 import ./manifest { route_of }
 import ./parts { Part }
 import ./tanks { Tank, main_tank }
+import ./timeline { held_in, left_in_tank }
 import ./units
 
 const doubling = Route {
@@ -88,4 +89,108 @@ test "the propellant that's loaded gives each speed change" (drawn: List<Step>, 
   }
 
   expect mass == 507_000.0 + F64(payload) * 1000.0
+}
+
+// A burn as in Step, which draws on the tank that `tank` counts to.
+data Draw { speed: u8, isp: u8, tank: u8, dropped: u8 }
+
+// A size in tens of kilograms, kilograms that are unusable, and a count through the releases.
+data Holder { size: u8, unusable: u8, release: u8 }
+
+type Draws = List<Draw> where it.size <= 6
+type Holders = List<Holder> where 1 <= it.size <= 8
+
+// Any release that the lander refuses is left out, and the payload stays aboard.
+fn staged_lander(draws: Draws, holders: Holders) -> Lander {
+  var lander = Lander("Test", terms: Terms { launch_limit: 4000, payload: 9 })
+  lander.add_part(Part { id: 0, name: "Core", unit_mass: 40, maturity: :weighed })
+  for _ in 1..holders.size { lander.add_tank(Tank { id: 0, name: "Tank" }) }
+  for draw in draws {
+    id = lander.add_phase(Phase { id: 0, name: "Burn" })
+    lander.replace_phase(Phase {
+      id,
+      name: "Burn",
+      delta_v: units.Tenths.units(Int(draw.speed) * 40),
+      isp: units.Tenths.units(2000 + Int(draw.isp) * 10),
+      tank_id: lander.tanks[draw.tank % holders.size].id,
+    })
+
+    lander.add_part(Part {
+      id: 0,
+      name: "Ballast",
+      quantity: draw.dropped,
+      unit_mass: 0.1,
+      maturity: :weighed,
+      leaves_after: id,
+    })
+  }
+
+  for at, holder in holders {
+    sized = Tank {
+      ..lander.tanks[at],
+      size: units.Kg.units(Int(holder.size) * 10_000 + Int(holder.unusable) * 100),
+      unusable: units.Kg.units(Int(holder.unusable) * 100),
+    }
+
+    lander.replace_tanks([sized])
+    release = lander.phases.get(holder.release % (draws.size + 1))?.id
+    lander.replace_tanks([Tank { ..sized, leaves_after: release }]) catch :tank_has_left(_, _) {
+      continue
+    }
+  }
+
+  lander
+}
+
+// This fills each tank, and flies forward with logarithms, taking each burn out of its own tank.
+test "each tank is loaded for its own burns, and leaves with just its unusable propellant" (
+  draws: Draws,
+  holders: Holders,
+) {
+  lander = staged_lander(draws, holders)
+  loaded = budget_of(route_of(lander), lander.terms).loaded else panic("it's on the scale")
+  var held =
+    List.filled_by(holders.size, at => lander.tanks[at].size.units - loaded.tank_margins[at])
+  var dry = 49_000 + draws.sum(draw => Int(draw.dropped) * 100)
+  expect dry + held.sum() == 4_000_000 - loaded.launch_margin
+  for at, draw in draws {
+    expect held == lander.tanks.map(tank => held_in(lander, loaded.flight, tank, at))
+    (own, before) = (draw.tank % holders.size, F64(dry + held.sum()))
+    held[own] -= loaded.flight.burns[at].burned
+    expect held[own] >= 0 and held[own] == left_in_tank(lander, loaded.flight, at)
+    gained = (200.0 + F64(draw.isp)) * 9.80665 * (before / F64(dry + held.sum())).ln()
+    expect -1e-6 <= gained - F64(draw.speed) * 4.0 <= 0.1  // A gram is worth up to 0.092 m/s.
+    dry -= Int(draw.dropped) * 100
+    for place, tank in lander.tanks {
+      if tank.leaves_after != some(lander.phases[at].id) { continue }
+      expect held[place] == tank.unusable.units
+      held[place] = 0
+    }
+  }
+
+  expect held
+    == lander.tanks.map(tank => if tank.leaves_after is none { tank.unusable.units } else { 0 })
+}
+
+fn broken_with(lander: Lander, payload: Grams) -> Bottleneck {
+  terms = Terms { ..lander.terms, payload: units.Kg.units(payload) }
+  loaded = budget_of(route_of(lander), terms).loaded else panic("it's on the scale")
+  Bottleneck {
+    tanks: loaded.tank_margins.map(margin => margin < 0),
+    launch: loaded.launch_margin < 0,
+  }
+}
+
+test "booking the largest payload breaks no limit, and a gram more breaks those that are named" (
+  draws: Draws,
+  holders: Holders,
+) {
+  lander = staged_lander(draws, holders)
+  unbroken = Bottleneck { tanks: List.filled(holders.size, false), launch: false }
+  if budget_of(route_of(lander), lander.terms).capacity is some(most) {
+    expect broken_with(lander, most.payload) == unbroken
+    expect broken_with(lander, most.payload + 1) == most.bottleneck and most.bottleneck != unbroken
+  } else {
+    expect broken_with(lander, 0) != unbroken
+  }
 }
