@@ -1,6 +1,6 @@
 // The figures that the page reports for a lander.
 import ./capacity { is_within, largest_payload, overfills }
-import ./flight { Flight, Route, fly, needed, needed_in }
+import ./flight { Flight, Route, fly, is_flight_of, needed, needed_in }
 import ./lander { Terms }
 import ./units { Grams, Mass }
 
@@ -28,7 +28,8 @@ pub fn budget_of(route: Route, terms: Terms) -> Budget {
   claim if result.capacity is some(most) { most.margin == most.payload - booked }
   claim (result.loaded is none) == (needed(route, booked) > flight.most_propellant)
   claim if result.loaded is some(loaded) {
-    loaded.launch_margin == limit.units - route.dry - booked - needed(route, booked)
+    is_flight_of(loaded.flight, route, booked)
+      and loaded.launch_margin == limit.units - route.dry - booked - needed(route, booked)
       and loaded.tank_margins.size == route.tanks.size
       and every at, tank in route.tanks {
         loaded.tank_margins[at] == tank.size.units - needed_in(route, booked, tank)

@@ -24,23 +24,19 @@ const beyond_any_tank: Grams = 2_000_000_000_000_000_000
 pub fn overfills(route: Route, payload: Size, tank: Tank) -> Bool {
   claim result == (needed_in(route, payload, tank) > tank.size.units)
 
-  var later: Grams = 0, room: Grams = tank.size.units - tank.unusable.units
+  too_much = tank.size.units + 1
+  var later: Grams = 0, load: Grams = min(tank.unusable.units, too_much)
   for at, leg in reverse route.legs {
     invariant later == min(burned_from(route, payload, at), beyond_any_tank)
-    invariant room
-      == tank.size.units - tank.unusable.units - drawn_from(route, payload, tank.id, at)
+    invariant load == min(drawn_from(route, payload, tank.id, at) + tank.unusable.units, too_much)
 
     carried = if leg.has_payload { payload } else { 0 }
     burned = rocket.burn(leg.hardware + carried + leg.unusable + later, leg.ratio)
-    if leg.tank_id == tank.id {
-      if burned > room { return true }
-      room -= Int(burned)
-    }
-
+    if leg.tank_id == tank.id { load = Int(min(load + burned, too_much)) }
     later = Int(min(later + burned, beyond_any_tank))
   }
 
-  room < 0
+  load == too_much
 }
 
 // Returns none if the lander doesn't fit even with no payload.

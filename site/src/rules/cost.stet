@@ -135,7 +135,7 @@ pub fn extra_cost_comes_true(lander: Lander, part: Part, release: Release) -> Bo
   after = new_budget.loaded else return quoted is none
   cost = quoted else return false
   cost.launch_mass == before.launch_margin - after.launch_margin
-    and cost.burned.sum() == before.tank_margins.sum() - after.tank_margins.sum()
+    and cost.burned.sum() == after.flight.propellant - before.flight.propellant
     and cost.burned == List.filled_by(
       lander.phases.size,
       at => after.flight.burns[at].burned - before.flight.burns[at].burned,

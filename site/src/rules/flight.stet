@@ -26,17 +26,42 @@ pub data Burn {
   tank_id: Int,
   burned: Grams,
   left: Grams,
-  unusable: Grams,
+  unusable: Size,
 }
 
 pub fn Burn.mass_after(self) -> Grams { @hardware + @payload + @left }
 pub fn Burn.mass_before(self) -> Grams { @mass_after() + @burned }
 
-pub data Flight { burns: List<Burn>, propellant: Grams, launch_mass: Grams }
+pub type Flight {
+  pub readonly burns: List<Burn>,
+  pub readonly propellant: Grams,
+  pub readonly launch_mass: Grams,
+}
+  claim every burn in @burns {
+    burn.burned >= 0 and 0 <= burn.left <= most_propellant + burn.unusable
+  }
+  claim @burns.sum(burn => burn.burned) <= most_propellant
+
+pub spec fn taken_from(tank_id: Int, burns: [Burn]) -> Grams {
+  burns.sum(burn => if burn.tank_id == tank_id { burn.burned } else { 0 })
+}
 
 // What the burns from this place on take out of one tank.
 pub fn Flight.drawn(self, tank_id: Int, from: Size) -> Grams {
-  @burns[from..].sum(burn => if burn.tank_id == tank_id { burn.burned } else { 0 })
+  require from <= @burns.size
+
+  claim result == taken_from(tank_id, @burns[from..]) and 0 <= result <= most_propellant
+  claim never panics
+
+  var taken = 0
+  for at in from..@burns.size {
+    invariant taken == taken_from(tank_id, @burns[from..at])
+    invariant 0 <= taken <= @burns[..at].sum(burn => burn.burned)
+
+    if @burns[at].tank_id == tank_id { taken += @burns[at].burned }
+  }
+
+  taken
 }
 
 pub fn Flight.load(self, tank: Tank) -> Grams { @drawn(tank.id, 0) + tank.unusable.units }
@@ -108,6 +133,13 @@ pub fn fly(route: Route, payload: Size) -> Flight? {
       and flight.propellant == flight.burns.sum(burn => burn.burned) + route.unusable
   }
 
+  // Each tank is loaded with what it needs.
+  claim if result is some(flight) {
+    every tank in route.tanks { flight.load(tank) == needed_in(route, payload, tank) }
+  } by {
+    if result is some(flight) { burns_are_drawn(flight, route, payload, 0) }
+  }
+
   // Going by the masses that are reported, each burn reaches its ratio, and a gram less wouldn't.
   claim if result is some(flight) {
     every at, burn in flight.burns { just_reaches(burn, route.legs[at].ratio) }
@@ -144,6 +176,18 @@ proof fn most_is_needed_at_launch(route: Route, payload: Size, at: Size) {
   claim burned_from(route, payload, at) <= burned_from(route, payload, 0)
 
   if at > 0 { most_is_needed_at_launch(route, payload, at - 1) }
+}
+
+// A flight's own burns add up to what each tank has to give.
+pub proof fn burns_are_drawn(flown: Flight, route: Route, payload: Size, from: Size) {
+  require is_flight_of(flown, route, payload) and from <= route.legs.size
+  decreases route.legs.size - from
+
+  claim every tank in route.tanks {
+    taken_from(tank.id, flown.burns[from..]) == drawn_from(route, payload, tank.id, from)
+  }
+
+  if from < route.legs.size { burns_are_drawn(flown, route, payload, from + 1) }
 }
 
 // More payload never takes less propellant, in all or from any one tank.

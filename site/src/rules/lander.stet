@@ -68,6 +68,9 @@ pub Lander is Json {
 }
 
 fn with_main_tank(older: LanderV1) -> Lander {
+  // Any lander that could be read before can still be.
+  claim never panics
+
   tank = main_tank(older.terms.limits.tank, unusable: older.terms.residual)
   Lander {
     name: older.name,

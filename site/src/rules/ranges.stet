@@ -6,7 +6,7 @@ import ./lander { Lander }
 import ./manifest { route_of }
 import ./releases { mass_released, release_after, releases_of }
 import ./rocket
-import ./timeline { subsystem_masses, timeline_of }
+import ./timeline { held_in, left_in_tank, subsystem_masses, timeline_of }
 import ./units { Mass }
 
 pub fn budget_has_an_answer(lander: Lander) {
@@ -14,6 +14,16 @@ pub fn budget_has_an_answer(lander: Lander) {
 
   loaded = budget_of(route_of(lander), lander.terms).loaded else return
   _ = timeline_of(lander, loaded.flight)
+}
+
+pub fn each_tank_has_an_answer(lander: Lander, place: Size, at: Size) {
+  require place < lander.tanks.size and at <= lander.phases.size
+
+  claim never panics except [rocket.mass_ratio]
+
+  loaded = budget_of(route_of(lander), lander.terms).loaded else return
+  _ = held_in(lander, loaded.flight, lander.tanks[place], at)
+  if at < lander.phases.size { _ = left_in_tank(lander, loaded.flight, at) }
 }
 
 pub fn each_column_has_an_answer(lander: Lander, at: Size) {

@@ -71,6 +71,10 @@ pub data Departure { name: Text, mass: Grams }
 
 // A tank takes its unusable propellant with it. Its hardware is among the parts.
 fn tanks_leaving(lander: Lander, phase_id: Int) -> List<Departure> {
+  claim result.sum(departure => departure.mass) == unusable_released(lander, phase_id)
+  claim result.size <= lander.tanks.size
+  claim every departure in result { 0 <= departure.mass <= 1_000_000_000 }
+
   labels = tank_labels(lander.tanks)
   var found = List<Departure>()
   for at, tank in lander.tanks {

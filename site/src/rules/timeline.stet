@@ -54,12 +54,18 @@ pub fn Aboard.released_until(self, next: Aboard) -> Grams {
 
 // What's in a tank as the phase at this place begins. One past the last is the mission's end.
 pub fn held_in(lander: Lander, flown: Flight, tank: Tank, at: Size) -> Grams {
+  require at <= lander.phases.size == flown.burns.size
+
+  claim 0 <= result <= 2 * flight.most_propellant
+
   unusable = if is_aboard(lander.phases, tank.leaves_after, at) { tank.unusable.units } else { 0 }
   flown.drawn(tank.id, at) + unusable
 }
 
 // What's in a phase's own tank after its burn, and before anything is released.
 pub fn left_in_tank(lander: Lander, flown: Flight, at: Size) -> Grams {
+  require at < lander.phases.size == flown.burns.size
+
   tank = lander.tanks[lander.tank_place(lander.phases[at].tank_id)]
   held_in(lander, flown, tank, at) - flown.burns[at].burned
 }
@@ -130,7 +136,7 @@ pub proof fn every_gram_is_followed(lander: Lander, loaded: Loaded) {
   claim end.payload
     == if lander.payload_leaves_after is none { lander.terms.payload.units } else { 0 }
   claim end.propellant
-    == lander.tanks.filter(tank => tank.leaves_after is none).sum(tank => tank.unusable.units)
+    == lander.tanks.sum(tank => if tank.leaves_after is none { tank.unusable.units } else { 0 })
 }
 
 // From one burn to the next, the lander loses what leaves after that phase, and nothing else.
@@ -140,6 +146,9 @@ proof fn only_its_own_leave(lander: Lander, at: Size) {
   spec leaving = lander.parts.filter(part => part.leaves_after == some(lander.phases[at].id))
   claim hardware_aboard(lander, at) - hardware_aboard(lander, at + 1)
     == leaving.sum(part => part.predicted(lander.terms.allowances))
+
+  claim unusable_aboard(lander, at) - unusable_aboard(lander, at + 1)
+    == unusable_released(lander, lander.phases[at].id)
 
   spec (phases, release) = (lander.phases, lander.payload_leaves_after)
   claim (is_aboard(phases, release, at) and not is_aboard(phases, release, at + 1))
