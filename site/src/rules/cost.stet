@@ -157,6 +157,7 @@ proof fn routes_are_one_part_apart(full: Lander, bare: Lander, at: Size, release
     hardware_aboard(full, leg)
       == hardware_aboard(bare, leg) + (if leg < release.leg_count { mass } else { 0 })
   } by {
+    // This is the link between the two ways of saying when a part leaves.
     prove is_aboard(full.phases, release.phase_id, leg) == (leg < release.leg_count)
   }
 }

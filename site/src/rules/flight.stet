@@ -55,7 +55,6 @@ pub fn Flight.drawn(self, tank_id: Int, from: Size) -> Grams {
 
   var taken = 0
   for at in from..@burns.size {
-    invariant taken == taken_from(tank_id, @burns[from..at])
     invariant 0 <= taken <= @burns[..at].sum(burn => burn.burned)
 
     if @burns[at].tank_id == tank_id { taken += @burns[at].burned }
@@ -153,7 +152,6 @@ pub fn fly(route: Route, payload: Size) -> Flight? {
     carried = if leg.has_payload { payload } else { 0 }
     left = later + leg.unusable
     burned = rocket.burn(leg.hardware + carried + left, leg.ratio)
-    proof most_is_needed_at_launch(route, payload, at)
     if later + burned > most_propellant { return none }
     burns.insert(0, Burn {
       hardware: leg.hardware,
@@ -170,12 +168,6 @@ pub fn fly(route: Route, payload: Size) -> Flight? {
   propellant = later + route.unusable
   if propellant > most_propellant { return none }
   Flight { burns, propellant, launch_mass: route.dry + payload + propellant }
-}
-
-proof fn most_is_needed_at_launch(route: Route, payload: Size, at: Size) {
-  claim burned_from(route, payload, at) <= burned_from(route, payload, 0)
-
-  if at > 0 { most_is_needed_at_launch(route, payload, at - 1) }
 }
 
 // A flight's own burns add up to what each tank has to give.

@@ -50,14 +50,12 @@ pub proof fn each_tank_is_followed(lander: Lander, loaded: Loaded, place: Size, 
   spec (route, payload) = (route_of(lander), lander.terms.payload.units)
   flight.burns_are_drawn(flown, route, payload, at)
   prove before == held(lander, route, payload, tank, at)
+
+  // The lander's own rule is what keeps a burn from a tank that has left.
   nothing_is_drawn_once_gone(lander, payload, place, at)
   if at < lander.phases.size {
     flight.burns_are_drawn(flown, route, payload, at + 1)
-    prove held_in(lander, flown, tank, at + 1) == held(lander, route, payload, tank, at + 1)
     nothing_is_drawn_once_gone(lander, payload, place, at + 1)
-    prove flown.burns[at].burned
-      == burned_from(route, payload, at) - burned_from(route, payload, at + 1)
-    prove route.legs[at].tank_id == lander.phases[at].tank_id
   }
 }
 
