@@ -101,6 +101,13 @@ pub fn subtotals(parts: [Part], group: Group, allowances: Allowances) -> Totals 
   totals(parts.filter(part => part.is_in(group)), allowances)
 }
 
+pub proof fn subsystem_has_its_own(parts: [Part], subsystem: Subsystem, allowances: Allowances) {
+  require subtotals(parts, Group.subsystem(subsystem), allowances) returns _
+
+  claim subtotals(parts, Group.subsystem(subsystem), allowances).predicted
+    == parts.filter(part => part.subsystem == subsystem).sum(part => part.predicted(allowances))
+}
+
 // However the parts are grouped, no gram is lost or counted twice between the subtotals and the
 // whole, as long as each part's group is listed once.
 pub proof fn subtotals_add_up(

@@ -101,6 +101,7 @@ pub fn subsystem_masses(lander: Lander, at: Size) -> List<Grams> {
   } by {
     prove groups[line] == Group.subsystem(subsystem)
     prove sums[line] == subtotals(aboard, Group.subsystem(subsystem), lander.terms.allowances)
+    parts.subsystem_has_its_own(aboard, subsystem, lander.terms.allowances)
   }
 
   sums.map(sum => sum.predicted)
