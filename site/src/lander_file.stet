@@ -1,5 +1,4 @@
 // A lander as the file that Save a copy writes, and back.
-import error
 import json { Json }
 import ./rules/growth { Maturity }
 import ./rules/lander { Lander, Phase, first_stranded, most_phases, most_tanks }
@@ -37,6 +36,12 @@ pub proof fn a_copy_is_exact(lander: Lander) {
   claim read(write(lander)) == lander
 }
 
+pub data StrandedBurn { phase: Text, tank: Text }
+
+pub StrandedBurn is Shown {
+  fn text(self) -> LogLine { "{@phase} would draw on {@tank} after that tank has left" }
+}
+
 // A Lander refuses the same files as it's read, but can't say which phase or tank is at fault.
 fn check_tanks(text: Str) {
   file = json.parse(text)
@@ -52,12 +57,10 @@ fn check_tanks(text: Str) {
 
   stranded = first_stranded(phases, tanks)
   for at, phase in phases {
-    field = file.at("phases").item(at).at("tank_id")
     place = tanks.find_where(tank => tank.id == phase.tank_id)
-      else fail field.error("isn't the id of a tank")
+      else fail file.at("phases").item(at).at("tank_id").error("isn't the id of a tank")
     if stranded == some(at) {
-      (label, tank) = (releases_of(phases)[at].label, tank_labels(tanks)[place])
-      fail field.error(error.any_text("{label} would draw on {tank} after that tank has left"))
+      fail StrandedBurn { phase: releases_of(phases)[at].label, tank: tank_labels(tanks)[place] }
     }
   }
 }

@@ -91,6 +91,8 @@ pub spec fn drawn_from(route: Route, payload: Size, tank_id: Int, from: Size) ->
 
 // The propellant that has to be aboard at launch.
 pub spec fn needed(route: Route, payload: Size) -> Grams {
+  claim result >= route.unusable
+
   burned_from(route, payload, 0) + route.unusable
 }
 
