@@ -5,7 +5,7 @@ import ./lander_v1 { LanderV1 }
 import ./parts { Part }
 import ./rocket { DeltaV, Isp, Reserve }
 import ./tanks { Tank, main_tank }
-import ./units { Mass, Name, Percent }
+import ./units { Mass, Name, Percent, Tenths }
 
 // The page draws a column for each phase, and flies the mission many times over for each.
 pub const most_phases = 30
@@ -371,6 +371,47 @@ pub fn Lander.move_phase(edit self, id: Int, step: Int) {
   moved.swap(at, at + step)
   check_draws(moved, @tanks)
   @phases = moved
+}
+
+// Puts two halves in the phase's place, and returns the place of the first. The second keeps the
+// phase's id, so whatever left after the phase is still aboard for the whole of its burn.
+pub fn Lander.split_phase(edit self, id: Int) -> ignorable Size {
+  spec before = old @phases
+  claim succeeds == (is_known(before, id) and before.size < most_phases)
+  claim if fails { identical(self, old self) }
+  claim if succeeds {
+    result < before.size
+      and before[result].id == id
+      and @phases.size == before.size + 1
+      and @phases[..result] == before[..result]
+      and are_halves(@phases[result], @phases[result + 1], before[result])
+      and @phases[result + 2..] == before[result + 1..]
+  }
+
+  claim identical(self, Lander { ..old self, phases: @phases, next_id: @next_id })
+
+  at = @place_of(id) else fail Refusal.no_such_phase
+  if @phases.size >= most_phases { fail Refusal.too_many_phases }
+  whole = @phases[at]
+  half = Tenths.units(whole.delta_v.units / 2)
+  first = Phase { ..whole, id: @next_id, name: "{whole.name} 1", delta_v: whole.delta_v - half }
+  second = Phase { ..whole, name: "{whole.name} 2", delta_v: half }
+  @phases[at] = second
+  @phases.insert(at, first)
+  @next_id += 1
+  at
+}
+
+spec fn are_halves(first: Phase, second: Phase, whole: Phase) -> Bool {
+  first.name == "{whole.name} 1"
+    and second.name == "{whole.name} 2"
+    and first.delta_v.units + second.delta_v.units == whole.delta_v.units
+    and 0 <= first.delta_v.units - second.delta_v.units <= 1
+    and first.isp == whole.isp
+    and second.isp == whole.isp
+    and first.tank_id == whole.tank_id
+    and second.tank_id == whole.tank_id
+    and second.id == whole.id
 }
 
 // It's refused while anything leaves after the phase, even a thing that weighs nothing.

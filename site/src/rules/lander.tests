@@ -30,6 +30,50 @@ test "a phase moves with its releases, and stops at the ends" {
   expect lander.parts[0].leaves_after == some(2)
 }
 
+test "a phase splits in its place, and the first half gets any odd tenth" {
+  cases: List<(DeltaV, DeltaV, DeltaV)> = [
+    (0, 0, 0), (0.1, 0.1, 0), (25, 12.5, 12.5), (25.1, 12.6, 12.5), (7999.9, 4000, 3999.9),
+  ]
+  for (delta_v, first, second) in cases {
+    for at in 0..3 {
+      var lander = three_phases()
+      tank_id = lander.add_tank(spare)
+      whole = Phase { id: at + 1, name: "Hop", delta_v, isp: 287.5, tank_id }
+      lander.replace_phase(whole)
+      before = copy lander.phases
+      expect lander.split_phase(whole.id) == at
+      halves: List<Phase> = [
+        Phase { ..whole, id: 6, name: "Hop 1", delta_v: first },
+        Phase { ..whole, name: "Hop 2", delta_v: second },
+      ]
+
+      expect lander.phases == before[..at] + halves + before[at + 1..]
+    }
+  }
+}
+
+test "a part, a tank and the payload that left after a phase leave after its second half" {
+  var lander = three_phases()
+  lander.replace_phase(Phase { ..lander.phases[1], delta_v: 5 })
+  lander.replace_tanks([Tank { ..lander.tanks[0], leaves_after: 2 }])
+  lander.split_phase(2)
+  second = lander.phases.first_where(phase => phase.name == "Capture 2") else panic("it's split")
+  expect [
+    lander.parts[0].leaves_after,
+    lander.tanks[0].leaves_after,
+    lander.payload_leaves_after,
+  ].all(release => release == some(second.id))
+}
+
+test "a split is refused for a phase that has gone, or if there are thirty" {
+  var lander = three_phases()
+  expect lander.split_phase(9) fails Refusal.no_such_phase
+  for _ in 3..30 { lander.split_phase(2) }
+  before = copy lander
+  expect lander.split_phase(2) fails Refusal.too_many_phases
+  expect lander == before and lander.phases.size == 30
+}
+
 test "nothing can leave after a phase that isn't there" {
   var lander = three_phases()
   stray = Part { id: 4, name: "Stray", leaves_after: 9 }
