@@ -76,6 +76,13 @@ main { display: grid; grid-template-columns: minmax(0, 1fr); gap: 1rem }
   .workbook [role=tablist] { gap: 0.7rem }
 }
 
+/* On a phone a phase's four buttons share a line, which has no room for their icons. */
+@media (max-width: 480px) {
+  .phase-buttons { width: 100%; gap: 0.3rem }
+  .phase-buttons button { flex: auto; padding-inline: 0.3rem }
+  .phase-buttons svg { display: none }
+}
+
 .sheet, .costs { font-size: 0.84rem }
 :is(.sheet, .costs) :is(th, td) { padding-inline: 0.45rem }
 

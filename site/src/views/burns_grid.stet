@@ -2,6 +2,7 @@
 import fields
 import icons { Icon }
 import extra/data_table { Column, FilterOption, column }
+import extra/data_table/cells { Cell }
 import extra/data_table/grid
 import widgets/toasts
 import ../design
@@ -119,11 +120,21 @@ pub view BurnsGrid() {
     await name_last_row(@cursor, @rows.size)
   }
 
+  // The cursor would stay with the phase's id, which goes to the second half.
+  fn split_phase(id: Int, column: Size) {
+    var line: Size = 0
+    if design.change(lander => line = lander.split_phase(id)) {
+      @cursor.go_to(Cell { line, column })
+    }
+  }
+
   <div class="toolbar">
     <button class="primary" on.click={await add_phase()}>
       <Icon name={icons.plus}/>"Add phase"
     </button>
-    if @cursor.cell is some(cell) { <PhaseButtons at={cell.line}/> }
+    if @cursor.cell is some(cell) {
+      <PhaseButtons at={cell.line} on.split={split_phase(value, cell.column)}/>
+    }
   </div>
   <grid.Grid
     table={@table}
@@ -146,22 +157,25 @@ pub view BurnsGrid() {
 }
 
 // These act on the phase that the cursor is in.
-view PhaseButtons(at: Size) {
+view PhaseButtons(at: Size, on.split: Int) {
   phase = design.current.phases.get(at) else return
 
   <span class="end muted">{phase.name}</span>
-  <button disabled={at == 0} on.click={design.change(lander => lander.move_phase(phase.id, -1))}>
-    <Icon name={icons.arrow_up}/>"Earlier"
-  </button>
-  <button
-    disabled={at == design.current.phases.size - 1}
-    on.click={design.change(lander => lander.move_phase(phase.id, 1))}
-  >
-    <Icon name={icons.arrow_down}/>"Later"
-  </button>
-  <button on.click={design.change(lander => lander.remove_phase(phase.id))}>
-    <Icon name={icons.trash_2}/>"Remove"
-  </button>
+  <div class="toolbar phase-buttons">
+    <button disabled={at == 0} on.click={design.change(lander => lander.move_phase(phase.id, -1))}>
+      <Icon name={icons.arrow_up}/>"Earlier"
+    </button>
+    <button
+      disabled={at == design.current.phases.size - 1}
+      on.click={design.change(lander => lander.move_phase(phase.id, 1))}
+    >
+      <Icon name={icons.arrow_down}/>"Later"
+    </button>
+    <button on.click={on.split(phase.id)}><Icon name={icons.split}/>"Split"</button>
+    <button on.click={design.change(lander => lander.remove_phase(phase.id))}>
+      <Icon name={icons.trash_2}/>"Remove"
+    </button>
+  </div>
 }
 
 view Reserves() {
