@@ -172,6 +172,21 @@ test "each tank is loaded for its own burns, and leaves with just its unusable p
     == lander.tanks.map(tank => if tank.leaves_after is none { tank.unusable.units } else { 0 })
 }
 
+test "a split moves no margin by more than its rounding" (draws: Draws, holders: Holders, at: u8) {
+  var lander = staged_lander(draws, holders)
+  if draws.is_empty() { return }
+  whole = budget_of(route_of(lander), lander.terms).loaded else panic("it's on the scale")
+  lander.split_phase(lander.phases[at % draws.size].id)
+  halved = budget_of(route_of(lander), lander.terms).loaded else panic("it's on the scale")
+
+  // Rounding moves the burn by under 3 g. Each of up to five earlier burns has a ratio under 1.7
+  // and rounds again, which makes 3 into at most 6, 11, 19, 33 and then 57.
+  expect (halved.launch_margin - whole.launch_margin).abs() <= 57
+  for place, margin in halved.tank_margins {
+    expect (margin - whole.tank_margins[place]).abs() <= 57
+  }
+}
+
 fn broken_with(lander: Lander, payload: Grams) -> Bottleneck {
   terms = Terms { ..lander.terms, payload: units.Kg.units(payload) }
   loaded = budget_of(route_of(lander), terms).loaded else panic("it's on the scale")

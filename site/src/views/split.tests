@@ -6,7 +6,9 @@ import ../reading {
   add_tank, cell, enter_cell, example_headlines, finish_cell, headlines, line_text, refusal_of,
   remove_line, toasts_text,
 }
-import ../rules/lander { Phase }
+import ../rules/lander { Lander, Phase }
+import ../rules/parts { Part }
+import ../rules/tanks { Tank }
 import ../samples
 
 with test_tabs
@@ -190,6 +192,38 @@ test "a half-typed Δv is kept, and then split" {
   tab.click("Split")
   expect typed(tab, 4) == "Deorbit 1 20.0 318.0 Main tank"
   expect typed(tab, 5) == "Deorbit 2 20.0 318.0 Main tank"
+}
+
+test "a cell that's open while another tab splits its phase is saved to the second half" {
+  (tab, other) = (open_burns(), open_burns())
+  tab.double_click(cell(4, 3))
+  split_line(other, 4)
+  finish_cell(tab, "300")
+  expect typed(other, 4) == "Deorbit 1 12.5 318.0 Main tank"
+  expect typed(other, 5) == "Deorbit 2 12.5 300.0 Main tank"
+}
+
+test "the largest lander's last phase is split, far down the grid" {
+  set_time_limit(120s)
+  var largest = Lander("Largest")
+  ids = List.filled_by(29, _ => largest.add_phase(Phase { id: 0, name: "Hop", delta_v: 50.1 }))
+  for _ in 1..8 {
+    largest.add_tank(Tank { id: 0, name: "Tank", leaves_after: ids[28] })
+  }
+
+  for at in 0..2000 {
+    largest.add_part(Part { id: 0, name: "Bolt", unit_mass: 0.101, leaves_after: ids[at % 29] })
+  }
+
+  tab = open_burns()
+  tab.store(:unsent, "lander", json.encode(largest))
+  tab.click(cell(1, 1))
+  tab.press("control+down")
+  tab.click("Split")
+  expect typed(tab, 29) == "Hop 1 25.1 310.0 1. Main tank" and phase_at_cursor(tab) == "Hop 1"
+
+  // It releases 68 bolts of 127 g each.
+  expect typed(tab, 30) == "Hop 2 25.0 310.0 1. Main tank" and tab.texts(cell(30, 9)) == ["8.636"]
 }
 
 test "a Δv that was turned down isn't left open on a half" {
