@@ -66,3 +66,64 @@ README.md names the first four as gaps. I tried each.
 6. What leaves after a phase moves with it. Split Touchdown and click Later: the payload now leaves
    halfway through that burn, and the largest payload goes from 148.496 to 154.536 with no notice.
    Is that wanted?
+
+## 2027-01-08, second review, of 16f5572
+
+Two more bugs, both in the keys of the grids. README.md says that the grid "works as a spreadsheet
+does", and the page says "just type, as in a spreadsheet". The code is as it was for the first review,
+so that one's bugs and questions stand. Figures are given as above.
+
+I drove the released page in Chromium, and looked where the first review didn't. I tried moving by
+Tab and the arrows, edits in a sorted, searched or folded grid, ticks that are hidden or undone,
+Delete on blocks, copying and pasting across headings, scrolling away from an open cell, and Ctrl+Z
+in each kind of field. I also tried subtotals for phases such as "TCM 1" and "TCM 01", names such as
+`-Y panel`, Undo after Back or in a frozen tab, one file opened twice, and files with a byte order
+mark or the wrong version. After each of 435 random steps, with Undo and Redo among them, the page
+showed the same figures as one that was freshly loaded. I didn't check the arithmetic again.
+
+### Bugs
+
+**1. An arrow key doesn't end an entry, so the next cell's number is joined on to it.**
+
+- Input: in the cargo example, click once on Flight computer's "Each, kg". Type `4.2`, press the Down
+  arrow, type `35`, and press Enter.
+- Right answer: Flight computer is 4.2 kg and Harness, below it, is 35 kg: 131.026; 61.829; 54.016.
+  In a spreadsheet, an arrow keeps an entry that was begun by typing, and moves on. Enter in place of
+  the arrow does give those figures.
+- What it did: it saved Flight computer as **4.235** and left Harness at 21, with no warning, and
+  showed **148.456; 89.174; 98.791**. That's 17.430 kg of payload that doesn't fit, and it outlasts a
+  reload.
+
+It's only caught if the joined digits aren't a valid entry. Each of these also ends with Enter.
+
+| Cell | Keys | Saved |
+|-|-|-|
+| Flight computer, Each, kg | `5`, Down, `22` | 522 kg each |
+| Flight computer, Qty | `3`, Right, `4` | a quantity of 34 |
+| Separation, Δv | `2`, Down, `55` | 255 m/s, and Course trims is unchanged |
+
+**2. Under Burns, Tab jumps from a cell to the Δv reserve, and a Δv that's typed next replaces that.**
+
+- Input: in the cargo example, open Burns and click once on the name Deorbit. Press Tab, type `20`,
+  and press Enter.
+- Right answer: Deorbit is 20 m/s and the reserve is still 2%: 149.370; 91.316; 100.973. In a
+  spreadsheet Tab goes to the next cell. It does here too if the name is retyped first, and then the
+  same keys give those figures.
+- What it did: Deorbit stayed at 25 m/s and **the reserve became 20%**, with no warning:
+  **38.569; −145.314; −135.657**. With `0` in place of `20`, the reserve is gone and the payload is
+  overstated, also after a reload: 158.637; 112.998; 122.655, for 152.878; 99.599; 109.256.
+
+Tab leaves Parts in the same way from a cell that isn't open. Click Add part, type `Star tracker`,
+Tab four times to reach Qty, and type `2`, Tab, `0.47` and Enter. The part is saved as 1 of 0 kg.
+
+### For the owner to decide
+
+1. A part that's edited out of a search goes at once, and the cursor lands on another part. Search for
+   `Estimated`, double-click Harness's Maturity, type `Weighed`, and press Tab and Right twice. Type
+   `23` and Enter. **Blankets and heaters** goes from 16 to 23 kg, and Harness stays at 21: 144.996
+   for 151.746. With no search, those keys change Harness. The cursor also lands on another part when
+   one is moved into a folded group. Should the row stay until the cursor leaves it?
+2. Ctrl+Z in a field beside the margins takes back its text, but not yet the figures. Make Launch
+   limit `1600`, press Enter, and then Ctrl+Z. The field reads 1500.000, while the largest payload
+   stays at 166.877, for 148.496, until Enter or the field is left. A reload before then brings back
+   1600. README.md does say that a field is saved only then. Should this be the page's Undo?
