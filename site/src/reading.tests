@@ -38,7 +38,7 @@ pub fn line_text(tab: BrowserTab, line: Int) -> Text {
 }
 
 // The field of the cell that's being edited.
-fn editor() -> Text { css(".sheet :is(select, input:not([type=checkbox]))") }
+pub fn editor() -> Text { css(".sheet :is(select, input:not([type=checkbox]))") }
 
 pub fn enter_cell(tab: BrowserTab, line: Int, column: Int, text: Str) {
   tab.double_click(cell(line, column))
@@ -49,6 +49,15 @@ pub fn finish_cell(tab: BrowserTab, text: Str) {
   tab.type(editor(), text)
   if tab.count(editor()) > 0 { tab.press("enter") }
 }
+
+// Types a key at a time, wherever the focus is, and then presses the keys that are named.
+pub fn type_keys(tab: BrowserTab, text: Str, then: [Str] = []) {
+  for char in text.chars { tab.press(if char == ' ' { "space" } else { "{char}" }) }
+  for key in then { tab.press(key) }
+}
+
+// The line under a grid, where it says what it has done or refused.
+pub fn grid_news(tab: BrowserTab) -> Text { tab.texts(css(".grid-news")).join("") }
 
 pub fn add_tank(tab: BrowserTab, name: Str) {
   tab.click("Add tank")
