@@ -1,6 +1,12 @@
 // Typing into a cell that has a list of choices.
-import test_tabs { css, open_tab }
+import json
+import random
+import test_tabs { BrowserTab, css, open_tab }
 import ../reading { add_tank, cell, editor, grid_news, headlines, type_keys }
+import ../rules/lander { Lander, Phase }
+import ../rules/parts { Part }
+import ../rules/tanks { Tank }
+import ../rules/units { Name }
 
 with test_tabs
 
@@ -49,4 +55,63 @@ test "a double click opens the list, where a word that isn't a choice is refused
   expect tab.count(css(".sheet option")) == 9
   type_keys(tab, "Software", then: ["enter"])
   expect grid_news(tab) == "Subsystem: This isn't one of the choices." and tab.is_disabled("Undo")
+}
+
+// Some of its labels begin alike, and some are the whole beginning of an earlier one.
+fn open_with_close_labels() -> BrowserTab {
+  var lander = Lander("Close labels")
+  names: List<Name> = ["Hop 2", "Hop", "Hover", "Stay", "Orbit"]
+  for name in names { lander.add_phase(Phase { id: 0, name }) }
+  lander.add_tank(Tank { id: 0, name: "Main" })
+  lander.add_tank(Tank { id: 0, name: "Aux" })
+  lander.add_part(Part { id: 0, name: "Frame" })
+  tab = open_tab("/")
+  tab.store(:unsent, "lander", json.encode(lander))
+  tab.type("Subtotals", "No subtotals")
+  tab
+}
+
+// The rule in the owner's words, for labels in plain ASCII.
+fn choice_meant(labels: [Text], typed: Str) -> Text? {
+  if labels.first_where(label => label.equals_no_case_ascii(typed)) is some(spelled) {
+    return spelled
+  }
+
+  [only] =
+    labels.filter(label => label.lower_ascii().starts_with(typed.lower_ascii())) else return none
+  only
+}
+
+test "whatever is typed in any list's cell saves the choice that was meant, or is refused" {
+  set_time_limit(3m)
+  (sheet, column) = each(("Parts", 3), ("Parts", 4), ("Parts", 5), ("Burns", 4), ("Tanks", 4))
+  tab = open_with_close_labels()
+  tab.click(sheet)
+  tab.double_click(cell(1, column))
+  labels = tab.texts(css(".sheet option"))
+  tab.press("escape")
+
+  var rng = random.new(column + sheet.size + sheet[0])
+  for label in labels {
+    for text in [label, label.first_bytes(1 + rng.below(3)), "{label.first_bytes(2)}q"] {
+      typed = if rng.below(2) == 0 { text.trim().lower_ascii() } else { text.trim().upper_ascii() }
+      before = tab.stored(:unsent, "lander")
+      tab.click(cell(1, column))
+      if rng.below(3) == 0 { tab.press("f2") }
+      type_keys(tab, typed)
+      match rng.below(3) {
+        0 => tab.press("enter")
+        1 => tab.press("tab")
+        else => tab.click("Lander name")
+      }
+
+      if choice_meant(labels, typed) is some(meant) {
+        expect tab.texts(cell(1, column)).map(shown => "{shown.cut_text(" +").0}") == [meant]
+      } else {
+        expect grid_news(tab).ends_with("This isn't one of the choices.")
+        tab.press_in(editor(), "escape")
+        expect tab.stored(:unsent, "lander") == before
+      }
+    }
+  }
 }
