@@ -52,7 +52,10 @@ pub fn finish_cell(tab: BrowserTab, text: Str) {
 
 // Types a key at a time, wherever the focus is, and then presses the keys that are named.
 pub fn type_keys(tab: BrowserTab, text: Str, then: [Str] = []) {
-  for char in text.chars { tab.press(if char == ' ' { "space" } else { "{char}" }) }
+  for char in text.chars {
+    tab.press(if char == ' ' { "space" } else { "{char}" })
+  }
+
   for key in then { tab.press(key) }
 }
 

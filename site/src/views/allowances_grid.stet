@@ -7,6 +7,7 @@ import ../rules/growth { Maturity }
 import ../rules/parts { subtotals }
 import ../rules/units { Kg, Percent }
 import ./numbers { Kilograms }
+import ./spreadsheet { Spreadsheet }
 
 data AllowanceRow is fields.Fields {
   maturity: Maturity,
@@ -62,7 +63,7 @@ pub view AllowancesGrid() {
   // The grid says that a paste changed its cells, even if the lander refused it.
   fn take_back_news() { @cursor.cancel() }
 
-  <grid.Grid table={@table} cursor={@cursor} label="Growth allowances" class="sheet">
+  <Spreadsheet table={@table} cursor={@cursor} label="Growth allowances">
     view cell(row, field) {
       match field {
         "basic" => <Kilograms grams={row.basic.units}/>
@@ -70,7 +71,7 @@ pub view AllowancesGrid() {
         else => "{@table.cell_text(row, field)}"
       }
     }
-  </grid.Grid>
+  </Spreadsheet>
   <p class="note">
     "Hardware gains mass as its design firms up, so each allowance has to be larger than the next. "
     "It's applied once to each line of parts, and never to the payload or the propellant."

@@ -14,6 +14,7 @@ import ../rules/timeline { left_in_tank }
 import ../rules/units { Kg, Name, Tenths }
 import ./new_row { name_last_row }
 import ./numbers { Field, MassCell, MassField }
+import ./spreadsheet { Spreadsheet }
 
 // `tank` is one of `design.tank_choices`. The masses that depend on the propellant are none if
 // that's off the scale.
@@ -136,11 +137,10 @@ pub view BurnsGrid() {
       <PhaseButtons at={cell.line} on.split={split_phase(value, cell.column)}/>
     }
   </div>
-  <grid.Grid
+  <Spreadsheet
     table={@table}
     cursor={@cursor}
     label="Phases"
-    class="sheet"
     empty="There are no phases yet. Add one for each burn."
   >
     view cell(row, field) {
@@ -152,7 +152,7 @@ pub view BurnsGrid() {
         else => "{@table.cell_text(row, field)}"
       }
     }
-  </grid.Grid>
+  </Spreadsheet>
   <Reserves/>
 }
 

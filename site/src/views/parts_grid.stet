@@ -15,6 +15,7 @@ import ./new_row { name_last_row }
 import ./numbers { Kilograms }
 import ./parts_transfer { PartsTransfer }
 import ./release_cell { ReleaseCell, phase_labeled }
+import ./spreadsheet { Spreadsheet }
 
 // `release` is the label of one of `design.choices`.
 data PartRow is fields.Fields {
@@ -144,11 +145,10 @@ pub view PartsGrid() {
     </select>
   </div>
   <DrySum/>
-  <grid.Grid
+  <Spreadsheet
     table={@table}
     cursor={@cursor}
     label="Parts list"
-    class="sheet"
     empty="There are no parts yet. Add one to begin."
   >
     view cell(row, field) { <PartCell row={row} field={field}/> }
@@ -156,7 +156,7 @@ pub view PartsGrid() {
       if field == "growth" { <Kilograms grams={subtotals_of(group).growth}/> }
       if field == "predicted" { <Kilograms grams={subtotals_of(group).predicted}/> }
     }
-  </grid.Grid>
+  </Spreadsheet>
   <p class="note">
     "Double-click a cell or just type, as in a spreadsheet. "
     "True cost is a line's dry mass plus all the propellant that it takes to carry it, in kg. Subtotals cover the rows that a search finds."

@@ -11,6 +11,7 @@ import ../rules/units { Kg, Mass, Name }
 import ./new_row { name_last_row }
 import ./numbers { MassCell }
 import ./release_cell { ReleaseCell, phase_labeled }
+import ./spreadsheet { Spreadsheet }
 
 // `release` is the label of one of `design.choices`. The load and the margin are none if the
 // propellant is off the scale.
@@ -90,7 +91,7 @@ pub view TanksGrid() {
     <button class="primary" on.click={await add_tank()}><Icon name={icons.plus}/>"Add tank"</button>
     if @cursor.cell is some(cell) { <RemoveTank at={cell.line}/> }
   </div>
-  <grid.Grid table={@table} cursor={@cursor} label="Propellant tanks" class="sheet">
+  <Spreadsheet table={@table} cursor={@cursor} label="Propellant tanks">
     view cell(row, field) {
       match field {
         "name" => <TankName id={row.id}/>
@@ -101,7 +102,7 @@ pub view TanksGrid() {
         else => <b><MassCell mass={row.margin}/></b>
       }
     }
-  </grid.Grid>
+  </Spreadsheet>
   <p class="note">
     "A tank's load is what its phases burn, plus its unusable propellant, which goes with it when it "
     "leaves. Masses are in kg. Choose each phase's tank under Burns, and list a tank's hardware "

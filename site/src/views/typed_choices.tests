@@ -2,7 +2,7 @@
 import json
 import random
 import test_tabs { BrowserTab, css, open_tab }
-import ../reading { add_tank, cell, editor, grid_news, headlines, type_keys }
+import ../reading { add_tank, cell, editor, enter_cell, grid_news, headlines, type_keys }
 import ../rules/lander { Lander, Phase }
 import ../rules/parts { Part }
 import ../rules/tanks { Tank }
@@ -55,6 +55,26 @@ test "a double click opens the list, where a word that isn't a choice is refused
   expect tab.count(css(".sheet option")) == 9
   type_keys(tab, "Software", then: ["enter"])
   expect grid_news(tab) == "Subsystem: This isn't one of the choices." and tab.is_disabled("Undo")
+}
+
+test "a typed choice can be corrected, and one that's rubbed out doesn't clear the cell" {
+  tab = open_tab("/")
+  tab.click(cell(4, 5))
+  type_keys(tab, "T", then: ["backspace", "enter"])
+  expect grid_news(tab) == "Leaves after: This isn't one of the choices."
+  type_keys(tab, "raking", then: ["home", "b", "enter"])
+  expect tab.texts(cell(4, 5)) == ["Braking"]
+}
+
+test "a typed choice that another tab has just renamed is refused" {
+  (tab, other) = (open_tab("/"), open_tab("/"))
+  tab.click(cell(4, 5))
+  type_keys(tab, "Bra")
+  other.click("Burns")
+  enter_cell(other, 5, 1, "Slowing")
+  type_keys(tab, "king", then: ["enter"])
+  expect tab.texts(cell(4, 5)) == ["Separation"]
+  expect tab.is_visible("That phase has been renamed or removed.")
 }
 
 // Some of its labels begin alike, and some are the whole beginning of an earlier one.

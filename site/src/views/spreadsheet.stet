@@ -1,0 +1,108 @@
+// Stet's grid, with this page's rules for typing. Every grid that's edited is drawn by this.
+import browser
+import fields
+import extra/data_table { FilterOption, Group }
+import extra/data_table/grid
+import ../rules/labels { label_typed }
+
+pub view Spreadsheet<T: fields.Fields + Owned + Copy>(
+  table: data_table.table<T>,
+  cursor: grid.cursor<T>,
+  label: Str,
+  empty: Str = "",
+  cell: view(T, Text),
+  subtotal: view(Group, Text),
+) {
+  // What's been typed in a cell that has choices. A text field then takes the place of its list.
+  var spelling: Text? = none
+
+  task forget_entry {
+    run while cursor.editing is none
+
+    @spelling = none
+  }
+
+  // The cursor is given the choice that's meant, or else a text that it will refuse. That can't be a
+  // blank one, which would clear the cell.
+  fn spell(typed: Str, options: [FilterOption]) {
+    @spelling = typed
+    match label_typed(options.map(option => option.label), typed) {
+      some(at) => cursor.set_text(options[at].value)
+      none => cursor.set_text(if typed.is_blank() { "(blank)" } else { typed })
+    }
+  }
+
+  fn begin_spelling(letter: Str, options: [FilterOption]) {
+    spell(letter, options)
+    Window.focus(cursor.editor_id)
+    Window.place_caret(cursor.editor_id, letter)
+  }
+
+  // Each of these returns whether it has dealt with the key.
+  fn press_in_closed_cell(key: KeyEvent) -> Bool {
+    if not is_character(key) or not cursor.press(key) { return false }
+    editing = copy cursor.editing else return true
+    if not editing.options.is_empty() { begin_spelling(key.key, editing.options) }
+    true
+  }
+
+  fn press_in_open_cell(key: KeyEvent) -> Bool {
+    editing = copy cursor.editing else return false
+    is_list = not editing.options.is_empty() and @spelling is none
+
+    // Space drops a list down.
+    if not is_list or not is_character(key) or key.key == " " { return false }
+    begin_spelling(key.key, editing.options)
+    true
+  }
+
+  // The grid keeps the keys that it knows to itself, so they're heard on their way down to it.
+  fn hear(event: KeyboardEvent) {
+    if event.is_composing { return }
+    target = event.target?.as<Element>() else return
+    key = KeyEvent {
+      key: event.key,
+      shift: event.shift_key,
+      ctrl: event.ctrl_key,
+      alt: event.alt_key,
+      meta: event.meta_key,
+      target_is_self: true,
+    }
+
+    is_taken = target.id == cursor.id and press_in_closed_cell(key)
+      or target.id == cursor.editor_id and press_in_open_cell(key)
+    if is_taken {
+      event.prevent_default()
+      event.stop_propagation()
+    }
+  }
+
+  <grid.Grid
+    table={table}
+    cursor={cursor}
+    label={label}
+    empty={empty}
+    cell={cell}
+    subtotal={subtotal}
+    class="sheet"
+    on.mount={element.on_keydown(event => hear(event), capture: true)}
+    on.input={
+      if @spelling is not none and copy cursor.editing is some(editing) {
+        spell(editing.text, editing.options)
+      }
+    }
+  >
+    view editor(editing) {
+      if @spelling is some(text) {
+        <grid.Editor cursor={cursor} editing={grid.Editing { ..editing, options: [], text }}/>
+      } else {
+        <grid.Editor cursor={cursor} editing={editing}/>
+      }
+    }
+  </grid.Grid>
+}
+
+// Ctrl and Alt together are how AltGr is reported.
+fn is_character(key: KeyEvent) -> Bool {
+  key.key.char_count() == 1 and not key.meta and (key.alt or not key.ctrl)
+}
