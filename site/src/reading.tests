@@ -37,6 +37,13 @@ pub fn line_text(tab: BrowserTab, line: Int) -> Text {
   tab.texts(css(".sheet tr[aria-rowindex='{line + 1}']")).join("")
 }
 
+// The line and the column of the cell that the next key would go to, counted as for `cell`.
+pub fn cursor_place(tab: BrowserTab) -> (Int, Int)? {
+  if tab.count(css("[role=grid]:focus, .sheet .is-edited:focus-within")) == 0 { return none }
+  index = try tab.attribute(css(".sheet tr:has(.is-current)"), "aria-rowindex")?.to_int()
+  (index - 1, tab.count(css(".sheet td:has(~ .is-current)")) + 1)
+}
+
 // The field of the cell that's being edited.
 pub fn editor() -> Text { css(".sheet :is(select, input:not([type=checkbox]))") }
 

@@ -1,6 +1,7 @@
 // The keys that end an entry and move the cursor, in every grid.
-import test_tabs { css, open_tab }
-import ../reading { cell, editor, grid_news, headlines, type_keys }
+import test_tabs { BrowserTab, css, open_tab }
+import ../odd_landers { open_with }
+import ../reading { cell, cursor_place, editor, grid_news, headlines, type_keys }
 
 with test_tabs
 
@@ -59,4 +60,51 @@ test "in an opened list Up and Down choose, and after a typed choice they move" 
   expect [2, 3, 4].flat_map(line => tab.texts(cell(line, 4)))
     == ["Existing +3%", "Weighed +0%", "Layout +15%"]
   expect tab.texts(cell(4, 5)) == ["Braking"]
+}
+
+// A cell of each grid that takes a number from 16 to 24, and has a neighbor on every side.
+const number_cells: List<(Text, Int, Int)> = [
+  ("Parts", 2, 6), ("Burns", 2, 2), ("Tanks", 2, 2), ("Allowances", 2, 2),
+]
+
+fn open_sheet(sheet: Str) -> BrowserTab {
+  tab = open_with(:staged)
+  tab.click("Paste a list")
+  tab.type("Rows", "Strut, Structure, Weighed, , 1, 1")
+  tab.click("Add to the lander")
+  tab.type("Subtotals", "No subtotals")
+  tab.click(sheet)
+  tab
+}
+
+test "however an entry is begun and ended, it's saved in its own cell and the cursor moves on" {
+  set_time_limit(3m)
+  (sheet, line, column) = each(number_cells)
+  tab = open_sheet(sheet)
+  var number = 16
+  for (key, lines, columns) in [
+    ("enter", 1, 0), ("down", 1, 0), ("up", -1, 0), ("left", 0, -1), ("right", 0, 1),
+    ("tab", 0, 1), ("shift+tab", 0, -1), ("pageup", -1, 0),
+  ] {
+    for opening in ["typing", "f2", "double click"] {
+      number = if number == 24 { 16 } else { number + 1 }
+      if opening == "double click" {
+        tab.double_click(cell(line, column))
+      } else {
+        tab.click(cell(line, column))
+      }
+
+      if opening == "f2" { tab.press("f2") }
+      if opening != "typing" { tab.press("control+a") }
+      type_keys(tab, "{number}", then: [key])
+      if opening != "typing" and key is "left" | "right" {
+        expect tab.value(editor()) == "{number}" and cursor_place(tab) == (line, column)
+        tab.press("enter")
+      } else {
+        expect tab.count(editor()) == 0 and cursor_place(tab) == (line + lines, column + columns)
+      }
+
+      expect tab.texts(cell(line, column))[0].to_float() == F64(number)
+    }
+  }
 }
