@@ -15,15 +15,17 @@ pub view Spreadsheet<T: fields.Fields + Owned + Copy>(
 ) {
   // What's been typed in a cell that has choices. A text field then takes the place of its list.
   var spelling: Text? = none
+  var is_begun_by_typing = false
 
   task forget_entry {
     run while cursor.editing is none
 
     @spelling = none
+    @is_begun_by_typing = false
   }
 
-  // The cursor is given the choice that's meant, or else a text that it will refuse. That can't be a
-  // blank one, which would clear the cell.
+  // The cursor is given the choice that's meant, or else a text that it will refuse. That can't be
+  // a blank one, which would clear the cell.
   fn spell(typed: Str, options: [FilterOption]) {
     @spelling = typed
     match label_typed(options.map(option => option.label), typed) {
@@ -42,17 +44,35 @@ pub view Spreadsheet<T: fields.Fields + Owned + Copy>(
   fn press_in_closed_cell(key: KeyEvent) -> Bool {
     if not is_character(key) or not cursor.press(key) { return false }
     editing = copy cursor.editing else return true
+    @is_begun_by_typing = true
     if not editing.options.is_empty() { begin_spelling(key.key, editing.options) }
     true
   }
 
   fn press_in_open_cell(key: KeyEvent) -> Bool {
     editing = copy cursor.editing else return false
-    is_list = not editing.options.is_empty() and @spelling is none
+    if editing.options.is_empty() or @spelling is not none { return press_in_text(key) }
 
     // Space drops a list down.
-    if not is_list or not is_character(key) or key.key == " " { return false }
+    if not is_character(key) or key.key == " " { return false }
     begin_spelling(key.key, editing.options)
+    true
+  }
+
+  // An arrow does just what Enter or Tab does in that direction.
+  fn press_in_text(key: KeyEvent) -> Bool {
+    match key.key {
+      "ArrowUp" | "ArrowDown" =>
+        cursor.press_in_editor(KeyEvent { key: "Enter", shift: key.key == "ArrowUp" })
+      "ArrowLeft" | "ArrowRight" if @is_begun_by_typing =>
+        cursor.press_in_editor(KeyEvent { key: "Tab", shift: key.key == "ArrowLeft" })
+      "PageUp" | "PageDown" => if cursor.keep() {
+        Window.focus(cursor.id)
+        _ = cursor.press(key)
+      }
+      else => return false
+    }
+
     true
   }
 
