@@ -1,7 +1,7 @@
 // The keys that end an entry and move the cursor, in every grid.
 import test_tabs { BrowserTab, css, open_tab }
 import ../odd_landers { open_with }
-import ../reading { cell, cursor_place, editor, grid_news, headlines, type_keys }
+import ../reading { cell, cursor_place, editor, grid_news, headlines, line_text, type_keys }
 
 with test_tabs
 
@@ -60,6 +60,26 @@ test "in an opened list Up and Down choose, and after a typed choice they move" 
   expect [2, 3, 4].flat_map(line => tab.texts(cell(line, 4)))
     == ["Existing +3%", "Weighed +0%", "Layout +15%"]
   expect tab.texts(cell(4, 5)) == ["Braking"]
+}
+
+test "Tab from a phase's name goes to its Δv, and not to the reserve" {
+  tab = open_tab("/")
+  tab.click("Burns")
+  tab.click(cell(4, 1))
+  tab.press("tab")
+  type_keys(tab, "20", then: ["enter"])
+  expect tab.texts(cell(4, 2)) == ["20.0"] and tab.value("Δv reserve") == "2.0"
+  expect headlines(tab) == ["149.370 kg", "91.316 kg", "100.973 kg"]
+}
+
+test "a new part is filled in with Tab, passing over cells that are right already" {
+  tab = open_tab("/")
+  tab.click("Add part")
+  type_keys(tab, "Star tracker", then: ["tab", "tab", "tab", "tab"])
+  type_keys(tab, "2", then: ["tab"])
+  type_keys(tab, "0.47", then: ["enter"])
+  expect line_text(tab, 5).starts_with("Star tracker Structure Estimated +25% Stays aboard 2 0.470")
+  expect headlines(tab) == ["147.321 kg", "87.393 kg", "95.875 kg"]
 }
 
 // A cell of each grid that takes a number from 16 to 24, and has a neighbor on every side.
