@@ -1,7 +1,9 @@
 // The keys that end an entry and move the cursor, in every grid.
-import test_tabs { BrowserTab, css, open_tab }
+import test_tabs { BrowserTab, css, open_tab, wait }
 import ../odd_landers { open_with }
-import ../reading { cell, cursor_place, editor, grid_news, headlines, line_text, type_keys }
+import ../reading {
+  cell, cursor_place, editor, grid_news, headlines, line_text, toasts_text, type_keys,
+}
 
 with test_tabs
 
@@ -127,4 +129,56 @@ test "however an entry is begun and ended, it's saved in its own cell and the cu
       expect tab.texts(cell(line, column))[0].to_float() == F64(number)
     }
   }
+}
+
+test "Tab and Shift+Tab go through every cell of a row, open or not, and leave only at its ends" {
+  set_time_limit(3m)
+  (sheet, first, last) =
+    each(("Parts", 2, 10), ("Burns", 1, 9), ("Tanks", 1, 6), ("Allowances", 1, 5))
+  tab = open_sheet(sheet)
+  before = tab.stored(:unsent, "lander")
+  for opens in [false, true] {
+    for (key, from, to, step) in [("tab", first, last, 1), ("shift+tab", last, first, -1)] {
+      tab.click(cell(2, from))
+      for taken in 0..=(to - from).abs() {
+        expect cursor_place(tab) == (2, from + taken * step)
+        if opens { tab.press("f2") }
+        tab.press(key)
+      }
+
+      expect cursor_place(tab) is none and tab.count(editor()) == 0
+    }
+  }
+
+  expect tab.stored(:unsent, "lander") == before
+}
+
+test "a key that's typed in any cell begins an entry there, or is refused with a message" {
+  set_time_limit(3m)
+  tab = open_tab("/")
+  tab.click(each("Parts", "Burns", "Tanks", "Allowances"))
+
+  // Under Parts the first line is a heading.
+  cells = ".sheet :is([aria-rowindex='2'], [aria-rowindex='3']) td[id]"
+  for at in 0..tab.count(css(cells)) {
+    if at == 0 { tab.focus(css("[role=grid]")) }
+    tab.press("7")
+    if tab.count(editor()) == 1 {
+      expect tab.value(editor()) == "7" and toasts_text(tab) == ""
+      tab.press("escape")
+    } else {
+      expect toasts_text(tab) == "That cell can't be typed in."
+      wait(6s)
+    }
+
+    is_last = tab.count(css(".sheet .is-current ~ td[id]")) == 0
+    for key in if is_last { ["down", "home"][..] } else { ["right"][..] } { tab.press(key) }
+  }
+}
+
+test "Tab still goes through the buttons that sort" {
+  tab = open_tab("/")
+  tab.click(cell(2, 2))
+  tab.press_in("Select all rows shown", "tab")
+  expect tab.is_focused(css("th button", text: "Part"))
 }
