@@ -2,8 +2,12 @@
 import browser
 import fields
 import extra/data_table { FilterOption, Group }
+import extra/data_table/cells { Cell }
 import extra/data_table/grid
+import widgets/toasts
 import ../rules/labels { label_typed }
+
+const notice_time = 5s
 
 pub view Spreadsheet<T: fields.Fields + Owned + Copy>(
   table: data_table.table<T>,
@@ -40,13 +44,40 @@ pub view Spreadsheet<T: fields.Fields + Owned + Copy>(
     Window.place_caret(cursor.editor_id, letter)
   }
 
+  // A word's letters share one notice.
+  action refuse_typing() {
+    skip if running
+
+    toasts.show("That cell can't be typed in.", kind: :error, duration: notice_time)
+    await sleep(notice_time)
+  }
+
   // Each of these returns whether it has dealt with the key.
   fn press_in_closed_cell(key: KeyEvent) -> Bool {
-    if not is_character(key) or not cursor.press(key) { return false }
-    editing = copy cursor.editing else return true
-    @is_begun_by_typing = true
-    if not editing.options.is_empty() { begin_spelling(key.key, editing.options) }
-    true
+    if key.key == "Tab" {
+      cursor.go_to(cell_after_tab(key) else return false)
+      return true
+    }
+
+    if not is_character(key) { return false }
+    is_taken = cursor.press(key)
+    if copy cursor.editing is some(editing) {
+      @is_begun_by_typing = true
+      if not editing.options.is_empty() { begin_spelling(key.key, editing.options) }
+    } else if key.key != " " {
+      refuse_typing()
+    }
+
+    is_taken
+  }
+
+  // It's none at the end of a row, and on a group's heading, which is one cell.
+  fn cell_after_tab(key: KeyEvent) -> Cell? {
+    from = try cursor.cell
+    column = if key.shift { from.column - 1 } else { from.column + 1 }
+    if cursor.lines[from.line] is :heading(_) { return none }
+    if not (0 <= column < table.visible_columns.size) { return none }
+    Cell { line: from.line, column }
   }
 
   fn press_in_open_cell(key: KeyEvent) -> Bool {
@@ -66,13 +97,18 @@ pub view Spreadsheet<T: fields.Fields + Owned + Copy>(
         cursor.press_in_editor(KeyEvent { key: "Enter", shift: key.key == "ArrowUp" })
       "ArrowLeft" | "ArrowRight" if @is_begun_by_typing =>
         cursor.press_in_editor(KeyEvent { key: "Tab", shift: key.key == "ArrowLeft" })
-      "PageUp" | "PageDown" => if cursor.keep() {
-        Window.focus(cursor.id)
-        _ = cursor.press(key)
-      }
+      "PageUp" | "PageDown" => if keep() { _ = cursor.press(key) }
+      // Once the entry is kept, the browser takes the focus out of the grid.
+      "Tab" if cell_after_tab(key) is none => return not keep()
       else => return false
     }
 
+    true
+  }
+
+  fn keep() -> Bool {
+    if not cursor.keep() { return false }
+    Window.focus(cursor.id)
     true
   }
 
