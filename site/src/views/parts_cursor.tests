@@ -1,6 +1,9 @@
 // The cursor stays with its part, whatever an edit does to the list.
+import json
 import test_tabs { BrowserTab, css, open_tab }
 import ../reading { cell, headlines, line_text, type_keys }
+import ../rules/lander { Lander, Phase }
+import ../rules/parts { Part }
 
 with test_tabs
 
@@ -38,4 +41,84 @@ test "a folded group opens when the cursor's part is moved into it" {
     .starts_with("Primary structure Power Detailed +8% Stays aboard 1 80.000")
   expect line_text(tab, 2).starts_with("Landing leg Structure Layout +15% Stays aboard 4 9.600")
   expect headlines(tab) == ["146.336 kg", "85.847 kg", "93.344 kg"]
+}
+
+fn part_at_cursor(tab: BrowserTab) -> List<Text> {
+  tab.texts(css(".sheet tr:has(.is-current) td[data-label=Part]"))
+}
+
+fn cell_of(part: Str, column: Str) -> Text {
+  css(".sheet tr:has([aria-label='Select {part}']) td[data-label='{column}']")
+}
+
+// However they're grouped, Arm and Boom share a group, and Cell is in another.
+fn three_parts() -> Lander {
+  var lander = Lander("Three parts")
+  drop = lander.add_phase(Phase { id: 0, name: "Drop" })
+  for part in [
+    Part { id: 0, name: "Arm", leaves_after: drop },
+    Part { id: 0, name: "Boom", leaves_after: drop },
+    Part { id: 0, name: "Cell", subsystem: :power, maturity: :weighed },
+  ] {
+    lander.add_part(part)
+  }
+
+  lander
+}
+
+type Way = typing | pasting | undoing | another_tab
+
+test "however an edit would hide the cursor's part, the cursor stays with it" {
+  set_time_limit(3m)
+  (column, grouping, before, after) = each(
+    ("Subsystem", "By subsystem", "Structure", "Power"),
+    ("Maturity", "By maturity", "Estimated", "Weighed"),
+    ("Leaves after", "By release", "Drop", "Stays aboard"),
+  )
+
+  (tab, other) = (open_tab("/"), open_tab("/"))
+  for way in Way.all {
+    for is_searched in [true, false] {
+      tab.store(:unsent, "lander", json.encode(three_parts()))
+      tab.reload()
+      tab.type("Subtotals", grouping)
+      arm = cell_of("Arm", column)
+      if way == :undoing {
+        for text in [after, before] {
+          tab.click(arm)
+          tab.paste(css("[role=grid]"), text)
+        }
+      }
+
+      if is_searched { tab.type("Search parts", before) } else { tab.click(heading(after)) }
+      expect listed(tab) == ["Arm", "Boom"]
+      tab.click(arm)
+      match way {
+        :typing => type_keys(tab, after.first_bytes(3), then: ["right", "left"])
+        :pasting => tab.paste(css("[role=grid]"), after)
+        :undoing => tab.press("control+z")
+        :another_tab => {
+          other.click(arm)
+          other.paste(css("[role=grid]"), after)
+        }
+      }
+
+      expect part_at_cursor(tab) == ["Arm"] and tab.has_text(css(".sheet .is-current"), after)
+      expect listed(tab).has("Cell") == not is_searched
+    }
+  }
+}
+
+test "every part that a block edits stays in a search, and no other joins it" {
+  tab = open_tab("/")
+  tab.type("Subtotals", "No subtotals")
+  tab.type("Search parts", "estimated stays")
+  tab.click(cell(1, 4))
+  tab.paste(css("[role=grid]"), "Layout\nWeighed")
+  expect listed(tab) == ["Harness", "Blankets and heaters"]
+  tab.click("Burns")
+  tab.click("Parts")
+  expect listed(tab) == ["Harness", "Blankets and heaters"]
+  tab.type("Search parts", "estimated")
+  expect listed(tab) == ["Drop camera"]
 }
