@@ -14,7 +14,7 @@ import ../rules/timeline { left_in_tank }
 import ../rules/units { Kg, Name, Tenths }
 import ./new_row { name_last_row }
 import ./numbers { Field, MassCell, MassField }
-import ./spreadsheet { Spreadsheet }
+import ./spreadsheet { Spreadsheet, stay_with_row }
 
 // `tank` is one of `design.tank_choices`. The masses that depend on the propellant are none if
 // that's off the scale.
@@ -121,6 +121,11 @@ pub view BurnsGrid() {
     await name_last_row(@cursor, @rows.size)
   }
 
+  fn move_phase(id: Int, step: Int) {
+    design.change(lander => lander.move_phase(id, step))
+    if @rows.find_where(row => row.id == id) is some(at) { stay_with_row(@cursor, at) }
+  }
+
   // The cursor would stay with the phase's id, which goes to the second half.
   fn split_phase(id: Int, column: Size) {
     var line: Size = 0
@@ -134,7 +139,11 @@ pub view BurnsGrid() {
       <Icon name={icons.plus}/>"Add phase"
     </button>
     if @cursor.cell is some(cell) {
-      <PhaseButtons at={cell.line} on.split={split_phase(value, cell.column)}/>
+      <PhaseButtons
+        at={cell.line}
+        on.move={move_phase(value.0, value.1)}
+        on.split={split_phase(value, cell.column)}
+      />
     }
   </div>
   <Spreadsheet
@@ -157,18 +166,15 @@ pub view BurnsGrid() {
 }
 
 // These act on the phase that the cursor is in.
-view PhaseButtons(at: Size, on.split: Int) {
+view PhaseButtons(at: Size, on.move: (Int, Int), on.split: Int) {
   phase = design.current.phases.get(at) else return
 
   <span class="end muted">{phase.name}</span>
   <div class="toolbar phase-buttons">
-    <button disabled={at == 0} on.click={design.change(lander => lander.move_phase(phase.id, -1))}>
+    <button disabled={at == 0} on.click={on.move((phase.id, -1))}>
       <Icon name={icons.arrow_up}/>"Earlier"
     </button>
-    <button
-      disabled={at == design.current.phases.size - 1}
-      on.click={design.change(lander => lander.move_phase(phase.id, 1))}
-    >
+    <button disabled={at == design.current.phases.size - 1} on.click={on.move((phase.id, 1))}>
       <Icon name={icons.arrow_down}/>"Later"
     </button>
     <button on.click={on.split(phase.id)}><Icon name={icons.split}/>"Split"</button>

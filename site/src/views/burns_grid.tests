@@ -55,6 +55,12 @@ test "a phase moves with what it releases, and the buttons follow it" {
   expect headlines(tab) == example_headlines
 }
 
+test "the buttons follow a phase even if it hasn't been clicked" {
+  tab = open_burns()
+  for _ in 0..2 { tab.click("Later") }
+  expect tab.texts(cell(3, 1)) == ["Separation"]
+}
+
 test "Touchdown can't be removed while the payload leaves after it, even with none booked" {
   refusal = "Touchdown can't be removed while Customer payload leaves after it. "
     + "Give it another phase, or let it stay aboard, first."

@@ -122,3 +122,21 @@ test "every part that a block edits stays in a search, and no other joins it" {
   tab.type("Search parts", "estimated")
   expect listed(tab) == ["Drop camera"]
 }
+
+test "a cursor that hasn't been moved yet stays with a part that a paste sorts elsewhere" {
+  tab = open_tab("/")
+  tab.type("Subtotals", "No subtotals")
+  tab.click(css("th button", text: "Part"))
+  tab.focus(css("[role=grid]"))
+  tab.paste(css("[role=grid]"), "Vernier")
+  expect part_at_cursor(tab) == ["Vernier"]
+}
+
+test "Enter goes to the row that was below, when the entry moves its own row" {
+  tab = open_tab("/")
+  tab.resize(1280, 1400)
+  tab.click(heading("Power"))
+  tab.click(cell(2, 3))
+  type_keys(tab, "Power", then: ["enter"])
+  expect part_at_cursor(tab) == ["Landing leg"] and listed(tab).has("Primary structure")
+}

@@ -15,9 +15,9 @@ import ./new_row { name_last_row }
 import ./numbers { Kilograms }
 import ./parts_transfer { PartsTransfer }
 import ./release_cell { ReleaseCell, phase_labeled }
-import ./spreadsheet { Spreadsheet }
+import ./spreadsheet { Spreadsheet, stay_with_row }
 
-// `release` is the label of one of `design.choices`.
+// `release` is the label of one of `design.choices`. `kept_by` is searched, but isn't drawn.
 data PartRow is fields.Fields {
   id: Int,
   name: Name,
@@ -29,6 +29,7 @@ data PartRow is fields.Fields {
   growth: Kg,
   predicted: Kg,
   at_launch: Kg?,
+  kept_by: Text,
 }
 
 fn row_of(part: Part) -> PartRow {
@@ -47,6 +48,7 @@ fn row_of(part: Part) -> PartRow {
     growth: Kg.units(part.growth(terms.allowances)),
     predicted: Kg.units(predicted),
     at_launch: saved.map(grams => Kg.units(grams)),
+    kept_by: @kept.get(part.id) else "",
   }
 }
 
@@ -71,14 +73,16 @@ fn apply(edit lander: Lander, edited: grid.Edit<PartRow>) {
 }
 
 fn save(edits: [grid.Edit<PartRow>]) {
-  design.change(lander => for each in edits { apply(edit lander, each) })
+  if design.change(lander => for each in edits { apply(edit lander, each) }) {
+    for each in edits { keep_listed(each.after.id) }
+  }
 }
 
 const subsystems = Subsystem.all.map(each => FilterOption { value: each.name, label: each.label })
 const maturities = Maturity.all.map(each => FilterOption { value: each.name, label: each.label })
 
 live columns: List<Column> = [
-  column("name", "Part"),
+  column("name", "Part", also_shows: ["kept_by"]),
   column("subsystem", "Subsystem", options: subsystems, width: 98),
   column("maturity", "Maturity", options: maturities, width: 134),
   column("release", "Leaves after", options: release_cell.options, width: 112),
@@ -91,8 +95,22 @@ live columns: List<Column> = [
 
 // These outlast a visit to another tab of the page.
 var group_by = "subsystem"
+var kept = Map<Int, Text>()
 live rows = design.current.parts.map(part => row_of(part))
 live table = data_table.table(@rows, row => "{row.id}", @columns, is_paged: false, selectable: true)
+
+live search = @table.shown_query.search
+
+// The part's row is given the search's own words, so the search finds it however it's edited.
+fn keep_listed(id: Int) {
+  if not @search.is_empty() and not @kept.has(id) { @kept[id] = @search }
+}
+
+task forget_kept {
+  restart on @search
+
+  if not @kept.is_empty() { @kept.clear() }
+}
 
 // The parts that the search finds. A row's position is that of its part.
 live found = @table.positions.map(at => design.current.parts[at])
@@ -110,8 +128,43 @@ pub view PartsGrid() {
     @table,
     can_edit: (_, field) => field is not "growth" | "predicted" | "at_launch",
     group_by: @group_by,
-    on.edit: save(value),
+    on.edit: take_edits(value),
   )
+
+  fn take_edits(edits: [grid.Edit<PartRow>]) {
+    save(edits)
+    show_followed()
+    if @followed_at is some(at) { stay_with_row(@cursor, at) }
+  }
+
+  live position_at_cursor = @cursor.cell.map(cell => @cursor.lines[cell.line].position()) else none
+  live id_at_cursor = @position_at_cursor.map(at => @rows[at].id)
+
+  // This is the id of the part that the cursor was in when the grid was last drawn.
+  var followed: Int? = none
+  live followed_at = @rows.find_where(row => row.id == @followed)
+
+  // If that part were hidden, the cursor would fall on another.
+  fn show_followed() {
+    at = @followed_at else return
+    keep_listed(@rows[at].id)
+    for group in @cursor.groups {
+      if group.is_folded and group.positions.has(at) { @cursor.set_folded(group, false) }
+    }
+  }
+
+  // Undo and other tabs change parts too. Tasks run in order, so this comes before the next.
+  task show_after_any_change {
+    restart on design.current
+
+    show_followed()
+  }
+
+  task follow_cursor {
+    restart on @id_at_cursor
+
+    @followed = @id_at_cursor
+  }
 
   // The new part is named straight away, so it mustn't be hidden by a search or in a folded group.
   fn add_part() {

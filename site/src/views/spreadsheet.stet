@@ -158,6 +158,14 @@ pub view Spreadsheet<T: fields.Fields + Owned + Copy>(
   </grid.Grid>
 }
 
+// Call this after a change that moves the cursor's row, with that row's position. Until a cursor
+// has been moved, it keeps to a line and not to a row.
+pub fn stay_with_row<T: fields.Fields + Owned + Copy>(cursor: grid.cursor<T>, position: Size) {
+  from = cursor.cell else return
+  line = cursor.lines.find(:row(position)) else return
+  if line != from.line { cursor.go_to(Cell { ..from, line }) }
+}
+
 // Ctrl and Alt together are how AltGr is reported.
 fn is_character(key: KeyEvent) -> Bool {
   key.key.char_count() == 1 and not key.meta and (key.alt or not key.ctrl)
