@@ -69,7 +69,11 @@ main { display: grid; grid-template-columns: minmax(0, 1fr); gap: 1rem }
 .toolbar .end { margin-inline-start: auto }
 .toolbar select { width: auto }
 
+/* This names the cursor's row. If its length could wrap the toolbar, a click would move the grid. */
+.toolbar .row-name { flex: 1 1 0; overflow: hidden; white-space: nowrap; text-overflow: ellipsis; text-align: end }
+
 @media (max-width: 640px) {
+  .toolbar .row-name { text-align: start }
   .toolbar .end { flex: 1 1 10rem; min-width: 0; margin-inline-start: 0 }
   .toolbar .end input { width: 100%; min-width: 0 }
   .field { white-space: nowrap }

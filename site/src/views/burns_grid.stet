@@ -169,7 +169,7 @@ pub view BurnsGrid() {
 view PhaseButtons(at: Size, on.move: (Int, Int), on.split: Int) {
   phase = design.current.phases.get(at) else return
 
-  <span class="end muted">{phase.name}</span>
+  <span class="end muted row-name">{phase.name}</span>
   <div class="toolbar phase-buttons">
     <button disabled={at == 0} on.click={on.move((phase.id, -1))}>
       <Icon name={icons.arrow_up}/>"Earlier"

@@ -1,4 +1,4 @@
-// Stet's grid, with this page's rules for typing. Every grid that's edited is drawn by this.
+// Stet's grid, with this page's rules for keys and clicks. Every grid that's edited is drawn by this.
 import browser
 import fields
 import extra/data_table { FilterOption, Group }
@@ -8,6 +8,14 @@ import widgets/toasts
 import ../rules/labels { label_typed }
 
 const notice_time = 5s
+
+// Where the pointer went down, and the cell that was there.
+data Press { x: F64, y: F64, line_key: Text, column: Size }
+
+// A hand that moves by less than four pixels hasn't dragged.
+fn Press.is_near(self, event: PointerEvent) -> Bool {
+  (event.client_x - @x).abs() < 4.0 and (event.client_y - @y).abs() < 4.0
+}
 
 pub view Spreadsheet<T: fields.Fields + Owned + Copy>(
   table: data_table.table<T>,
@@ -20,6 +28,7 @@ pub view Spreadsheet<T: fields.Fields + Owned + Copy>(
   // What's been typed in a cell that has choices. A text field then takes the place of its list.
   var spelling: Text? = none
   var is_begun_by_typing = false
+  var pressed: Press? = none
 
   task forget_entry {
     run while cursor.editing is none
@@ -133,6 +142,27 @@ pub view Spreadsheet<T: fields.Fields + Owned + Copy>(
     }
   }
 
+  // A double click is aimed at the cell that its first press was.
+  fn note_press(event: PointerEvent) {
+    if event.click_count > 1 and @pressed is some(first) and first.is_near(event) { return }
+    @pressed = cursor.cell.map(at => Press {
+      x: event.client_x,
+      y: event.client_y,
+      line_key: cursor.key_of(cursor.lines[at.line]),
+      column: at.column,
+    })
+  }
+
+  // A press can save an entry or scroll, and so bring another cell under a pointer that hasn't moved.
+  // The grid takes that for a drag.
+  fn end_press(event: PointerEvent) {
+    press = @pressed else return
+    if not press.is_near(event) { return }
+    line = cursor.lines.find_where(each => cursor.key_of(each) == press.line_key) else return
+    aimed_at = Cell { line, column: press.column }
+    if cursor.cell != aimed_at { cursor.go_to(aimed_at, extend: event.shift) }
+  }
+
   <grid.Grid
     table={table}
     cursor={cursor}
@@ -142,6 +172,8 @@ pub view Spreadsheet<T: fields.Fields + Owned + Copy>(
     subtotal={subtotal}
     class="sheet"
     on.mount={element.on_keydown(event => hear(event), capture: true)}
+    on.mousedown={note_press(event)}
+    on.mouseup={end_press(event)}
     on.input={
       if @spelling is not none and copy cursor.editing is some(editing) {
         spell(editing.text, editing.options)

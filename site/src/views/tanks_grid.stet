@@ -121,7 +121,7 @@ view TankName(id: Int) {
 view RemoveTank(at: Size) {
   tank = design.current.tanks.get(at) else return
 
-  <span class="end muted">{design.tank_choices[at]}</span>
+  <span class="end muted row-name">{design.tank_choices[at]}</span>
   <button on.click={design.change(lander => lander.remove_tank(tank.id))}>
     <Icon name={icons.trash_2}/>"Remove"
   </button>
