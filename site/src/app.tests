@@ -130,6 +130,23 @@ test "whatever can't be read stays on offer through edits and reloads, until it'
   expect not tab.is_visible("Download what was saved") and tab.value("Tank size") == "800.000"
 }
 
+test "of two saves that couldn't be read, the later one is downloaded" {
+  tab = open_tab("/")
+  for (damaged, payload) in [(`{"name":"one"`, "120"), (`{"name":"two"`, "130")] {
+    tab.store(:unsent, "lander", damaged)
+    tab.reload()
+    enter(tab, "Booked payload", payload)
+  }
+
+  tab.click("Download what was saved")
+  tab.reload()
+  tab.click("Download what was saved")
+  expect tab.downloads().map(file => file.text()) == [`{"name":"two"`, `{"name":"two"`]
+  tab.click("Discard it")
+  tab.click("Discard")
+  expect tab.count(css(".alert")) == 0
+}
+
 test "the page fits a phone, and the grids that are typed in fit a laptop" {
   tab = open_tab("/")
   tab.resize(1280, 800)
