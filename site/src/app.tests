@@ -1,4 +1,5 @@
 import json
+import random
 import test_tabs { css, open_blank_tab, open_tab }
 import ./reading { enter, example_headlines, headlines }
 import ./rules/lander { Lander, Phase }
@@ -145,6 +146,48 @@ test "of two saves that couldn't be read, the later one is downloaded" {
   tab.click("Discard it")
   tab.click("Discard")
   expect tab.count(css(".alert")) == 0
+}
+
+test "through any damage, edits, reloads and discards, the latest unreadable save is on offer" {
+  set_time_limit(3m)
+  var rng = random.new(each(1, 2, 3))
+  tab = open_tab("/")
+  var latest: Text? = none
+  for step in 1..=24 {
+    match rng.below(8) {
+      0..=2 => {
+        damaged = ["\{", "[", "", "Step {step}"][rng.below(4)]
+        tab.store(:unsent, "lander", damaged)
+        latest = damaged
+      }
+      3..=5 => enter(tab, "Booked payload", "{step}")
+      6 => tab.reload()
+      else => if latest.take() is not none {
+        tab.click("Discard it")
+        tab.click("Discard")
+      }
+    }
+
+    expect tab.count(css(".alert")) == if latest is none { 0 } else { 1 }
+    if latest is some(text) {
+      tab.click("Download what was saved")
+      expect tab.downloads().last()?.text() == text
+    }
+  }
+}
+
+test "the latest is found among the unreadable saves that the page used to let pile up" {
+  tab = open_tab("/")
+  tab.store(:unsent, "lander.unread", "Save 1")
+  for number in 2..=10 {
+    tab.store(:unsent, "lander.unread.{number}", "Save {number}")
+  }
+
+  tab.click("Download what was saved")
+  expect tab.downloads()[0].text() == "Save 10"
+  tab.click("Discard it")
+  tab.click("Discard")
+  expect tab.stored_keys(:unsent).is_empty()
 }
 
 test "the page fits a phone, and the grids that are typed in fit a laptop" {
