@@ -1,6 +1,6 @@
 import json
 import random
-import test_tabs { css, open_blank_tab, open_tab }
+import test_tabs { css, open_blank_tab, open_tab, wait }
 import ./reading { enter, example_headlines, headlines }
 import ./rules/lander { Lander, Phase }
 import ./rules/parts { Part }
@@ -170,6 +170,8 @@ test "through any damage, edits, reloads and discards, the latest unreadable sav
 
     expect tab.count(css(".alert")) == if latest is none { 0 } else { 1 }
     if latest is some(text) {
+      // Chromium drops a page's downloads after ten in a second.
+      wait(2s)
       tab.click("Download what was saved")
       expect tab.downloads().last()?.text() == text
     }

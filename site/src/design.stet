@@ -14,7 +14,8 @@ import ./wording { up_to_three }
 
 const lander_key = "lander"
 
-// A slot copies text that it can't read to this key, before it saves over it.
+// A slot copies text that it can't read to this key, before it saves over it. If the key is taken,
+// it adds ".2", ".3" and so on.
 const set_aside_key = "lander.unread"
 
 var history = undo.History<Lander>.new(max_steps: 200)
@@ -30,7 +31,7 @@ fn read_as_is(text: Str) -> Text? { text }
 fn write_as_is(text: Text) -> Text { text }
 
 pub live current: Lander = @saved.value
-pub live has_unreadable = @saved.is_unreadable or not @set_aside.value.is_empty()
+pub live has_unreadable = @saved.is_unreadable or @set_aside.found is not none
 pub live dry = totals(@current.parts, @current.terms.allowances)
 pub live choices = releases_of(@current.phases)
 pub live tank_choices = tank_labels(@current.tanks)
@@ -53,6 +54,8 @@ pub fn change(make_change: fn(edit Lander) fails Refusal) -> ignorable Bool {
   }
 
   if next != @current {
+    // The text that's about to be set aside takes the place of any earlier one.
+    if @saved.is_unreadable { discard_set_aside() }
     @history.record(@current)
     @saved.set(next)
   }
@@ -79,13 +82,25 @@ pub fn step_forward() {
   if @history.redo(edit shown) { @saved.set(shown) }
 }
 
-// What was saved and can't be read, or "" if there's nothing of the kind.
+// The earliest comes first.
+fn set_aside_keys() -> List<Text> {
+  keys = Storage.keys(:unsent).filter(key => key.starts_with(set_aside_key))
+  keys.sorted_by(key => (key.size, key[..]))
+}
+
+fn discard_set_aside() {
+  for key in set_aside_keys() { _ = Storage.set(:unsent, key, none) }
+}
+
+// The latest save that can't be read, or "" if there's nothing of the kind.
 pub fn unreadable_text() -> Text {
-  if @saved.is_unreadable { Storage.get(:unsent, lander_key) else "" } else { @set_aside.value }
+  key: Text = if @saved.is_unreadable { lander_key } else { set_aside_keys().last() else return "" }
+  Storage.get(:unsent, key) else ""
 }
 
 pub fn discard_unreadable() {
-  _ = Storage.set(:unsent, if @saved.is_unreadable { lander_key } else { set_aside_key }, none)
+  if @saved.is_unreadable { _ = Storage.set(:unsent, lander_key, none) }
+  discard_set_aside()
 }
 
 fn explain(refusal: Refusal, lander: Lander) -> Text {
