@@ -140,3 +140,20 @@ test "Enter goes to the row that was below, when the entry moves its own row" {
   type_keys(tab, "Power", then: ["enter"])
   expect part_at_cursor(tab) == ["Landing leg"] and listed(tab).has("Primary structure")
 }
+
+test "all 2,000 parts can be edited out of a search at once, and stay listed" {
+  set_time_limit(120s)
+  var largest = Lander("Largest")
+  for _ in 0..2000 {
+    largest.add_part(Part { id: 0, name: "Bolt", unit_mass: 0.1 })
+  }
+
+  tab = open_tab("/")
+  tab.store(:unsent, "lander", json.encode(largest))
+  tab.type("Search parts", "est")
+  tab.click(cell(2, 4))
+  tab.press("control+shift+down")
+  tab.paste(css("[role=grid]"), "Weighed")
+  tab.press("control+up")
+  expect line_text(tab, 1) == "Structure 2,000 0.000 200.000"
+}

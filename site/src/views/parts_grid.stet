@@ -1,7 +1,7 @@
 // The first grid: every part, with its allowance and what it comes to at launch.
 import fields
 import icons { Icon }
-import extra/data_table { Column, FilterOption, column }
+import extra/data_table { Column, FilterOption, Query, column }
 import extra/data_table/grid
 import ../design
 import ../rules/releases { release_after }
@@ -95,19 +95,27 @@ live columns: List<Column> = [
 
 // These outlast a visit to another tab of the page.
 var group_by = "subsystem"
+var query = Query {}
 var kept = Map<Int, Text>()
 live rows = design.current.parts.map(part => row_of(part))
-live table = data_table.table(@rows, row => "{row.id}", @columns, is_paged: false, selectable: true)
 
-live search = @table.shown_query.search
+live table = data_table.table(
+  @rows,
+  row => "{row.id}",
+  @columns,
+  @query,
+  is_paged: false,
+  selectable: true,
+  on.query: @query = value,
+)
 
 // The part's row is given the search's own words, so the search finds it however it's edited.
 fn keep_listed(id: Int) {
-  if not @search.is_empty() and not @kept.has(id) { @kept[id] = @search }
+  if not @query.search.is_empty() and not @kept.has(id) { @kept[id] = @query.search }
 }
 
 task forget_kept {
-  restart on @search
+  restart on @query.search
 
   if not @kept.is_empty() { @kept.clear() }
 }

@@ -1,4 +1,5 @@
-// Stet's grid, with this page's rules for keys and clicks. Every grid that's edited is drawn by this.
+// Stet's grid, with this page's rules for keys and clicks. Every grid that's edited is drawn by
+// this.
 import browser
 import fields
 import extra/data_table { FilterOption, Group }
@@ -153,8 +154,8 @@ pub view Spreadsheet<T: fields.Fields + Owned + Copy>(
     })
   }
 
-  // A press can save an entry or scroll, and so bring another cell under a pointer that hasn't moved.
-  // The grid takes that for a drag.
+  // A press can save an entry or scroll, and so bring another cell under a pointer that hasn't
+  // moved. The grid takes that for a drag.
   fn end_press(event: PointerEvent) {
     press = @pressed else return
     if not press.is_near(event) { return }
