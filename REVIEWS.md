@@ -1,5 +1,8 @@
 # Reviews
 
+The four bugs below have been fixed, and an edit no longer takes a part out of a search. The owner
+settled the other questions as the page behaved, and README.md has the rules.
+
 ## 2027-01-08, of fb3dc46
 
 Two bugs, and none in the arithmetic or in Split. Figures are in kg: the largest payload; each tank's
