@@ -1,11 +1,12 @@
 import json
 import random
-import test_tabs { css, open_blank_tab, open_tab, wait }
-import ./reading { enter, example_headlines, headlines }
+import test_tabs { css, open_tab, wait }
 import ./rules/lander { Lander, Phase }
 import ./rules/parts { Part }
 import ./rules/tanks { Tank }
 import ./samples
+import ./testing/acting { enter }
+import ./testing/reading { example_headlines, headlines }
 
 with test_tabs
 

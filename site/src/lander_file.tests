@@ -1,9 +1,9 @@
-import ./older_save { older_round_trip }
 import ./rules/lander { Phase, Terms }
 import ./rules/parts { Part }
 import ./rules/tanks { Tank }
 import ./rules/units { Name }
 import ./samples
+import ./testing/older_save { older_round_trip }
 
 // A few rows are enough, since each field of each one is tried.
 type Phases = List<Phase> where it.size <= 3

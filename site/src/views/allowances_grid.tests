@@ -1,5 +1,6 @@
 import test_tabs { css, open_tab }
-import ../reading { cell, enter_cell, headlines, line_text, masses }
+import ../testing/acting { enter_cell }
+import ../testing/reading { cell, headlines, line_text, masses }
 
 with test_tabs
 

@@ -1,8 +1,10 @@
 import test_tabs { BrowserTab, css, open_tab }
-import ../odd_landers { open_with }
-import ../reading {
-  add_tank, limit_note, toasts_text, cell, enter, enter_cell, example_headlines, finish_cell,
-  headlines, line_text, refusal_of, remove_line, round_trip_headlines, set_quantity, set_release,
+import ../testing/acting {
+  add_tank, enter, enter_cell, finish_cell, refusal_of, remove_line, set_quantity, set_release,
+}
+import ../testing/odd_landers { open_with }
+import ../testing/reading {
+  cell, example_headlines, headlines, limit_note, line_text, round_trip_headlines, toasts_text,
 }
 
 with test_tabs

@@ -2,11 +2,12 @@
 import json
 import random
 import test_tabs { BrowserTab, css, open_tab }
-import ../reading { cell, cursor_place, enter_cell, example_headlines, headlines, type_keys }
 import ../rules/lander { Lander, Phase }
 import ../rules/parts { Part }
 import ../rules/tanks { Tank }
 import ../rules/units { Name }
+import ../testing/acting { enter_cell, type_keys }
+import ../testing/reading { cell, cursor_place, example_headlines, headlines }
 
 with test_tabs
 

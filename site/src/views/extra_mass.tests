@@ -1,6 +1,7 @@
 import test_tabs { BrowserTab, css, open_tab, wait }
-import ../odd_landers { OddLander, open_with }
-import ../reading { enter, example_headlines, headlines, masses }
+import ../testing/acting { enter }
+import ../testing/odd_landers { OddLander, open_with }
+import ../testing/reading { example_headlines, headlines, masses }
 
 with test_tabs
 

@@ -1,10 +1,11 @@
 import json
 import test_tabs { BrowserTab, css, open_tab, wait }
-import ../older_save { older_round_trip }
-import ../reading { cell, enter, example_headlines, headlines, line_text, round_trip_headlines }
 import ../rules/lander { Phase }
 import ../rules/parts { Part }
 import ../rules/units { Name }
+import ../testing/acting { enter }
+import ../testing/older_save { older_round_trip }
+import ../testing/reading { cell, example_headlines, headlines, line_text, round_trip_headlines }
 
 with test_tabs
 

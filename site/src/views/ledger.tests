@@ -1,6 +1,6 @@
 import test_tabs { BrowserTab, css, open_tab }
-import ../odd_landers { OddLander, open_with }
-import ../reading { masses }
+import ../testing/odd_landers { OddLander, open_with }
+import ../testing/reading { masses }
 
 with test_tabs
 

@@ -1,6 +1,7 @@
 import test_tabs { css, open_tab }
-import ../odd_landers { open_with }
-import ../reading { cell, enter, set_release }
+import ../testing/acting { enter, set_release }
+import ../testing/odd_landers { open_with }
+import ../testing/reading { cell }
 
 with test_tabs
 

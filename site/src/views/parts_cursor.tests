@@ -1,9 +1,10 @@
 // The cursor stays with its part, whatever an edit does to the list.
 import json
 import test_tabs { BrowserTab, css, open_tab }
-import ../reading { cell, headlines, line_text, type_keys }
 import ../rules/lander { Lander, Phase }
 import ../rules/parts { Part }
+import ../testing/acting { type_keys }
+import ../testing/reading { cell, headlines, line_text }
 
 with test_tabs
 

@@ -1,6 +1,7 @@
 import test_tabs { BrowserTab, css, open_tab }
-import ../odd_landers { open_with }
-import ../reading { cell, enter_cell, example_headlines, finish_cell, headlines, line_text, masses }
+import ../testing/acting { enter_cell, finish_cell }
+import ../testing/odd_landers { open_with }
+import ../testing/reading { cell, example_headlines, headlines, line_text, masses }
 
 with test_tabs
 

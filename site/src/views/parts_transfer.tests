@@ -1,5 +1,5 @@
 import test_tabs { css, open_tab }
-import ../reading { example_headlines, headlines }
+import ../testing/reading { example_headlines, headlines }
 
 with test_tabs
 

@@ -1,15 +1,13 @@
 // The Split button under Burns.
 import json
 import test_tabs { BrowserTab, css, open_blank_tab, open_tab }
-import ../odd_landers { open_with }
-import ../reading {
-  add_tank, cell, enter_cell, example_headlines, finish_cell, headlines, line_text, refusal_of,
-  remove_line, toasts_text,
-}
 import ../rules/lander { Lander, Phase }
 import ../rules/parts { Part }
 import ../rules/tanks { Tank }
 import ../samples
+import ../testing/acting { add_tank, enter_cell, finish_cell, refusal_of }
+import ../testing/odd_landers { open_with }
+import ../testing/reading { cell, example_headlines, headlines, toasts_text }
 
 with test_tabs
 

@@ -1,8 +1,9 @@
 // The keys that end an entry and move the cursor, in every grid.
 import test_tabs { BrowserTab, css, open_tab, wait }
-import ../odd_landers { open_with }
-import ../reading {
-  cell, cursor_place, editor, grid_news, headlines, line_text, toasts_text, type_keys,
+import ../testing/acting { type_keys }
+import ../testing/odd_landers { open_with }
+import ../testing/reading {
+  cell, cursor_place, editor, grid_news, headlines, line_text, toasts_text,
 }
 
 with test_tabs

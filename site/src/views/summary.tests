@@ -1,8 +1,9 @@
 import json
 import test_tabs { css, open_tab }
-import ../odd_landers { open_with }
-import ../reading { enter, headlines, limit_note, round_trip_headlines }
 import ../rules/lander { Lander }
+import ../testing/acting { enter }
+import ../testing/odd_landers { open_with }
+import ../testing/reading { headlines, limit_note, round_trip_headlines }
 
 with test_tabs
 

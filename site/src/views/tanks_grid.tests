@@ -1,8 +1,8 @@
 import test_tabs { BrowserTab, css, open_tab }
-import ../odd_landers { open_with }
-import ../reading {
-  add_tank, cell, enter, enter_cell, example_headlines, finish_cell, headlines, limit_note,
-  line_text, refusal_of, round_trip_headlines, toasts_text,
+import ../testing/acting { add_tank, enter, enter_cell, finish_cell, refusal_of }
+import ../testing/odd_landers { open_with }
+import ../testing/reading {
+  cell, example_headlines, headlines, limit_note, line_text, round_trip_headlines, toasts_text,
 }
 
 with test_tabs

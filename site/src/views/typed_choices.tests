@@ -2,11 +2,12 @@
 import json
 import random
 import test_tabs { BrowserTab, css, open_tab }
-import ../reading { add_tank, cell, editor, enter_cell, grid_news, headlines, type_keys }
 import ../rules/lander { Lander, Phase }
 import ../rules/parts { Part }
 import ../rules/tanks { Tank }
 import ../rules/units { Name }
+import ../testing/acting { add_tank, enter_cell, type_keys }
+import ../testing/reading { cell, editor, grid_news, headlines }
 
 with test_tabs
 

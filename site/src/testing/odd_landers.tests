@@ -2,11 +2,11 @@
 // another.
 import json
 import test_tabs { BrowserTab, open_tab }
-import ./rules/lander { Lander, Phase, Terms }
-import ./rules/parts { Part }
-import ./rules/tanks { Tank, main_tank }
-import ./rules/units { Name }
-import ./samples
+import ../rules/lander { Lander, Phase, Terms }
+import ../rules/parts { Part }
+import ../rules/tanks { Tank, main_tank }
+import ../rules/units { Name }
+import ../samples
 
 pub type OddLander = round_trip | grounded | shuffled | staged
 

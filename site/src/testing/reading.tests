@@ -1,6 +1,6 @@
-// Helpers for the page tests. The figures that those expect of the example lander were worked out
-// apart from this code, with exact fractions.
-import test_tabs { BrowserTab, css, wait }
+// Finding things on the page and reading them. Nothing here changes it. The examples' figures were
+// worked out apart from this code, with exact fractions.
+import test_tabs { BrowserTab, css }
 
 // The payload capacity, each tank's margin and the launch margin.
 pub fn headlines(tab: BrowserTab) -> List<Text> {
@@ -23,11 +23,6 @@ pub fn masses(tab: BrowserTab, selector: Str) -> List<Int> {
   tab.texts(css("{selector} .kg")).map(figure => grams(figure))
 }
 
-pub fn enter(tab: BrowserTab, field: Str, text: Str) {
-  tab.type(field, text)
-  tab.press("tab")
-}
-
 // A cell of the grid that's showing. Lines and columns count from 1, as in CSS.
 pub fn cell(line: Int, column: Int) -> Text {
   css(".sheet tr[aria-rowindex='{line + 1}'] td:nth-child({column})")
@@ -47,56 +42,9 @@ pub fn cursor_place(tab: BrowserTab) -> (Int, Int)? {
 // The field of the cell that's being edited.
 pub fn editor() -> Text { css(".sheet :is(select, input:not([type=checkbox]))") }
 
-pub fn enter_cell(tab: BrowserTab, line: Int, column: Int, text: Str) {
-  tab.double_click(cell(line, column))
-  finish_cell(tab, text)
-}
-
-pub fn finish_cell(tab: BrowserTab, text: Str) {
-  tab.type(editor(), text)
-  if tab.count(editor()) > 0 { tab.press("enter") }
-}
-
-// Types a key at a time, wherever the focus is, and then presses the keys that are named.
-pub fn type_keys(tab: BrowserTab, text: Str, then: [Str] = []) {
-  for char in text.chars {
-    tab.press(if char == ' ' { "space" } else { "{char}" })
-  }
-
-  for key in then { tab.press(key) }
-}
-
 // The line under a grid, where it says what it has done or refused.
 pub fn grid_news(tab: BrowserTab) -> Text { tab.texts(css(".grid-news")).join("") }
-
-pub fn add_tank(tab: BrowserTab, name: Str) {
-  tab.click("Add tank")
-  finish_cell(tab, name)
-}
-
-pub fn remove_line(tab: BrowserTab, line: Int) {
-  tab.click(cell(line, 1))
-  tab.click("Remove")
-}
 
 pub fn toasts_text(tab: BrowserTab) -> Text {
   tab.texts(css(".toasts [data-kind]")).join("").replace(" ×", "")
 }
-
-// Tries to remove a line, once any earlier toasts have gone, and returns what the page says.
-pub fn refusal_of(tab: BrowserTab, line: Int) -> Text {
-  wait(20s)
-  remove_line(tab, line)
-  toasts_text(tab)
-}
-
-// Edits a part's cell from the Burns grid, and goes back there.
-fn enter_for_part(tab: BrowserTab, part: Str, column: Int, text: Str) {
-  tab.click("Parts")
-  tab.type("Search parts", part)
-  enter_cell(tab, 2, column, text)
-  tab.click("Burns")
-}
-
-pub fn set_release(tab: BrowserTab, part: Str, label: Str) { enter_for_part(tab, part, 5, label) }
-pub fn set_quantity(tab: BrowserTab, part: Str, text: Str) { enter_for_part(tab, part, 6, text) }
