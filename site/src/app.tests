@@ -5,7 +5,9 @@ import ./rules/lander { Lander, Phase }
 import ./rules/parts { Part }
 import ./rules/tanks { Tank }
 import ./samples
-import ./testing/acting { enter }
+import ./testing/acting { add_list, enter }
+import ./testing/odd_landers { largest_lander }
+import ./testing/opening { open_lander, store_save }
 import ./testing/reading { example_headlines, headlines }
 
 with test_tabs
@@ -68,8 +70,7 @@ test "a change can be undone and redone, and outlasts a reload" {
 
 test "Undo goes back 200 steps, and none after a reload" {
   set_time_limit(5m)
-  tab = open_tab("/")
-  tab.store(:unsent, "lander", json.encode(Lander("Empty")))
+  tab = open_lander(Lander("Empty"))
   for step in 1..=201 { enter(tab, "Lander name", "Mark {step}") }
   tab.focus("Save a copy")
   for _ in 0..200 { tab.press("control+z") }
@@ -92,14 +93,14 @@ test "two tabs keep each other's changes, and can't undo them" {
 
 test "a damaged save is reported" {
   tab = open_tab("/")
-  tab.store(:unsent, "lander", "\{")
+  store_save(tab, "\{")
   tab.reload()
   expect tab.has_text(css(".alert"), "can't be read") and headlines(tab) == example_headlines
 }
 
 test "a damaged save can be downloaded, to be mended" {
   tab = open_tab("/")
-  tab.store(:unsent, "lander", "\{")
+  store_save(tab, "\{")
   tab.reload()
   tab.click("Download what was saved")
   expect tab.downloads()[0].text() == "\{"
@@ -119,7 +120,7 @@ test "whatever can't be read stays on offer through edits and reloads, until it'
   )
 
   tab = open_tab("/")
-  tab.store(:unsent, "lander", damaged)
+  store_save(tab, damaged)
   enter(tab, "Tank size", "800")
   expect tab.is_visible("Download what was saved")
   tab.reload()
@@ -135,7 +136,7 @@ test "whatever can't be read stays on offer through edits and reloads, until it'
 test "of two saves that couldn't be read, the later one is downloaded" {
   tab = open_tab("/")
   for (damaged, payload) in [(`{"name":"one"`, "120"), (`{"name":"two"`, "130")] {
-    tab.store(:unsent, "lander", damaged)
+    store_save(tab, damaged)
     tab.reload()
     enter(tab, "Booked payload", payload)
   }
@@ -158,7 +159,7 @@ test "through any damage, edits, reloads and discards, the latest unreadable sav
     match rng.below(8) {
       0..=2 => {
         damaged = ["\{", "[", "", "Step {step}"][rng.below(4)]
-        tab.store(:unsent, "lander", damaged)
+        store_save(tab, damaged)
         latest = damaged
       }
       3..=5 => enter(tab, "Booked payload", "{step}")
@@ -221,15 +222,15 @@ test "every tooltip is on or inside something with a tooltip that the Tab key re
 
 test "the largest lander takes its last part, far down the grid, and then no more" {
   set_time_limit(120s)
-  var largest = Lander("Largest")
-  ids = List.filled_by(30, _ => largest.add_phase(Phase { id: 0, name: "Hop", delta_v: 50 }))
+  hops = List.filled(30, Phase { id: 0, name: "Hop", delta_v: 50 })
+  var largest = largest_lander(Part { id: 0, name: "Bolt", unit_mass: 0.101 }, 1999, hops)
   for at in 1..8 {
     tank_id = largest.add_tank(Tank {
       id: 0,
       name: "Tank",
       size: 50,
       unusable: 1,
-      leaves_after: ids[at * 4],
+      leaves_after: largest.phases[at * 4].id,
     })
 
     for place in at * 4 - 3..=at * 4 {
@@ -237,19 +238,12 @@ test "the largest lander takes its last part, far down the grid, and then no mor
     }
   }
 
-  for at in 0..1999 {
-    largest.add_part(Part { id: 0, name: "Bolt", unit_mass: 0.101, leaves_after: ids[at % 30] })
-  }
-
-  tab = open_tab("/")
-  tab.store(:unsent, "lander", json.encode(largest))
+  tab = open_lander(largest)
   expect tab.texts(css(".dry-sum"))
     == ["201.899 kg as typed + 51.974 kg of growth = 253.873 kg dry"]
 
   // A list that only partly fits adds nothing, so there's still room for one part.
-  tab.click("Paste a list")
-  tab.type("Rows", "Nut, Other, Weighed, , 1, 1\nWasher, Other, Weighed, , 1, 1")
-  tab.click("Add to the lander")
+  add_list(tab, "Nut, Other, Weighed, , 1, 1\nWasher, Other, Weighed, , 1, 1")
   tab.click("Cancel")
   expect tab.has_text(css(".dry-sum"), "= 253.873 kg dry")
   tab.click("Add part")
@@ -266,8 +260,7 @@ test "the heaviest parts that can be typed don't break any grid" {
   slab = Part { id: 0, name: "Slab", quantity: 9999, unit_mass: 1_000_000, leaves_after: coast }
   for _ in 0..2000 { heaviest.add_part(slab) }
 
-  tab = open_tab("/")
-  tab.store(:unsent, "lander", json.encode(heaviest))
+  tab = open_lander(heaviest)
   for sheet in ["Burns", "Tanks", "Allowances", "Mass by phase"] { tab.click(sheet) }
   expect headlines(tab) == ["None", "1,000.000 kg", "−24,997,499,998,500.000 kg"]
 }
@@ -279,8 +272,7 @@ test "random use doesn't break the page" {
 
 test "random use doesn't break a lander with several tanks" {
   set_time_limit(5m)
-  tab = open_tab("/")
-  tab.store(:unsent, "lander", json.encode(samples.round_trip))
+  tab = open_lander(samples.round_trip)
   tab.click(each("Tanks", "Burns"))
   tab.run_random_steps(60)
 }

@@ -1,5 +1,5 @@
 // What someone does on the page, for the steps that several tests take.
-import test_tabs { BrowserTab, wait }
+import test_tabs { BrowserTab, css, wait }
 import ./reading { cell, editor, toasts_text }
 
 pub fn enter(tab: BrowserTab, field: Str, text: Str) {
@@ -24,6 +24,20 @@ pub fn type_keys(tab: BrowserTab, text: Str, then: [Str] = []) {
   }
 
   for key in then { tab.press(key) }
+}
+
+// Pastes at the grid's cursor.
+pub fn paste_cells(tab: BrowserTab, text: Str) { tab.paste(css("[role=grid]"), text) }
+
+// Fills in Paste a list, and leaves it open.
+pub fn paste_list(tab: BrowserTab, rows: Str) {
+  tab.click("Paste a list")
+  tab.type("Rows", rows)
+}
+
+pub fn add_list(tab: BrowserTab, rows: Str) {
+  paste_list(tab, rows)
+  tab.click("Add to the lander")
 }
 
 pub fn add_tank(tab: BrowserTab, name: Str) {

@@ -1,17 +1,17 @@
 // Landers that are unlike the cargo example, for the page tests that compare one figure with
 // another.
-import json
 import test_tabs { BrowserTab, open_tab }
 import ../rules/lander { Lander, Phase, Terms }
 import ../rules/parts { Part }
 import ../rules/tanks { Tank, main_tank }
 import ../rules/units { Name }
 import ../samples
+import ./opening { store_lander }
 
 pub type OddLander = round_trip | grounded | shuffled | staged
 
 // The window is tall enough for a grid to draw all of its rows.
-pub fn open_with(odd: OddLander) -> BrowserTab {
+pub fn open_with(odd: OddLander, sheet: Str? = none) -> BrowserTab {
   lander = match odd {
     :round_trip => samples.round_trip
     :grounded => grounded()
@@ -21,8 +21,9 @@ pub fn open_with(odd: OddLander) -> BrowserTab {
 
   tab = open_tab("/")
   tab.resize(1440, 2400)
-  tab.store(:unsent, "lander", json.encode(lander))
+  store_lander(tab, lander)
   expect tab.value("Lander name") == lander.name
+  if sheet is some(name) { tab.click(name) }
   tab
 }
 
@@ -73,5 +74,23 @@ fn staged() -> Lander {
   lander.replace_phase(Phase { ..lander.phases[3], tank_id: small })
   lander.add_part(Part { id: 0, name: "Frame", unit_mass: 100 })
   lander.add_part(Part { id: 0, name: "Pod", unit_mass: 8, leaves_after: ids[1] })
+  lander
+}
+
+// The copies of the part leave after each phase in turn. With `some_stay`, staying aboard has a
+// turn too.
+pub fn largest_lander(
+  part: Part,
+  copies: Size,
+  phases: [Phase],
+  some_stay: Bool = false,
+) -> Lander {
+  var lander = Lander("Largest")
+  ids = phases.map(phase => lander.add_phase(phase))
+  turns = if some_stay { ids.size + 1 } else { ids.size }
+  for at in 0..copies {
+    lander.add_part(Part { ..part, leaves_after: ids.get(at % turns) })
+  }
+
   lander
 }

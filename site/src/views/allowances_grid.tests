@@ -1,12 +1,12 @@
 import test_tabs { css, open_tab }
-import ../testing/acting { enter_cell }
+import ../testing/acting { enter_cell, paste_cells }
+import ../testing/opening { open_sheet }
 import ../testing/reading { cell, headlines, line_text, masses }
 
 with test_tabs
 
 test "a larger allowance reaches every part of that maturity" {
-  tab = open_tab("/")
-  tab.click("Allowances")
+  tab = open_sheet("Allowances")
   enter_cell(tab, 2, 2, "20")
   expect line_text(tab, 2) == "Layout 20.0 152.900 30.580 Sized from layout drawings"
   expect headlines(tab)[0] == "142.529 kg"
@@ -22,8 +22,7 @@ test "each maturity's masses are its own parts', and add up to the whole" {
 }
 
 test "a more mature part can't be given more" {
-  tab = open_tab("/")
-  tab.click("Allowances")
+  tab = open_sheet("Allowances")
   enter_cell(tab, 3, 2, "15")
   expect tab.is_visible("A less mature part has to get a larger allowance.")
   expect tab.texts(cell(3, 2)) == ["8.0"] and tab.is_disabled("Undo")
@@ -31,21 +30,19 @@ test "a more mature part can't be given more" {
 }
 
 test "a whole new schedule can be pasted, higher or lower" {
-  tab = open_tab("/")
-  tab.click("Allowances")
+  tab = open_sheet("Allowances")
   for schedule in ["50.0\n40.0\n30.0\n20.0\n10.0", "5.0\n4.0\n3.0\n2.0\n1.0"] {
     tab.click(cell(1, 2))
-    tab.paste(css("[role=grid]"), schedule)
+    paste_cells(tab, schedule)
     expect tab.texts(css(".sheet td:nth-child(2)")).join("\n") == schedule
   }
 }
 
 test "the grid doesn't say that a refused paste changed its cells" {
-  tab = open_tab("/")
-  tab.click("Allowances")
+  tab = open_sheet("Allowances")
   tab.click(cell(1, 2))
-  tab.paste(css("[role=grid]"), "30\n20")
+  paste_cells(tab, "30\n20")
   expect tab.is_visible("Changed 2 cells")
-  tab.paste(css("[role=grid]"), "20\n30")
+  paste_cells(tab, "20\n30")
   expect tab.texts(cell(1, 2)) == ["30.0"] and not tab.is_visible("Changed 2 cells")
 }

@@ -1,24 +1,20 @@
 import test_tabs { BrowserTab, css, open_tab }
 import ../testing/acting {
-  add_tank, enter, enter_cell, finish_cell, refusal_of, remove_line, set_quantity, set_release,
+  add_list, add_tank, enter, enter_cell, finish_cell, paste_cells, refusal_of, remove_line,
+  set_quantity, set_release,
 }
 import ../testing/odd_landers { open_with }
+import ../testing/opening { open_sheet, start_new }
 import ../testing/reading {
   cell, example_headlines, headlines, limit_note, line_text, round_trip_headlines, toasts_text,
 }
 
 with test_tabs
 
-fn open_burns() -> BrowserTab {
-  tab = open_tab("/")
-  tab.click("Burns")
-  tab
-}
-
 fn phase_count(tab: BrowserTab) -> Size { tab.count(css(".sheet tbody tr[aria-rowindex]")) }
 
 test "every phase shows its propellant" {
-  tab = open_burns()
+  tab = open_sheet("Burns")
   expect [1, 2, 3, 4, 5, 6].map(line => line_text(tab, line)) == [
     "Separation 0.0 318.0 Main tank 1.0000 1,401.106 0.000 810.763 32.960",
     "Course trims 60.0 290.0 Main tank 1.0218 1,368.146 29.128 781.635 20.700",
@@ -30,7 +26,7 @@ test "every phase shows its propellant" {
 }
 
 test "a longer burn costs payload, and a better engine wins it back" {
-  tab = open_burns()
+  tab = open_sheet("Burns")
   enter_cell(tab, 5, 2, "1800")
   expect headlines(tab) == ["129.634 kg", "42.631 kg", "52.288 kg"]
   enter_cell(tab, 5, 3, "340")
@@ -38,7 +34,7 @@ test "a longer burn costs payload, and a better engine wins it back" {
 }
 
 test "the reserve and the unusable propellant count against the tank" {
-  tab = open_burns()
+  tab = open_sheet("Burns")
   enter(tab, "Δv reserve", "26")
   expect tab.is_visible("The reserve must be from 0 to 25%.") and tab.is_disabled("Undo")
   enter(tab, "Δv reserve", "0")
@@ -48,7 +44,7 @@ test "the reserve and the unusable propellant count against the tank" {
 }
 
 test "a phase moves with what it releases, and the buttons follow it" {
-  tab = open_burns()
+  tab = open_sheet("Burns")
   expect tab.is_disabled("Earlier")
   tab.click(cell(3, 1))
   tab.click("Earlier")
@@ -58,7 +54,7 @@ test "a phase moves with what it releases, and the buttons follow it" {
 }
 
 test "the buttons follow a phase even if it hasn't been clicked" {
-  tab = open_burns()
+  tab = open_sheet("Burns")
   for _ in 0..2 { tab.click("Later") }
   expect tab.texts(cell(3, 1)) == ["Separation"]
 }
@@ -66,7 +62,7 @@ test "the buttons follow a phase even if it hasn't been clicked" {
 test "Touchdown can't be removed while the payload leaves after it, even with none booked" {
   refusal = "Touchdown can't be removed while Customer payload leaves after it. "
     + "Give it another phase, or let it stay aboard, first."
-  tab = open_burns()
+  tab = open_sheet("Burns")
   expect refusal_of(tab, 6) == refusal
   expect headlines(tab) == example_headlines and phase_count(tab) == 6 and tab.is_disabled("Undo")
   enter(tab, "Booked payload", "0")
@@ -75,7 +71,7 @@ test "Touchdown can't be removed while the payload leaves after it, even with no
 }
 
 test "Touchdown is removed once the payload leaves after Braking" {
-  tab = open_burns()
+  tab = open_sheet("Burns")
   tab.type("It leaves after", "Braking")
   expect headlines(tab) == ["160.823 kg", "110.898 kg", "120.555 kg"]
   expect refusal_of(tab, 6) == ""
@@ -84,7 +80,7 @@ test "Touchdown is removed once the payload leaves after Braking" {
 
 test "Separation can't be removed while the launch adapter leaves after it, even with none of those" {
   refusal = "Separation can't be removed while Launch adapter leaves after it."
-  tab = open_burns()
+  tab = open_sheet("Burns")
   expect refusal_of(tab, 1).starts_with(refusal)
   expect headlines(tab) == example_headlines and phase_count(tab) == 6 and tab.is_disabled("Undo")
   set_quantity(tab, "Launch adapter", "0")
@@ -97,23 +93,22 @@ test "Separation can't be removed while the launch adapter leaves after it, even
 }
 
 test "a phase that nothing leaves after is removed, until another tab gives it a release" {
-  tab = open_burns()
+  tab = open_sheet("Burns")
   remove_line(tab, 4)
   expect headlines(tab) == ["152.878 kg", "99.599 kg", "109.256 kg"]
   tab.click("Undo")
   expect headlines(tab) == example_headlines
 
   tab.click(cell(4, 1))
-  set_release(open_burns(), "Drop camera", "Deorbit")
+  set_release(open_sheet("Burns"), "Drop camera", "Deorbit")
   tab.click("Remove")
   expect tab.has_text(css(".toasts"), "Deorbit can't be removed while Drop camera leaves after it.")
   expect phase_count(tab) == 6
 }
 
 test "a refusal names three things, with the payload first and then tanks, and counts the rest" {
-  tab = open_burns()
-  tab.click("New")
-  tab.click("Example: round trip")
+  tab = open_sheet("Burns")
+  start_new(tab, "Example: round trip")
   expect refusal_of(tab, 3)
     == "Landing can't be removed while Descent stage, Descent stage frame, Landing leg and 4 more "
       + "leave after it. Give them another phase, or let them stay aboard, first."
@@ -124,18 +119,15 @@ test "a refusal names three things, with the payload first and then tanks, and c
 }
 
 test "a refusal tells namesake phases apart, as the choices under Leaves after do" {
-  tab = open_burns()
+  tab = open_sheet("Burns")
   enter_cell(tab, 6, 1, "Braking")
   expect refusal_of(tab, 5).starts_with("5. Braking can't be removed while Drop camera leaves")
 }
 
 test "the only phase is removed only once the payload stays aboard" {
   tab = open_tab("/")
-  tab.click("New")
-  tab.click("Empty lander")
-  tab.click("Paste a list")
-  tab.type("Rows", "Frame, Structure, Layout, , 1, 200\nEngine, Propulsion, Layout, , 1, 200")
-  tab.click("Add to the lander")
+  start_new(tab, "Empty lander")
+  add_list(tab, "Frame, Structure, Layout, , 1, 200\nEngine, Propulsion, Layout, , 1, 200")
   tab.click("Burns")
   tab.click("Add phase")
   finish_cell(tab, "Descent")
@@ -159,7 +151,7 @@ test "the only phase is removed only once the payload stays aboard" {
 }
 
 test "removing a phase doesn't put released hardware back on later burns" {
-  tab = open_burns()
+  tab = open_sheet("Burns")
   set_release(tab, "Relay satellite", "Course trims")
   remove_line(tab, 3)
   expect line_text(tab, 3) == "Deorbit 25.0 318.0 Main tank 1.0082 939.881 7.655 450.743 0.000"
@@ -168,7 +160,7 @@ test "removing a phase doesn't put released hardware back on later burns" {
 
 test "every phase can be removed once everything stays aboard, and a new one added" {
   set_time_limit(120s)
-  tab = open_burns()
+  tab = open_sheet("Burns")
   tab.type("It leaves after", "Stays aboard")
   for part in ["Launch adapter", "Cruise solar wing", "Relay satellite", "Drop camera"] {
     set_release(tab, part, "Stays aboard")
@@ -183,7 +175,7 @@ test "every phase can be removed once everything stays aboard, and a new one add
 }
 
 test "a half-typed cell is kept when another grid is opened" {
-  tab = open_burns()
+  tab = open_sheet("Burns")
   tab.double_click(cell(5, 2))
   tab.type(css(".sheet input"), "1800")
   tab.click("Parts")
@@ -191,7 +183,7 @@ test "a half-typed cell is kept when another grid is opened" {
 }
 
 test "an open cell doesn't undo what another tab does to its phase" {
-  (tab, other) = (open_burns(), open_burns())
+  (tab, other) = (open_sheet("Burns"), open_sheet("Burns"))
   tab.double_click(cell(5, 2))
   enter_cell(other, 5, 3, "340")
   finish_cell(tab, "1800")
@@ -200,7 +192,7 @@ test "an open cell doesn't undo what another tab does to its phase" {
 }
 
 test "an engine with no efficiency is refused, and a hopeless burn is off the scale" {
-  tab = open_burns()
+  tab = open_sheet("Burns")
   enter_cell(tab, 5, 3, "0")
   expect tab.has_text(css(".workbook"), "from 50 to 10,000 s")
   tab.press("escape")
@@ -210,22 +202,15 @@ test "an engine with no efficiency is refused, and a hopeless burn is off the sc
   expect line_text(tab, 1) == "Separation 0.0 318.0 Main tank 1.0000 – – – 32.960"
 }
 
-fn open_round_trip() -> BrowserTab {
-  tab = open_with(:round_trip)
-  tab.click("Burns")
-  tab
-}
-
 test "a stage's unusable propellant is left in its tank, and then released" {
-  expect line_text(open_round_trip(), 3)
+  expect line_text(open_with(:round_trip, sheet: "Burns"), 3)
     == "Landing 1950.0 320.0 Descent stage 1.8848 1,910.589 896.902 20.000 543.770"
 }
 
 test "a two-stage lander is limited by its upper tank, and not by the pool" {
   set_time_limit(120s)
   tab = open_tab("/")
-  tab.click("New")
-  tab.click("Empty lander")
+  start_new(tab, "Empty lander")
   tab.click("Burns")
   for at, (name, delta_v, isp) in [("Descent", "2100", "305"), ("Ascent", "1850", "310")] {
     tab.click("Add phase")
@@ -244,9 +229,7 @@ test "a two-stage lander is limited by its upper tank, and not by the pool" {
   }
 
   tab.click("Parts")
-  tab.click("Paste a list")
-  tab.type("Rows", "Base, Other, Weighed, Descent, 1, 2030\nCabin, Other, Weighed, , 1, 2400")
-  tab.click("Add to the lander")
+  add_list(tab, "Base, Other, Weighed, Descent, 1, 2030\nCabin, Other, Weighed, , 1, 2400")
   expect headlines(tab) == ["398.141 kg", "1,117.599 kg", "2,537.599 kg"]
 
   tab.click("Tanks")
@@ -255,15 +238,14 @@ test "a two-stage lander is limited by its upper tank, and not by the pool" {
   enter_cell(tab, 2, 4, "Upper")
   tab.click("Tanks")
   tab.click(cell(1, 1))
-  tab.paste(css("[role=grid]"), "Lower\t8200\t110\tDescent\nUpper\t2350\t40\tStays aboard")
+  paste_cells(tab, "Lower\t8200\t110\tDescent\nUpper\t2350\t40\tStays aboard")
   expect headlines(tab) == ["245.264 kg", "1,100.268 kg", "210.988 kg", "2,731.256 kg"]
   expect limit_note(tab) == "Upper fills up first."
 }
 
 test "two burns that are far apart can share a tank" {
   set_time_limit(120s)
-  tab = open_tab("/")
-  tab.click("Tanks")
+  tab = open_sheet("Tanks")
   add_tank(tab, "Hydrazine")
   enter_cell(tab, 2, 2, "80")
   enter_cell(tab, 2, 3, "2")
@@ -285,7 +267,7 @@ fn is_refused(tab: BrowserTab, phase: Str, tank: Str) -> Bool {
 }
 
 test "a burn can't draw on a tank that has left" {
-  tab = open_round_trip()
+  tab = open_with(:round_trip, sheet: "Burns")
   enter_cell(tab, 4, 4, "Descent stage")
   expect is_refused(tab, "Ascent", "Descent stage") and tab.is_disabled("Undo")
   expect tab.texts(cell(4, 4)) == ["Ascent stage"]
@@ -293,14 +275,14 @@ test "a burn can't draw on a tank that has left" {
 
 test "a phase can't move so that a burn comes after its tank has left" {
   (line, button) = each((3, "Earlier"), (2, "Later"))
-  tab = open_round_trip()
+  tab = open_with(:round_trip, sheet: "Burns")
   tab.click(cell(line, 1))
   tab.click(button)
   expect is_refused(tab, "Orbit capture", "Descent stage") and tab.is_disabled("Undo")
 }
 
 test "a new phase takes the last one's tank, and can't be given a Δv if that has left" {
-  tab = open_round_trip()
+  tab = open_with(:round_trip, sheet: "Burns")
   tab.click("Add phase")
   finish_cell(tab, "Entry")
   expect line_text(tab, 6) == "Entry 0.0 310.0 Ascent stage 1.0000 61.200 0.000 0.000 0.000"
@@ -314,19 +296,19 @@ test "a new phase takes the last one's tank, and can't be given a Δv if that ha
 }
 
 test "a paste is judged by where it ends, and a refused one names its first stranded phase" {
-  tab = open_round_trip()
+  tab = open_with(:round_trip, sheet: "Burns")
   tab.click(cell(3, 4))
-  tab.paste(css("[role=grid]"), "Ascent stage\nDescent stage\nDescent stage")
+  paste_cells(tab, "Ascent stage\nDescent stage\nDescent stage")
   expect is_refused(tab, "Ascent", "Descent stage") and tab.is_disabled("Undo")
   expect not tab.has_text(css(".workbook"), "Changed")
   tab.click(cell(4, 2))
-  tab.paste(css("[role=grid]"), "0\t310\tDescent stage")
+  paste_cells(tab, "0\t310\tDescent stage")
   expect line_text(tab, 4).starts_with("Ascent 0.0 310.0 Descent stage")
     and tab.has_text(css(".workbook"), "Changed")
 }
 
 test "a phase's tank can't be cleared" {
-  tab = open_round_trip()
+  tab = open_with(:round_trip, sheet: "Burns")
   tab.click(cell(1, 4))
   tab.press("delete")
   expect toasts_text(tab) == "Every phase has to name a tank, even one with no Δv."
@@ -339,9 +321,8 @@ test "a choice of tank goes by what another tab has just done to it" {
     (1, "Base", "That tank has been renamed or removed."),
   )
 
-  tab = open_round_trip()
-  other = open_tab("/")
-  other.click("Tanks")
+  tab = open_with(:round_trip, sheet: "Burns")
+  other = open_sheet("Tanks")
   enter_cell(other, 1, 4, "Stays aboard")
   tab.double_click(cell(5, 4))
   enter_cell(other, 1, column, text)
@@ -350,8 +331,7 @@ test "a choice of tank goes by what another tab has just done to it" {
 }
 
 test "namesake tanks aren't mixed up" {
-  tab = open_with(:round_trip)
-  tab.click("Tanks")
+  tab = open_with(:round_trip, sheet: "Tanks")
   enter_cell(tab, 1, 1, "ascent stage")
   tab.click("Burns")
   enter_cell(tab, 2, 4, "2. Ascent stage")

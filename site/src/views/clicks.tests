@@ -1,12 +1,12 @@
 // A click or a tap puts the cursor in the cell that was pointed at.
-import json
 import random
 import test_tabs { BrowserTab, css, open_tab }
 import ../rules/lander { Lander, Phase }
 import ../rules/parts { Part }
 import ../rules/tanks { Tank }
 import ../rules/units { Name }
-import ../testing/acting { enter_cell, type_keys }
+import ../testing/acting { enter_cell, paste_cells, type_keys }
+import ../testing/opening { open_lander, open_sheet }
 import ../testing/reading { cell, cursor_place, example_headlines, headlines }
 
 with test_tabs
@@ -26,8 +26,7 @@ fn click_by_hand(tab: BrowserTab, target: Str) {
 }
 
 fn open_with_long_deorbit() -> BrowserTab {
-  tab = open_tab("/")
-  tab.click("Burns")
+  tab = open_sheet("Burns")
   enter_cell(tab, 4, 1, long_name)
   tab
 }
@@ -48,7 +47,7 @@ test "each phase can be clicked in turn, in a window of any width" {
   tab = open_with_long_deorbit()
   for name in [long_name, "W".repeat(200)] {
     tab.click(cell(4, 1))
-    tab.paste(css("[role=grid]"), name)
+    paste_cells(tab, name)
     for width in [390, 660, 700, 740, 1400] {
       tab.resize(width, 800)
       for line in 1..=6 {
@@ -79,8 +78,7 @@ fn grid_depth(tab: BrowserTab) -> F64 {
 test "at any width, a click or a tap lands in its own cell, and the grid stays where it is" {
   set_time_limit(3m)
   (sheet, first) = each(("Parts", 2), ("Burns", 1), ("Tanks", 1), ("Allowances", 1))
-  tab = open_tab("/")
-  tab.store(:unsent, "lander", json.encode(lander_with_odd_names()))
+  tab = open_lander(lander_with_odd_names())
   tab.type("Subtotals", "No subtotals")
   tab.click(sheet)
   var rng = random.new(sheet.size + sheet[0])

@@ -1,5 +1,5 @@
 import test_tabs { BrowserTab, css, open_tab, wait }
-import ../testing/acting { enter }
+import ../testing/acting { add_list, enter }
 import ../testing/odd_landers { OddLander, open_with }
 import ../testing/reading { example_headlines, headlines, masses }
 
@@ -59,9 +59,7 @@ test "more mass eats the payload margin, and trying it doesn't change the lander
 }
 
 fn add_ballast(tab: BrowserTab, kilograms: Int, release: Str) {
-  tab.click("Paste a list")
-  tab.type("Rows", "Ballast, Other, Weighed, {release}, 1, {kilograms}")
-  tab.click("Add to the lander")
+  add_list(tab, "Ballast, Other, Weighed, {release}, 1, {kilograms}")
 }
 
 test "each row's cost is what the margins show once that mass is really added" {

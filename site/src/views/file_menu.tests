@@ -4,7 +4,9 @@ import ../rules/lander { Phase }
 import ../rules/parts { Part }
 import ../rules/units { Name }
 import ../testing/acting { enter }
+import ../testing/odd_landers { largest_lander }
 import ../testing/older_save { older_round_trip }
+import ../testing/opening { open_file, open_lander, start_new, store_save, stored_save }
 import ../testing/reading { cell, example_headlines, headlines, line_text, round_trip_headlines }
 
 with test_tabs
@@ -17,33 +19,29 @@ test "a saved copy opens in another browser, with its growth still applied once"
   expect saved.name == "Kittiwake cargo lander.json"
 
   other = open_tab("/", browser: "other")
-  other.add_file(saved.name, "application/json", saved.body)
-  other.type(css("input[type=file]"), saved.name)
+  open_file(other, saved.name, saved.body)
   expect headlines(other) == ["103.139 kg", "−10.763 kg", "98.894 kg"]
 }
 
 test "a copy of the round trip, where some things have no release, opens in another browser" {
   tab = open_tab("/")
-  tab.click("New")
-  tab.click("Example: round trip")
+  start_new(tab, "Example: round trip")
   tab.click("Save a copy")
   saved = tab.downloads()[0]
   expect not saved.text().contains("payload_leaves_after")
   expect json.parse(saved.body).at("parts").item(10).get("leaves_after") is none
 
   other = open_tab("/", browser: "other")
-  other.add_file(saved.name, "application/json", saved.body)
-  other.type(css("input[type=file]"), saved.name)
+  open_file(other, saved.name, saved.body)
   expect headlines(other) == round_trip_headlines
 }
 
 test "a copy or a save from before there were tanks gives the figures that it did" {
   tab = open_tab("/")
   if each(true, false) {
-    tab.add_file("tern.json", "application/json", json.pretty(older_round_trip).bytes)
-    tab.type(css("input[type=file]"), "tern.json")
+    open_file(tab, "tern.json", json.pretty(older_round_trip).bytes)
   } else {
-    tab.store(:unsent, "lander", older_round_trip)
+    store_save(tab, older_round_trip)
     tab.reload()
   }
 
@@ -64,26 +62,19 @@ test "a copy or a save from before there were tanks gives the figures that it di
 test "the largest lander, with awkward names, is saved and opened again" {
   set_time_limit(120s)
   name: Name = "\u{feff}“Hop” \"\\\n\u{0}🚀"
-  var largest = Lander("Largest")
-  ids = List.filled_by(30, _ => largest.add_phase(Phase { id: 0, name, delta_v: 50.1 }))
-  for at in 0..2000 {
-    largest.add_part(Part { id: 0, name, unit_mass: 0.101, leaves_after: ids.get(at % 31) })
-  }
-
-  tab = open_tab("/")
-  tab.store(:unsent, "lander", json.encode(largest))
+  hops = List.filled(30, Phase { id: 0, name, delta_v: 50.1 })
+  largest = largest_lander(Part { id: 0, name, unit_mass: 0.101 }, 2000, hops, some_stay: true)
+  tab = open_lander(largest)
   tab.click("Save a copy")
   other = open_tab("/", browser: "other")
-  other.add_file("largest.json", "application/json", tab.downloads()[0].body)
-  other.type(css("input[type=file]"), "largest.json")
+  open_file(other, "largest.json", tab.downloads()[0].body)
   expect headlines(other) == headlines(tab)
-  expect json.decode<Lander>(other.stored(:unsent, "lander") else "").equals_but_for_ids(largest)
+  expect json.decode<Lander>(stored_save(other) else "").equals_but_for_ids(largest)
 }
 
 test "a file that isn't a lander changes nothing" {
   tab = open_tab("/")
-  tab.add_file("other.json", "application/json", `{"name":"Shopping"}`.bytes)
-  tab.type(css("input[type=file]"), "other.json")
+  open_file(tab, "other.json", `{"name":"Shopping"}`.bytes)
   expect tab.has_text(css(".toasts"), "That isn't a saved lander") and tab.is_disabled("Undo")
 }
 
@@ -91,8 +82,7 @@ test "a file with a misspelled field is refused, and doesn't get a default in it
   tab = open_tab("/")
   for field in ["unit_mass", "quantity", "leaves_after", "delta_v", "reserve", "estimated"] {
     misspelled = json.encode(samples.round_trip).replace("\"{field}\":", "\"{field}_\":")
-    tab.add_file("{field}.json", "application/json", misspelled.bytes)
-    tab.type(css("input[type=file]"), "{field}.json")
+    open_file(tab, "{field}.json", misspelled.bytes)
     expect headlines(tab) == example_headlines and tab.has_text(css(".toasts"), "{field}_")
   }
 }
@@ -102,8 +92,7 @@ test "a saved copy that has lost a field is refused, and the message says which"
   tab = open_tab("/")
   tab.click("Save a copy")
   cut = lander_file.without_field(tab.downloads()[0].text(), place)
-  tab.add_file("cut.json", "application/json", cut.bytes)
-  tab.type(css("input[type=file]"), "cut.json")
+  open_file(tab, "cut.json", cut.bytes)
   expect headlines(tab) == example_headlines and tab.is_disabled("Undo")
   expect tab.is_visible("That isn't a saved lander: \"{place}\": is needed")
 }
@@ -112,18 +101,12 @@ test "a copy of the round trip is refused without any of its tanks' figures, or 
   file = lander_file.write(samples.round_trip)
   tab = open_tab("/")
   for place in ["tanks[0].size", "tanks[1].unusable", "phases[3].tank_id", "tanks"] {
-    tab.add_file("{place}.json", "application/json", lander_file.without_field(file, place).bytes)
-    tab.type(css("input[type=file]"), "{place}.json")
+    open_file(tab, "{place}.json", lander_file.without_field(file, place).bytes)
     expect tab.is_visible("That isn't a saved lander: \"{place}\": is needed")
     wait(20s)
   }
 
-  tab.add_file(
-    "edited.json",
-    "application/json",
-    file.replace(`"tank_id": 6`, `"tank_id": 0`).bytes,
-  )
-  tab.type(css("input[type=file]"), "edited.json")
+  open_file(tab, "edited.json", file.replace(`"tank_id": 6`, `"tank_id": 0`).bytes)
   expect tab.has_text(
     css(".toasts"),
     `"Ascent" would draw on "Descent stage" after that tank has left`,
@@ -133,8 +116,7 @@ test "a copy of the round trip is refused without any of its tanks' figures, or 
 
 test "an empty lander says what to do, and Undo brings the old one back" {
   tab = open_tab("/")
-  tab.click("New")
-  tab.click("Empty lander")
+  start_new(tab, "Empty lander")
   expect headlines(tab) == ["1,500.000 kg", "1,000.000 kg", "1,500.000 kg"]
   expect tab.is_visible("Add a phase under Burns to see the lander fly.")
   for sheet in ["Burns", "Tanks", "Allowances", "Mass by phase"] { tab.click(sheet) }
@@ -146,8 +128,7 @@ test "a round trip makes a kilogram much dearer, and doesn't inherit another lan
   tab = open_tab("/")
   tab.click("Select Landing leg")
   expect tab.is_visible("Remove 1 part")
-  tab.click("New")
-  tab.click("Example: round trip")
+  start_new(tab, "Example: round trip")
   expect headlines(tab) == round_trip_headlines
   expect tab.texts(css("#kilogram .figure")) == ["6.437 kg at launch"]
   expect not tab.is_visible("Remove 1 part")
@@ -157,8 +138,7 @@ test "an open cell doesn't change a lander that another tab has opened since" {
   (tab, other) = (open_tab("/"), open_tab("/"))
   tab.double_click(cell(2, 7))
   tab.type(css(".sheet input:not([type=checkbox])"), "1")
-  other.click("New")
-  other.click("Example: round trip")
+  start_new(other, "Example: round trip")
   expect tab.has_text(css(".workbook"), "“1” wasn't kept.")
   tab.press("enter")
   expect headlines(tab) == round_trip_headlines
@@ -166,8 +146,7 @@ test "an open cell doesn't change a lander that another tab has opened since" {
 
 test "Undo doesn't carry a tick back to a part of the lander before" {
   tab = open_tab("/")
-  tab.click("New")
-  tab.click("Example: round trip")
+  start_new(tab, "Example: round trip")
   tab.click("Select Descent stage frame")
   expect tab.is_visible("Remove 1 part")
   tab.click("Undo")
@@ -177,8 +156,7 @@ test "Undo doesn't carry a tick back to a part of the lander before" {
 test "a look at an example doesn't cost the lander that was being worked on" {
   tab = open_tab("/")
   enter(tab, "Tank size", "800")
-  tab.click("New")
-  tab.click("Example: round trip")
+  start_new(tab, "Example: round trip")
   tab.reload()
   expect tab.value("Tank size") == "800.000"
 }
@@ -192,11 +170,9 @@ const ways_to_start: List<Text> = [
 
 fn start_by(tab: BrowserTab, way: Str) {
   if way == "Open" {
-    tab.add_file("skua.json", "application/json", json.encode(Lander("Skua")).bytes)
-    tab.type(css("input[type=file]"), "skua.json")
+    open_file(tab, "skua.json", json.encode(Lander("Skua")).bytes)
   } else {
-    tab.click("New")
-    tab.click(way)
+    start_new(tab, way)
   }
 }
 
@@ -204,16 +180,16 @@ test "no way of starting afresh replaces someone's work until they agree" {
   way = each(ways_to_start)
   tab = open_tab("/")
   enter(tab, "Tank size", "800")
-  work = tab.stored(:unsent, "lander")
+  work = stored_save(tab)
   start_by(tab, way)
-  expect tab.stored(:unsent, "lander") == work
+  expect stored_save(tab) == work
   tab.click("Cancel")
-  expect tab.stored(:unsent, "lander") == work
+  expect stored_save(tab) == work
   start_by(tab, way)
   tab.click("Replace")
-  expect tab.stored(:unsent, "lander") != work
+  expect stored_save(tab) != work
   tab.click("Undo")
-  expect tab.stored(:unsent, "lander") == work
+  expect stored_save(tab) == work
 }
 
 test "a lander that's still as New made it is replaced without a question" {

@@ -72,8 +72,7 @@ test "on other landers too, the columns add up, follow on and agree with Burns" 
 }
 
 test "each tank has a line, and Left in tank is the phase's own tank" {
-  tab = open_with(:staged)
-  tab.click("Mass by phase")
+  tab = open_with(:staged, sheet: "Mass by phase")
   expect tab.texts(css(".sheet tr[aria-rowindex]"))[4..] == [
     "Propellant 209.146 127.205 116.896 2.000 2.000",
     "Main tank 196.837 114.896 114.896 0.000 0.000",
@@ -88,8 +87,7 @@ test "each tank has a line, and Left in tank is the phase's own tank" {
 }
 
 test "the last column has nothing that left after the last burn" {
-  tab = open_with(:round_trip)
-  tab.click("Mass by phase")
+  tab = open_with(:round_trip, sheet: "Mass by phase")
 
   // It's the entry capsule and the payload. Each tank has taken its unusable propellant with it.
   expect masses(tab, ".sheet td:last-child")

@@ -1,9 +1,10 @@
 // The cursor stays with its part, whatever an edit does to the list.
-import json
 import test_tabs { BrowserTab, css, open_tab }
 import ../rules/lander { Lander, Phase }
 import ../rules/parts { Part }
-import ../testing/acting { type_keys }
+import ../testing/acting { paste_cells, type_keys }
+import ../testing/odd_landers { largest_lander }
+import ../testing/opening { open_lander, store_lander }
 import ../testing/reading { cell, headlines, line_text }
 
 with test_tabs
@@ -80,14 +81,14 @@ test "however an edit would hide the cursor's part, the cursor stays with it" {
   (tab, other) = (open_tab("/"), open_tab("/"))
   for way in Way.all {
     for is_searched in [true, false] {
-      tab.store(:unsent, "lander", json.encode(three_parts()))
+      store_lander(tab, three_parts())
       tab.reload()
       tab.type("Subtotals", grouping)
       arm = cell_of("Arm", column)
       if way == :undoing {
         for text in [after, before] {
           tab.click(arm)
-          tab.paste(css("[role=grid]"), text)
+          paste_cells(tab, text)
         }
       }
 
@@ -96,11 +97,11 @@ test "however an edit would hide the cursor's part, the cursor stays with it" {
       tab.click(arm)
       match way {
         :typing => type_keys(tab, after.first_bytes(3), then: ["right", "left"])
-        :pasting => tab.paste(css("[role=grid]"), after)
+        :pasting => paste_cells(tab, after)
         :undoing => tab.press("control+z")
         :another_tab => {
           other.click(arm)
-          other.paste(css("[role=grid]"), after)
+          paste_cells(other, after)
         }
       }
 
@@ -115,7 +116,7 @@ test "every part that a block edits stays in a search, and no other joins it" {
   tab.type("Subtotals", "No subtotals")
   tab.type("Search parts", "estimated stays")
   tab.click(cell(1, 4))
-  tab.paste(css("[role=grid]"), "Layout\nWeighed")
+  paste_cells(tab, "Layout\nWeighed")
   expect listed(tab) == ["Harness", "Blankets and heaters"]
   tab.click("Burns")
   tab.click("Parts")
@@ -129,7 +130,7 @@ test "a cursor that hasn't been moved yet stays with a part that a paste sorts e
   tab.type("Subtotals", "No subtotals")
   tab.click(css("th button", text: "Part"))
   tab.focus(css("[role=grid]"))
-  tab.paste(css("[role=grid]"), "Vernier")
+  paste_cells(tab, "Vernier")
   expect part_at_cursor(tab) == ["Vernier"]
 }
 
@@ -144,17 +145,12 @@ test "Enter goes to the row that was below, when the entry moves its own row" {
 
 test "all 2,000 parts can be edited out of a search at once, and stay listed" {
   set_time_limit(120s)
-  var largest = Lander("Largest")
-  for _ in 0..2000 {
-    largest.add_part(Part { id: 0, name: "Bolt", unit_mass: 0.1 })
-  }
-
-  tab = open_tab("/")
-  tab.store(:unsent, "lander", json.encode(largest))
+  largest = largest_lander(Part { id: 0, name: "Bolt", unit_mass: 0.1 }, 2000, [], some_stay: true)
+  tab = open_lander(largest)
   tab.type("Search parts", "est")
   tab.click(cell(2, 4))
   tab.press("control+shift+down")
-  tab.paste(css("[role=grid]"), "Weighed")
+  paste_cells(tab, "Weighed")
   tab.press("control+up")
   expect line_text(tab, 1) == "Structure 2,000 0.000 200.000"
 }

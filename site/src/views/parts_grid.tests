@@ -1,5 +1,5 @@
 import test_tabs { BrowserTab, css, open_tab }
-import ../testing/acting { enter_cell, finish_cell }
+import ../testing/acting { enter_cell, finish_cell, paste_cells }
 import ../testing/odd_landers { open_with }
 import ../testing/reading { cell, example_headlines, headlines, line_text, masses }
 
@@ -130,7 +130,7 @@ test "a phase that's called “Stays aboard” still releases its parts" {
 test "a pasted phase has to exist, and only a cleared one means that the part stays aboard" {
   tab = open_tab("/")
   tab.click(cell(4, 5))
-  tab.paste(css("[role=grid]"), "Ascent")
+  paste_cells(tab, "Ascent")
   expect tab.texts(cell(4, 5)) == ["Separation"] and tab.is_disabled("Undo")
   tab.press("delete")
   expect line_text(tab, 4)
@@ -171,9 +171,9 @@ test "a cell that isn't valid changes nothing" {
 test "a pasted block is one step, and a bad one is refused whole" {
   tab = open_tab("/")
   tab.click(cell(2, 6))
-  tab.paste(css("[role=grid]"), "1\t100\n3\tx")
+  paste_cells(tab, "1\t100\n3\tx")
   expect tab.is_disabled("Undo")
-  tab.paste(css("[role=grid]"), "1\t100\n3\t10")
+  paste_cells(tab, "1\t100\n3\t10")
   expect line_text(tab, 1) == "Structure 3 13.460 175.460"
   tab.press("control+z")
   expect headlines(tab) == example_headlines
@@ -183,7 +183,7 @@ test "every cell of a pasted row is kept" {
   tab = open_tab("/")
   tab.type("Subtotals", "No subtotals")
   tab.click(cell(1, 2))
-  tab.paste(css("[role=grid]"), "Latch\tMechanisms\tEstimated\tSeparation\t3\t2")
+  paste_cells(tab, "Latch\tMechanisms\tEstimated\tSeparation\t3\t2")
   expect line_text(tab, 1) == "Latch Mechanisms Estimated +25% Separation 3 2.000 1.500 7.500 7.50"
 }
 

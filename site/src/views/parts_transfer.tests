@@ -1,4 +1,5 @@
 import test_tabs { css, open_tab }
+import ../testing/acting { paste_list }
 import ../testing/reading { example_headlines, headlines }
 
 with test_tabs
@@ -19,8 +20,7 @@ test "a pasted list is added as one step" {
 
 test "a list with an unknown phase can't be added, and is kept for another try" {
   tab = open_tab("/")
-  tab.click("Paste a list")
-  tab.type("Rows", "Drill, Mechanisms, Estimated, Ascent, 1, 8")
+  paste_list(tab, "Drill, Mechanisms, Estimated, Ascent, 1, 8")
   tab.click("Cancel")
   tab.click("Paste a list")
   expect tab.has_text(css("dialog"), "Row 1: “Ascent” isn't one of Separation,")

@@ -1,27 +1,15 @@
 // The Split button under Burns.
-import json
 import test_tabs { BrowserTab, css, open_blank_tab, open_tab }
 import ../rules/lander { Lander, Phase }
 import ../rules/parts { Part }
 import ../rules/tanks { Tank }
 import ../samples
 import ../testing/acting { add_tank, enter_cell, finish_cell, refusal_of }
-import ../testing/odd_landers { open_with }
+import ../testing/odd_landers { largest_lander, open_with }
+import ../testing/opening { open_file, open_sheet, store_lander, stored_save }
 import ../testing/reading { cell, example_headlines, headlines, toasts_text }
 
 with test_tabs
-
-fn open_burns() -> BrowserTab {
-  tab = open_tab("/")
-  tab.click("Burns")
-  tab
-}
-
-fn open_round_trip() -> BrowserTab {
-  tab = open_with(:round_trip)
-  tab.click("Burns")
-  tab
-}
 
 fn split_line(tab: BrowserTab, line: Int) {
   tab.click(cell(line, 1))
@@ -42,14 +30,13 @@ fn phase_at_cursor(tab: BrowserTab) -> Text { tab.texts(css(".workbook .end")).j
 
 test "a phase becomes two halves in its place, which outlast a reload and are in a saved copy" {
   set_time_limit(120s)
-  tab = open_burns()
+  tab = open_sheet("Burns")
   split_line(tab, 4)
   expect phase_at_cursor(tab) == "Deorbit 1"
   tab.click("Save a copy")
   saved = tab.downloads()[0]
   reopened = open_tab("/", browser: "other")
-  reopened.add_file(saved.name, "application/json", saved.body)
-  reopened.type(css("input[type=file]"), saved.name)
+  open_file(reopened, saved.name, saved.body)
   tab.reload()
   for shown in [tab, reopened] {
     shown.click("Burns")
@@ -69,7 +56,7 @@ test "a phase becomes two halves in its place, which outlast a reload and are in
 }
 
 test "the first half gets the odd tenth, and a split is one step for Undo and Redo" {
-  tab = open_burns()
+  tab = open_sheet("Burns")
   enter_cell(tab, 4, 2, "25.1")
   whole = headlines(tab)
   expect whole == ["148.479 kg", "89.196 kg", "98.853 kg"]
@@ -86,7 +73,7 @@ test "the first half gets the odd tenth, and a split is one step for Undo and Re
 }
 
 test "the cursor is left in the first half, so Split again splits that" {
-  tab = open_round_trip()
+  tab = open_with(:round_trip, sheet: "Burns")
   split_line(tab, 4)
   expect typed(tab, 4) == "Ascent 1 935.0 310.0 Ascent stage" and burned(tab, 4) == "126.535"
   expect typed(tab, 5) == "Ascent 2 935.0 310.0 Ascent stage" and burned(tab, 5) == "92.463"
@@ -103,7 +90,7 @@ test "the cursor is left in the first half, so Split again splits that" {
 
 test "a first half can draw on a tank that leaves after it" {
   set_time_limit(120s)
-  tab = open_round_trip()
+  tab = open_with(:round_trip, sheet: "Burns")
   split_line(tab, 2)
   expect headlines(tab) == ["34.092 kg", "117.156 kg", "21.603 kg", "116.819 kg"]
   tab.click("Tanks")
@@ -118,7 +105,7 @@ test "a first half can draw on a tank that leaves after it" {
 }
 
 test "a phase with no Δv can be split, and a half is numbered if it has a namesake" {
-  tab = open_burns()
+  tab = open_sheet("Burns")
   tab.click("Add phase")
   finish_cell(tab, "Surface")
   split_line(tab, 7)
@@ -136,21 +123,21 @@ test "a phase with no Δv can be split, and a half is numbered if it has a names
 test "the thirtieth phase can come from a split, and then a split is refused" {
   var long = copy samples.cargo
   for _ in 6..29 { long.add_phase(Phase { id: 0, name: "Coast" }) }
-  tab = open_burns()
-  tab.store(:unsent, "lander", json.encode(long))
+  tab = open_sheet("Burns")
+  store_lander(tab, long)
   split_line(tab, 4)
   expect phase_names(tab).size == 30 and toasts_text(tab) == ""
-  full = tab.stored(:unsent, "lander")
+  full = stored_save(tab)
   tab.click("Split")
   expect toasts_text(tab) == "A mission can have up to 30 phases."
-  expect tab.stored(:unsent, "lander") == full and phase_at_cursor(tab) == "Deorbit 1"
+  expect stored_save(tab) == full and phase_at_cursor(tab) == "Deorbit 1"
   tab.click("Undo")
   expect phase_names(tab).size == 29 and typed(tab, 4) == "Deorbit 25.0 318.0 Main tank"
   expect tab.is_disabled("Undo")
 }
 
 test "a split goes by what another tab has done" {
-  (tab, other) = (open_burns(), open_burns())
+  (tab, other) = (open_sheet("Burns"), open_sheet("Burns"))
   tab.click(cell(4, 1))
   enter_cell(other, 4, 2, "40")
   tab.click("Split")
@@ -162,7 +149,7 @@ test "a split goes by what another tab has done" {
 }
 
 test "a phase that another tab has moved is split where it is now" {
-  (tab, other) = (open_burns(), open_burns())
+  (tab, other) = (open_sheet("Burns"), open_sheet("Burns"))
   tab.click(cell(4, 1))
   other.click(cell(4, 1))
   other.click("Earlier")
@@ -172,7 +159,7 @@ test "a phase that another tab has moved is split where it is now" {
 }
 
 test "the parts, tank and payload that left after a phase are aboard for both halves" {
-  tab = open_round_trip()
+  tab = open_with(:round_trip, sheet: "Burns")
   tab.type("It leaves after", "Landing")
   split_line(tab, 3)
   expect tab.value("It leaves after") == "Landing 2"
@@ -184,7 +171,7 @@ test "the parts, tank and payload that left after a phase are aboard for both ha
 }
 
 test "a half-typed Δv is kept, and then split" {
-  tab = open_burns()
+  tab = open_sheet("Burns")
   tab.double_click(cell(4, 2))
   tab.type(css(".sheet input"), "40")
   tab.click("Split")
@@ -193,7 +180,7 @@ test "a half-typed Δv is kept, and then split" {
 }
 
 test "a cell that's open while another tab splits its phase is saved to the second half" {
-  (tab, other) = (open_burns(), open_burns())
+  (tab, other) = (open_sheet("Burns"), open_sheet("Burns"))
   tab.double_click(cell(4, 3))
   split_line(other, 4)
   finish_cell(tab, "300")
@@ -203,18 +190,14 @@ test "a cell that's open while another tab splits its phase is saved to the seco
 
 test "the largest lander's last phase is split, far down the grid" {
   set_time_limit(120s)
-  var largest = Lander("Largest")
-  ids = List.filled_by(29, _ => largest.add_phase(Phase { id: 0, name: "Hop", delta_v: 50.1 }))
+  hops = List.filled(29, Phase { id: 0, name: "Hop", delta_v: 50.1 })
+  var largest = largest_lander(Part { id: 0, name: "Bolt", unit_mass: 0.101 }, 2000, hops)
   for _ in 1..8 {
-    largest.add_tank(Tank { id: 0, name: "Tank", leaves_after: ids[28] })
+    largest.add_tank(Tank { id: 0, name: "Tank", leaves_after: largest.phases[28].id })
   }
 
-  for at in 0..2000 {
-    largest.add_part(Part { id: 0, name: "Bolt", unit_mass: 0.101, leaves_after: ids[at % 29] })
-  }
-
-  tab = open_burns()
-  tab.store(:unsent, "lander", json.encode(largest))
+  tab = open_sheet("Burns")
+  store_lander(tab, largest)
   tab.click(cell(1, 1))
   tab.press("control+down")
   tab.click("Split")
@@ -225,7 +208,7 @@ test "the largest lander's last phase is split, far down the grid" {
 }
 
 test "a Δv that was turned down isn't left open on a half" {
-  tab = open_burns()
+  tab = open_sheet("Burns")
   enter_cell(tab, 4, 2, "9000")
   tab.click("Split")
   expect tab.count(css(".sheet input")) == 0 and phase_at_cursor(tab) == "Deorbit 1"

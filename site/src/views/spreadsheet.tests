@@ -1,7 +1,8 @@
 // The keys that end an entry and move the cursor, in every grid.
 import test_tabs { BrowserTab, css, open_tab, wait }
-import ../testing/acting { type_keys }
+import ../testing/acting { add_list, type_keys }
 import ../testing/odd_landers { open_with }
+import ../testing/opening { open_sheet, stored_save }
 import ../testing/reading {
   cell, cursor_place, editor, grid_news, headlines, line_text, toasts_text,
 }
@@ -66,8 +67,7 @@ test "in an opened list Up and Down choose, and after a typed choice they move" 
 }
 
 test "Tab from a phase's name goes to its Δv, and not to the reserve" {
-  tab = open_tab("/")
-  tab.click("Burns")
+  tab = open_sheet("Burns")
   tab.click(cell(4, 1))
   tab.press("tab")
   type_keys(tab, "20", then: ["enter"])
@@ -90,11 +90,10 @@ const number_cells: List<(Text, Int, Int)> = [
   ("Parts", 2, 6), ("Burns", 2, 2), ("Tanks", 2, 2), ("Allowances", 2, 2),
 ]
 
-fn open_sheet(sheet: Str) -> BrowserTab {
+// Each of its grids has at least three rows, and no headings.
+fn open_three_rows(sheet: Str) -> BrowserTab {
   tab = open_with(:staged)
-  tab.click("Paste a list")
-  tab.type("Rows", "Strut, Structure, Weighed, , 1, 1")
-  tab.click("Add to the lander")
+  add_list(tab, "Strut, Structure, Weighed, , 1, 1")
   tab.type("Subtotals", "No subtotals")
   tab.click(sheet)
   tab
@@ -103,7 +102,7 @@ fn open_sheet(sheet: Str) -> BrowserTab {
 test "however an entry is begun and ended, it's saved in its own cell and the cursor moves on" {
   set_time_limit(3m)
   (sheet, line, column) = each(number_cells)
-  tab = open_sheet(sheet)
+  tab = open_three_rows(sheet)
   var number = 16
   for (key, lines, columns) in [
     ("enter", 1, 0), ("down", 1, 0), ("up", -1, 0), ("left", 0, -1), ("right", 0, 1),
@@ -136,8 +135,8 @@ test "Tab and Shift+Tab go through every cell of a row, open or not, and leave o
   set_time_limit(3m)
   (sheet, first, last) =
     each(("Parts", 2, 10), ("Burns", 1, 9), ("Tanks", 1, 6), ("Allowances", 1, 5))
-  tab = open_sheet(sheet)
-  before = tab.stored(:unsent, "lander")
+  tab = open_three_rows(sheet)
+  before = stored_save(tab)
   for opens in [false, true] {
     for (key, from, to, step) in [("tab", first, last, 1), ("shift+tab", last, first, -1)] {
       tab.click(cell(2, from))
@@ -151,13 +150,12 @@ test "Tab and Shift+Tab go through every cell of a row, open or not, and leave o
     }
   }
 
-  expect tab.stored(:unsent, "lander") == before
+  expect stored_save(tab) == before
 }
 
 test "a key that's typed in any cell begins an entry there, or is refused with a message" {
   set_time_limit(3m)
-  tab = open_tab("/")
-  tab.click(each("Parts", "Burns", "Tanks", "Allowances"))
+  tab = open_sheet(each("Parts", "Burns", "Tanks", "Allowances"))
 
   // Under Parts the first line is a heading.
   cells = ".sheet :is([aria-rowindex='2'], [aria-rowindex='3']) td[id]"

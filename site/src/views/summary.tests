@@ -1,8 +1,8 @@
-import json
-import test_tabs { css, open_tab }
+import test_tabs { css }
 import ../rules/lander { Lander }
 import ../testing/acting { enter }
 import ../testing/odd_landers { open_with }
+import ../testing/opening { open_lander }
 import ../testing/reading { headlines, limit_note, round_trip_headlines }
 
 with test_tabs
@@ -53,8 +53,7 @@ test "eight tanks with long names can be read on a phone and beside the grids" {
     })
   }
 
-  tab = open_tab("/")
-  tab.store(:unsent, "lander", json.encode(lander))
+  tab = open_lander(lander)
   expect tab.texts(css("#tank h2"))[0] == "1. Main tank margin" and headlines(tab).size == 10
   for width in [320, 390, 1280] {
     tab.resize(width, 800)

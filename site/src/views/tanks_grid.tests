@@ -1,26 +1,15 @@
-import test_tabs { BrowserTab, css, open_tab }
-import ../testing/acting { add_tank, enter, enter_cell, finish_cell, refusal_of }
+import test_tabs { css }
+import ../testing/acting { add_tank, enter, enter_cell, finish_cell, paste_cells, refusal_of }
 import ../testing/odd_landers { open_with }
+import ../testing/opening { open_sheet }
 import ../testing/reading {
   cell, example_headlines, headlines, limit_note, line_text, round_trip_headlines, toasts_text,
 }
 
 with test_tabs
 
-fn open_tanks() -> BrowserTab {
-  tab = open_tab("/")
-  tab.click("Tanks")
-  tab
-}
-
-fn open_round_trip() -> BrowserTab {
-  tab = open_with(:round_trip)
-  tab.click("Tanks")
-  tab
-}
-
 test "every tank shows its load and its margin" {
-  tab = open_round_trip()
+  tab = open_with(:round_trip, sheet: "Tanks")
   expect [1, 2].map(line => line_text(tab, line)) == [
     "Descent stage 1,700.000 20.000 Landing 1,582.843 117.157",
     "Ascent stage 310.000 4.000 Return 288.397 21.603",
@@ -28,7 +17,7 @@ test "every tank shows its load and its margin" {
 }
 
 test "the only tank is the one that Tank size sets, and can't be removed" {
-  tab = open_tanks()
+  tab = open_sheet("Tanks")
   expect refusal_of(tab, 1) == "Main tank can't be removed, since it's the only tank."
   expect tab.is_disabled("Undo")
   enter(tab, "Tank size", "800")
@@ -36,7 +25,7 @@ test "the only tank is the one that Tank size sets, and can't be removed" {
 }
 
 test "a new tank is empty, stays aboard and limits nothing" {
-  tab = open_tanks()
+  tab = open_sheet("Tanks")
   add_tank(tab, "Hydrazine")
   expect line_text(tab, 2) == "Hydrazine 0.000 0.000 Stays aboard 0.000 0.000"
   expect headlines(tab) == ["148.496 kg", "89.237 kg", "0.000 kg", "98.894 kg"]
@@ -48,7 +37,7 @@ test "a new tank is empty, stays aboard and limits nothing" {
 test "a tank holds back the phase that it leaves after, until it's removed" {
   set_time_limit(120s)
   with_spare: List<Text> = ["145.840 kg", "87.413 kg", "0.000 kg", "92.070 kg"]
-  tab = open_tanks()
+  tab = open_sheet("Tanks")
   add_tank(tab, "Spare")
   for (column, text) in [(2, "5"), (3, "5"), (4, "Deorbit")] { enter_cell(tab, 2, column, text) }
   expect headlines(tab) == with_spare
@@ -66,7 +55,7 @@ test "a tank holds back the phase that it leaves after, until it's removed" {
 }
 
 test "a tank can't leave before a burn that draws on it" {
-  tab = open_round_trip()
+  tab = open_with(:round_trip, sheet: "Tanks")
   enter_cell(tab, 1, 4, "Orbit capture")
   expect toasts_text(tab)
     .starts_with("Landing would draw on Descent stage after that tank has left.")
@@ -75,16 +64,15 @@ test "a tank can't leave before a burn that draws on it" {
 }
 
 test "a refused paste changes nothing, names the first phase, and isn't reported as a change" {
-  tab = open_with(:staged)
-  tab.click("Tanks")
+  tab = open_with(:staged, sheet: "Tanks")
   before = headlines(tab)
   tab.click(cell(1, 1))
-  tab.paste(css("[role=grid]"), "Big\t500\t1\tCapture\nSmall\t50\t1\tCapture")
+  paste_cells(tab, "Big\t500\t1\tCapture\nSmall\t50\t1\tCapture")
   expect toasts_text(tab).starts_with("Trim would draw on Total after")
   expect headlines(tab) == before
     and tab.is_disabled("Undo")
     and not tab.is_visible("Changed 8 cells")
-  tab.paste(css("[role=grid]"), "Big\t500\t1\tRest\nSmall\t50\t1\tRest")
+  paste_cells(tab, "Big\t500\t1\tRest\nSmall\t50\t1\tRest")
   expect line_text(tab, 2).starts_with("Small 50.000 1.000 Rest")
     and tab.is_visible("Changed 8 cells")
   tab.click("Undo")
@@ -92,7 +80,7 @@ test "a refused paste changes nothing, names the first phase, and isn't reported
 }
 
 test "clearing a release keeps the tank aboard, with its unusable propellant" {
-  tab = open_round_trip()
+  tab = open_with(:round_trip, sheet: "Tanks")
   tab.click(cell(2, 4))
   tab.press("delete")
   expect line_text(tab, 2) == "Ascent stage 310.000 4.000 Stays aboard 288.397 21.603"
@@ -100,7 +88,7 @@ test "clearing a release keeps the tank aboard, with its unusable propellant" {
 
 test "namesake tanks are numbered, and there can be eight" {
   set_time_limit(120s)
-  tab = open_tanks()
+  tab = open_sheet("Tanks")
   for _ in 0..7 {
     tab.click("Add tank")
     tab.press("escape")
@@ -115,7 +103,7 @@ test "namesake tanks are numbered, and there can be eight" {
 }
 
 test "an open cell doesn't undo what another tab does to its tank" {
-  (tab, other) = (open_tanks(), open_tanks())
+  (tab, other) = (open_sheet("Tanks"), open_sheet("Tanks"))
   tab.double_click(cell(1, 2))
   enter_cell(other, 1, 3, "0")
   finish_cell(tab, "950")

@@ -1,5 +1,4 @@
 // Typing into a cell that has a list of choices.
-import json
 import random
 import test_tabs { BrowserTab, css, open_tab }
 import ../rules/lander { Lander, Phase }
@@ -7,6 +6,7 @@ import ../rules/parts { Part }
 import ../rules/tanks { Tank }
 import ../rules/units { Name }
 import ../testing/acting { add_tank, enter_cell, type_keys }
+import ../testing/opening { open_lander, stored_save }
 import ../testing/reading { cell, editor, grid_news, headlines }
 
 with test_tabs
@@ -86,8 +86,7 @@ fn open_with_close_labels() -> BrowserTab {
   lander.add_tank(Tank { id: 0, name: "Main" })
   lander.add_tank(Tank { id: 0, name: "Aux" })
   lander.add_part(Part { id: 0, name: "Frame" })
-  tab = open_tab("/")
-  tab.store(:unsent, "lander", json.encode(lander))
+  tab = open_lander(lander)
   tab.type("Subtotals", "No subtotals")
   tab
 }
@@ -116,7 +115,7 @@ test "whatever is typed in any list's cell saves the choice that was meant, or i
   for label in labels {
     for text in [label, label.first_bytes(1 + rng.below(3)), "{label.first_bytes(2)}q"] {
       typed = if rng.below(2) == 0 { text.trim().lower_ascii() } else { text.trim().upper_ascii() }
-      before = tab.stored(:unsent, "lander")
+      before = stored_save(tab)
       tab.click(cell(1, column))
       if rng.below(3) == 0 { tab.press("f2") }
       type_keys(tab, typed)
@@ -131,7 +130,7 @@ test "whatever is typed in any list's cell saves the choice that was meant, or i
       } else {
         expect grid_news(tab).ends_with("This isn't one of the choices.")
         tab.press_in(editor(), "escape")
-        expect tab.stored(:unsent, "lander") == before
+        expect stored_save(tab) == before
       }
     }
   }
