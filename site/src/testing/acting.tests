@@ -1,13 +1,13 @@
 // What someone does on the page, for the steps that several tests take.
 import test_tabs { BrowserTab, css, wait }
-import ./reading { cell, editor, toasts_text }
+import ./reading { cell, editor, grid_line, toasts_text }
 
 pub fn enter(tab: BrowserTab, field: Str, text: Str) {
   tab.type(field, text)
   tab.press("tab")
 }
 
-pub fn enter_cell(tab: BrowserTab, line: Int, column: Int, text: Str) {
+pub fn enter_cell(tab: BrowserTab, line: Int, column: Str, text: Str) {
   tab.double_click(cell(line, column))
   finish_cell(tab, text)
 }
@@ -46,7 +46,7 @@ pub fn add_tank(tab: BrowserTab, name: Str) {
 }
 
 pub fn remove_line(tab: BrowserTab, line: Int) {
-  tab.click(cell(line, 1))
+  tab.click(css("{grid_line(line)} td:first-child"))
   tab.click("Remove")
 }
 
@@ -58,12 +58,17 @@ pub fn refusal_of(tab: BrowserTab, line: Int) -> Text {
 }
 
 // Edits a part's cell from the Burns grid, and goes back there.
-fn enter_for_part(tab: BrowserTab, part: Str, column: Int, text: Str) {
+fn enter_for_part(tab: BrowserTab, part: Str, column: Str, text: Str) {
   tab.click("Parts")
   tab.type("Search parts", part)
   enter_cell(tab, 2, column, text)
   tab.click("Burns")
 }
 
-pub fn set_release(tab: BrowserTab, part: Str, label: Str) { enter_for_part(tab, part, 5, label) }
-pub fn set_quantity(tab: BrowserTab, part: Str, text: Str) { enter_for_part(tab, part, 6, text) }
+pub fn set_release(tab: BrowserTab, part: Str, label: Str) {
+  enter_for_part(tab, part, "Leaves after", label)
+}
+
+pub fn set_quantity(tab: BrowserTab, part: Str, text: Str) {
+  enter_for_part(tab, part, "Qty", text)
+}

@@ -23,20 +23,46 @@ pub fn masses(tab: BrowserTab, selector: Str) -> List<Int> {
   tab.texts(css("{selector} .kg")).map(figure => grams(figure))
 }
 
-// A cell of the grid that's showing. Lines and columns count from 1, as in CSS.
-pub fn cell(line: Int, column: Int) -> Text {
-  css(".sheet tr[aria-rowindex='{line + 1}'] td:nth-child({column})")
+// A column is known by its heading. These are each grid's, from left to right.
+pub fn columns_of(sheet: Str) -> List<Text> {
+  match sheet {
+    "Parts" => [
+      "Part", "Subsystem", "Maturity", "Leaves after", "Qty", "Each, kg", "Growth", "Dry mass",
+      "True cost",
+    ]
+    "Burns" => [
+      "Phase", "Δv, m/s", "Isp, s", "Draws on", "Mass ratio", "At ignition", "Burned",
+      "Left in tank", "Then released",
+    ]
+    "Tanks" => ["Tank", "Size", "Unusable propellant", "Leaves after", "Load", "Margin"]
+    "Allowances" => ["Maturity", "Allowance, %", "As typed, kg", "Growth, kg", "Use it for"]
+    else => panic("only those grids are typed in")
+  }
 }
 
-pub fn line_text(tab: BrowserTab, line: Int) -> Text {
-  tab.texts(css(".sheet tr[aria-rowindex='{line + 1}']")).join("")
+// Selects a column's cells, in whatever rows come before it in a selector.
+pub fn under(column: Str) -> Text { "td[data-label='{column}']" }
+
+// A line of the grid that's showing. They count from 1, and a group's heading is one of them.
+pub fn grid_line(line: Int) -> Text { ".sheet tr[aria-rowindex='{line + 1}']" }
+
+pub fn cell(line: Int, column: Str) -> Text { css("{grid_line(line)} {under(column)}") }
+
+pub fn column_texts(tab: BrowserTab, column: Str) -> List<Text> {
+  tab.texts(css(".sheet {under(column)}"))
 }
 
-// The line and the column of the cell that the next key would go to, counted as for `cell`.
-pub fn cursor_place(tab: BrowserTab) -> (Int, Int)? {
+pub fn column_masses(tab: BrowserTab, column: Str) -> List<Int> {
+  masses(tab, ".sheet {under(column)}")
+}
+
+pub fn line_text(tab: BrowserTab, line: Int) -> Text { tab.texts(css(grid_line(line))).join("") }
+
+// The line and the column of the cell that the next key would go to.
+pub fn cursor_place(tab: BrowserTab) -> (Int, Text)? {
   if tab.count(css("[role=grid]:focus, .sheet .is-edited:focus-within")) == 0 { return none }
   index = try tab.attribute(css(".sheet tr:has(.is-current)"), "aria-rowindex")?.to_int()
-  (index - 1, tab.count(css(".sheet td:has(~ .is-current)")) + 1)
+  (index - 1, try tab.attribute(css(".sheet .is-current"), "data-label"))
 }
 
 // The field of the cell that's being edited.

@@ -6,7 +6,8 @@ import ../testing/acting {
 import ../testing/odd_landers { open_with }
 import ../testing/opening { open_sheet, start_new }
 import ../testing/reading {
-  cell, example_headlines, headlines, limit_note, line_text, round_trip_headlines, toasts_text,
+  cell, column_texts, example_headlines, headlines, limit_note, line_text, round_trip_headlines,
+  toasts_text,
 }
 
 with test_tabs
@@ -27,9 +28,9 @@ test "every phase shows its propellant" {
 
 test "a longer burn costs payload, and a better engine wins it back" {
   tab = open_sheet("Burns")
-  enter_cell(tab, 5, 2, "1800")
+  enter_cell(tab, 5, "Δv, m/s", "1800")
   expect headlines(tab) == ["129.634 kg", "42.631 kg", "52.288 kg"]
-  enter_cell(tab, 5, 3, "340")
+  enter_cell(tab, 5, "Isp, s", "340")
   expect headlines(tab) == ["149.627 kg", "91.927 kg", "101.584 kg"]
 }
 
@@ -46,7 +47,7 @@ test "the reserve and the unusable propellant count against the tank" {
 test "a phase moves with what it releases, and the buttons follow it" {
   tab = open_sheet("Burns")
   expect tab.is_disabled("Earlier")
-  tab.click(cell(3, 1))
+  tab.click(cell(3, "Phase"))
   tab.click("Earlier")
   expect headlines(tab)[0] == "146.441 kg"
   tab.click("Later")
@@ -56,7 +57,7 @@ test "a phase moves with what it releases, and the buttons follow it" {
 test "the buttons follow a phase even if it hasn't been clicked" {
   tab = open_sheet("Burns")
   for _ in 0..2 { tab.click("Later") }
-  expect tab.texts(cell(3, 1)) == ["Separation"]
+  expect tab.texts(cell(3, "Phase")) == ["Separation"]
 }
 
 test "Touchdown can't be removed while the payload leaves after it, even with none booked" {
@@ -99,7 +100,7 @@ test "a phase that nothing leaves after is removed, until another tab gives it a
   tab.click("Undo")
   expect headlines(tab) == example_headlines
 
-  tab.click(cell(4, 1))
+  tab.click(cell(4, "Phase"))
   set_release(open_sheet("Burns"), "Drop camera", "Deorbit")
   tab.click("Remove")
   expect tab.has_text(css(".toasts"), "Deorbit can't be removed while Drop camera leaves after it.")
@@ -120,7 +121,7 @@ test "a refusal names three things, with the payload first and then tanks, and c
 
 test "a refusal tells namesake phases apart, as the choices under Leaves after do" {
   tab = open_sheet("Burns")
-  enter_cell(tab, 6, 1, "Braking")
+  enter_cell(tab, 6, "Phase", "Braking")
   expect refusal_of(tab, 5).starts_with("5. Braking can't be removed while Drop camera leaves")
 }
 
@@ -131,7 +132,7 @@ test "the only phase is removed only once the payload stays aboard" {
   tab.click("Burns")
   tab.click("Add phase")
   finish_cell(tab, "Descent")
-  enter_cell(tab, 1, 2, "1800")
+  enter_cell(tab, 1, "Δv, m/s", "1800")
   for (field, text) in [
     ("Tank size", "600"),
     ("Launch limit", "1300"),
@@ -176,7 +177,7 @@ test "every phase can be removed once everything stays aboard, and a new one add
 
 test "a half-typed cell is kept when another grid is opened" {
   tab = open_sheet("Burns")
-  tab.double_click(cell(5, 2))
+  tab.double_click(cell(5, "Δv, m/s"))
   tab.type(css(".sheet input"), "1800")
   tab.click("Parts")
   expect headlines(tab)[0] == "129.634 kg"
@@ -184,8 +185,8 @@ test "a half-typed cell is kept when another grid is opened" {
 
 test "an open cell doesn't undo what another tab does to its phase" {
   (tab, other) = (open_sheet("Burns"), open_sheet("Burns"))
-  tab.double_click(cell(5, 2))
-  enter_cell(other, 5, 3, "340")
+  tab.double_click(cell(5, "Δv, m/s"))
+  enter_cell(other, 5, "Isp, s", "340")
   finish_cell(tab, "1800")
   expect headlines(tab) == ["149.627 kg", "91.927 kg", "101.584 kg"]
   expect headlines(other) == headlines(tab)
@@ -193,11 +194,11 @@ test "an open cell doesn't undo what another tab does to its phase" {
 
 test "an engine with no efficiency is refused, and a hopeless burn is off the scale" {
   tab = open_sheet("Burns")
-  enter_cell(tab, 5, 3, "0")
+  enter_cell(tab, 5, "Isp, s", "0")
   expect tab.has_text(css(".workbook"), "from 50 to 10,000 s")
   tab.press("escape")
-  enter_cell(tab, 5, 3, "50")
-  enter_cell(tab, 5, 2, "8000")
+  enter_cell(tab, 5, "Isp, s", "50")
+  enter_cell(tab, 5, "Δv, m/s", "8000")
   expect headlines(tab) == ["None", "Off the scale", "Off the scale"]
   expect line_text(tab, 1) == "Separation 0.0 318.0 Main tank 1.0000 – – – 32.960"
 }
@@ -215,8 +216,8 @@ test "a two-stage lander is limited by its upper tank, and not by the pool" {
   for at, (name, delta_v, isp) in [("Descent", "2100", "305"), ("Ascent", "1850", "310")] {
     tab.click("Add phase")
     finish_cell(tab, name)
-    enter_cell(tab, at + 1, 2, delta_v)
-    enter_cell(tab, at + 1, 3, isp)
+    enter_cell(tab, at + 1, "Δv, m/s", delta_v)
+    enter_cell(tab, at + 1, "Isp, s", isp)
   }
 
   for (field, text) in [
@@ -235,9 +236,9 @@ test "a two-stage lander is limited by its upper tank, and not by the pool" {
   tab.click("Tanks")
   add_tank(tab, "Upper")
   tab.click("Burns")
-  enter_cell(tab, 2, 4, "Upper")
+  enter_cell(tab, 2, "Draws on", "Upper")
   tab.click("Tanks")
-  tab.click(cell(1, 1))
+  tab.click(cell(1, "Tank"))
   paste_cells(tab, "Lower\t8200\t110\tDescent\nUpper\t2350\t40\tStays aboard")
   expect headlines(tab) == ["245.264 kg", "1,100.268 kg", "210.988 kg", "2,731.256 kg"]
   expect limit_note(tab) == "Upper fills up first."
@@ -247,17 +248,17 @@ test "two burns that are far apart can share a tank" {
   set_time_limit(120s)
   tab = open_sheet("Tanks")
   add_tank(tab, "Hydrazine")
-  enter_cell(tab, 2, 2, "80")
-  enter_cell(tab, 2, 3, "2")
+  enter_cell(tab, 2, "Size", "80")
+  enter_cell(tab, 2, "Unusable propellant", "2")
   tab.click("Burns")
-  for line in [2, 6] { enter_cell(tab, line, 4, "Hydrazine") }
+  for line in [2, 6] { enter_cell(tab, line, "Draws on", "Hydrazine") }
   expect headlines(tab) == ["146.496 kg", "156.384 kg", "7.717 kg", "93.758 kg"]
-  expect tab.texts(cell(2, 8)) == ["43.046"]
+  expect tab.texts(cell(2, "Left in tank")) == ["43.046"]
   tab.click("Tanks")
-  enter_cell(tab, 1, 4, "Braking")
+  enter_cell(tab, 1, "Leaves after", "Braking")
   expect headlines(tab) == ["147.569 kg", "157.918 kg", "8.937 kg", "96.512 kg"]
   tab.click("Burns")
-  expect tab.texts(cell(5, 9)) == ["17.000"]
+  expect tab.texts(cell(5, "Then released")) == ["17.000"]
 }
 
 fn is_refused(tab: BrowserTab, phase: Str, tank: Str) -> Bool {
@@ -268,15 +269,15 @@ fn is_refused(tab: BrowserTab, phase: Str, tank: Str) -> Bool {
 
 test "a burn can't draw on a tank that has left" {
   tab = open_with(:round_trip, sheet: "Burns")
-  enter_cell(tab, 4, 4, "Descent stage")
+  enter_cell(tab, 4, "Draws on", "Descent stage")
   expect is_refused(tab, "Ascent", "Descent stage") and tab.is_disabled("Undo")
-  expect tab.texts(cell(4, 4)) == ["Ascent stage"]
+  expect tab.texts(cell(4, "Draws on")) == ["Ascent stage"]
 }
 
 test "a phase can't move so that a burn comes after its tank has left" {
   (line, button) = each((3, "Earlier"), (2, "Later"))
   tab = open_with(:round_trip, sheet: "Burns")
-  tab.click(cell(line, 1))
+  tab.click(cell(line, "Phase"))
   tab.click(button)
   expect is_refused(tab, "Orbit capture", "Descent stage") and tab.is_disabled("Undo")
 }
@@ -287,21 +288,21 @@ test "a new phase takes the last one's tank, and can't be given a Δv if that ha
   finish_cell(tab, "Entry")
   expect line_text(tab, 6) == "Entry 0.0 310.0 Ascent stage 1.0000 61.200 0.000 0.000 0.000"
   expect headlines(tab) == round_trip_headlines
-  enter_cell(tab, 6, 2, "10")
+  enter_cell(tab, 6, "Δv, m/s", "10")
   expect is_refused(tab, "Entry", "Ascent stage")
 
   // The last step is still the one that named it.
   tab.click("Undo")
-  expect tab.texts(cell(6, 1)) == ["New phase"]
+  expect tab.texts(cell(6, "Phase")) == ["New phase"]
 }
 
 test "a paste is judged by where it ends, and a refused one names its first stranded phase" {
   tab = open_with(:round_trip, sheet: "Burns")
-  tab.click(cell(3, 4))
+  tab.click(cell(3, "Draws on"))
   paste_cells(tab, "Ascent stage\nDescent stage\nDescent stage")
   expect is_refused(tab, "Ascent", "Descent stage") and tab.is_disabled("Undo")
   expect not tab.has_text(css(".workbook"), "Changed")
-  tab.click(cell(4, 2))
+  tab.click(cell(4, "Δv, m/s"))
   paste_cells(tab, "0\t310\tDescent stage")
   expect line_text(tab, 4).starts_with("Ascent 0.0 310.0 Descent stage")
     and tab.has_text(css(".workbook"), "Changed")
@@ -309,32 +310,33 @@ test "a paste is judged by where it ends, and a refused one names its first stra
 
 test "a phase's tank can't be cleared" {
   tab = open_with(:round_trip, sheet: "Burns")
-  tab.click(cell(1, 4))
+  tab.click(cell(1, "Draws on"))
   tab.press("delete")
   expect toasts_text(tab) == "Every phase has to name a tank, even one with no Δv."
-  expect tab.texts(cell(1, 4)) == ["Descent stage"] and tab.is_disabled("Undo")
+  expect tab.texts(cell(1, "Draws on")) == ["Descent stage"] and tab.is_disabled("Undo")
 }
 
 test "a choice of tank goes by what another tab has just done to it" {
   (column, text, refusal) = each(
-    (4, "Ascent", "Return would draw on Descent stage after that tank has left."),
-    (1, "Base", "That tank has been renamed or removed."),
+    ("Leaves after", "Ascent", "Return would draw on Descent stage after that tank has left."),
+    ("Tank", "Base", "That tank has been renamed or removed."),
   )
 
   tab = open_with(:round_trip, sheet: "Burns")
   other = open_sheet("Tanks")
-  enter_cell(other, 1, 4, "Stays aboard")
-  tab.double_click(cell(5, 4))
+  enter_cell(other, 1, "Leaves after", "Stays aboard")
+  tab.double_click(cell(5, "Draws on"))
   enter_cell(other, 1, column, text)
   finish_cell(tab, "Descent stage")
-  expect toasts_text(tab).starts_with(refusal) and tab.texts(cell(5, 4)) == ["Ascent stage"]
+  expect toasts_text(tab).starts_with(refusal)
+    and tab.texts(cell(5, "Draws on")) == ["Ascent stage"]
 }
 
 test "namesake tanks aren't mixed up" {
   tab = open_with(:round_trip, sheet: "Tanks")
-  enter_cell(tab, 1, 1, "ascent stage")
+  enter_cell(tab, 1, "Tank", "ascent stage")
   tab.click("Burns")
-  enter_cell(tab, 2, 4, "2. Ascent stage")
-  expect tab.texts(css(".sheet td:nth-child(4)"))[..3]
+  enter_cell(tab, 2, "Draws on", "2. Ascent stage")
+  expect column_texts(tab, "Draws on")[..3]
     == ["1. ascent stage", "2. Ascent stage", "1. ascent stage"]
 }

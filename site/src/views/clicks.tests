@@ -7,7 +7,9 @@ import ../rules/tanks { Tank }
 import ../rules/units { Name }
 import ../testing/acting { enter_cell, paste_cells, type_keys }
 import ../testing/opening { open_lander, open_sheet }
-import ../testing/reading { cell, cursor_place, example_headlines, headlines }
+import ../testing/reading {
+  cell, column_texts, columns_of, cursor_place, example_headlines, headlines,
+}
 
 with test_tabs
 
@@ -27,18 +29,17 @@ fn click_by_hand(tab: BrowserTab, target: Str) {
 
 fn open_with_long_deorbit() -> BrowserTab {
   tab = open_sheet("Burns")
-  enter_cell(tab, 4, 1, long_name)
+  enter_cell(tab, 4, "Phase", long_name)
   tab
 }
 
 test "a phase with a long name is the one that's split" {
   tab = open_with_long_deorbit()
   tab.resize(700, 1600)
-  for line in [1, 4] { tab.click(cell(line, 1)) }
+  for line in [1, 4] { tab.click(cell(line, "Phase")) }
   tab.click("Split")
-  expect tab.texts(css(".sheet td:first-child"))[2..5]
-    == ["Orbit capture", "{long_name} 1", "{long_name} 2"]
-  expect tab.texts(css(".sheet td:nth-child(2)"))[2..5] == ["860.0", "12.5", "12.5"]
+  expect column_texts(tab, "Phase")[2..5] == ["Orbit capture", "{long_name} 1", "{long_name} 2"]
+  expect column_texts(tab, "Δv, m/s")[2..5] == ["860.0", "12.5", "12.5"]
   expect headlines(tab) == example_headlines
 }
 
@@ -46,13 +47,13 @@ test "each phase can be clicked in turn, in a window of any width" {
   set_time_limit(3m)
   tab = open_with_long_deorbit()
   for name in [long_name, "W".repeat(200)] {
-    tab.click(cell(4, 1))
+    tab.click(cell(4, "Phase"))
     paste_cells(tab, name)
     for width in [390, 660, 700, 740, 1400] {
       tab.resize(width, 800)
       for line in 1..=6 {
-        click_by_hand(tab, cell(line, 1))
-        expect cursor_place(tab) == (line, 1)
+        click_by_hand(tab, cell(line, "Phase"))
+        expect cursor_place(tab) == (line, "Phase")
       }
     }
   }
@@ -77,7 +78,7 @@ fn grid_depth(tab: BrowserTab) -> F64 {
 
 test "at any width, a click or a tap lands in its own cell, and the grid stays where it is" {
   set_time_limit(3m)
-  (sheet, first) = each(("Parts", 2), ("Burns", 1), ("Tanks", 1), ("Allowances", 1))
+  sheet = each("Parts", "Burns", "Tanks", "Allowances")
   tab = open_lander(lander_with_odd_names())
   tab.type("Subtotals", "No subtotals")
   tab.click(sheet)
@@ -86,7 +87,7 @@ test "at any width, a click or a tap lands in its own cell, and the grid stays w
     tab.resize(least_width + rng.below(160), 600 + rng.below(1400))
     depth = grid_depth(tab)
     for line in 1..=5 {
-      column = first + rng.below(5)
+      column = columns_of(sheet)[rng.below(5)]
       if rng.below(3) == 0 {
         tab.tap(cell(line, column))
       } else {
@@ -105,9 +106,9 @@ test "a click that saves an entry lands where it was aimed, though the entry mov
   set_time_limit(2m)
   (sheet, line, column, entry, aimed_at) = each(
     // The part goes to another group, so the rows between move up.
-    ("Parts", 2, 3, "Power", "Main engine"),
+    ("Parts", 2, "Subsystem", "Power", "Main engine"),
     // The close-up of this phase grows, so the whole grid moves down.
-    ("Burns", 5, 1, "{long_name} to the landing site", "Orbit capture"),
+    ("Burns", 5, "Phase", "{long_name} to the landing site", "Orbit capture"),
   )
 
   tab = open_tab("/")
@@ -137,9 +138,9 @@ test "a click that saves an entry lands where it was aimed, though the entry mov
 test "a drag or a click with Shift still selects a block" {
   tab = open_tab("/")
   tab.resize(1280, 1600)
-  tab.drag(cell(2, 6), cell(3, 7))
+  tab.drag(cell(2, "Qty"), cell(3, "Each, kg"))
   expect tab.count(css(".sheet td[aria-selected=true]")) == 4
   tab.key_down("shift")
-  click_by_hand(tab, cell(4, 7))
+  click_by_hand(tab, cell(4, "Each, kg"))
   expect tab.count(css(".sheet td[aria-selected=true]")) == 6
 }

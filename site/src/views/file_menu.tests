@@ -136,7 +136,7 @@ test "a round trip makes a kilogram much dearer, and doesn't inherit another lan
 
 test "an open cell doesn't change a lander that another tab has opened since" {
   (tab, other) = (open_tab("/"), open_tab("/"))
-  tab.double_click(cell(2, 7))
+  tab.double_click(cell(2, "Each, kg"))
   tab.type(css(".sheet input:not([type=checkbox])"), "1")
   start_new(other, "Example: round trip")
   expect tab.has_text(css(".workbook"), "“1” wasn't kept.")

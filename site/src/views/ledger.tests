@@ -1,6 +1,6 @@
 import test_tabs { BrowserTab, css, open_tab }
 import ../testing/odd_landers { OddLander, open_with }
-import ../testing/reading { masses }
+import ../testing/reading { column_masses, grid_line, masses, under }
 
 with test_tabs
 
@@ -26,13 +26,13 @@ test "the mass is followed through every burn and release" {
     "Released 32.960 20.700 55.200 0.000 3.000 110.000",
   ]
   tab.type("It leaves after", "Stays aboard")
-  expect tab.texts(css("td:last-child .total")) == ["368.483", "492.483"]
+  expect tab.texts(css("{under("At the end")} .total")) == ["368.483", "492.483"]
 }
 
 fn lines_matching(tab: BrowserTab, filter: Str) -> List<List<Int>> {
   count = tab.count(css(".sheet tr[aria-rowindex]")) - 1
   List
-    .filled_by(count, at => masses(tab, ".sheet tr[aria-rowindex='{at + 2}']{filter}"))
+    .filled_by(count, at => masses(tab, "{grid_line(at + 1)}{filter}"))
     .filter(line => not line.is_empty())
 }
 
@@ -62,13 +62,11 @@ test "on other landers too, the columns add up, follow on and agree with Burns" 
   }
 
   tab.click("Burns")
-  expect masses(tab, ".sheet td:nth-child(6)") == total[..burned.size]
-  expect masses(tab, ".sheet td:nth-child(7)") == burned
-  if tanks.is_empty() {
-    expect masses(tab, ".sheet td:nth-child(8)") == propellant[1..]
-  }
+  expect column_masses(tab, "At ignition") == total[..burned.size]
+  expect column_masses(tab, "Burned") == burned
+  if tanks.is_empty() { expect column_masses(tab, "Left in tank") == propellant[1..] }
 
-  expect masses(tab, ".sheet td:nth-child(9)") == released
+  expect column_masses(tab, "Then released") == released
 }
 
 test "each tank has a line, and Left in tank is the phase's own tank" {
@@ -83,14 +81,14 @@ test "each tank has a line, and Left in tank is the phase's own tank" {
     "Released 0.000 11.500 7.000 0.000",
   ]
   tab.click("Burns")
-  expect masses(tab, ".sheet td:nth-child(8)") == [114_896, 1500, 7000, 0]
+  expect column_masses(tab, "Left in tank") == [114_896, 1500, 7000, 0]
 }
 
 test "the last column has nothing that left after the last burn" {
   tab = open_with(:round_trip, sheet: "Mass by phase")
 
   // It's the entry capsule and the payload. Each tank has taken its unusable propellant with it.
-  expect masses(tab, ".sheet td:last-child")
+  expect column_masses(tab, "At the end")
     == [0, 0, 0, 0, 41_200, 0, 41_200, 20_000, 0, 0, 0, 61_200]
   expect read_tank_lines(tab).map(line => (line[2], line[3])) == [(916_902, 0), (288_397, 288_397)]
 }

@@ -42,7 +42,7 @@ test "the close-up starts on the largest burn, and follows a choice until that p
     == ["Coasts with 810.8 kg in the tank. Then releases Launch adapter."]
 
   set_release(tab, "Launch adapter", "Course trims")
-  tab.click(cell(1, 1))
+  tab.click(cell(1, "Phase"))
   tab.click("Remove")
   expect tab.texts(css(".caption")) == [braking]
 }

@@ -5,18 +5,18 @@ import ../rules/parts { Part }
 import ../testing/acting { paste_cells, type_keys }
 import ../testing/odd_landers { largest_lander }
 import ../testing/opening { open_lander, store_lander }
-import ../testing/reading { cell, headlines, line_text }
+import ../testing/reading { cell, column_texts, headlines, line_text, under }
 
 with test_tabs
 
-fn listed(tab: BrowserTab) -> List<Text> { tab.texts(css(".sheet td[data-label=Part]")) }
+fn listed(tab: BrowserTab) -> List<Text> { column_texts(tab, "Part") }
 
 fn heading(name: Str) -> Text { css(".sheet button[aria-expanded]", showing: name) }
 
 test "a part that's edited during a search stays listed, until the search is changed" {
   tab = open_tab("/")
   tab.type("Search parts", "Estimated")
-  tab.double_click(cell(2, 4))
+  tab.double_click(cell(2, "Maturity"))
   type_keys(tab, "Weighed", then: ["tab", "right", "right"])
   type_keys(tab, "23", then: ["enter"])
   expect [1, 2, 4].map(line => line_text(tab, line)) == [
@@ -35,7 +35,7 @@ test "a folded group opens when the cursor's part is moved into it" {
   tab = open_tab("/")
   tab.resize(1280, 1400)
   tab.click(heading("Power"))
-  tab.double_click(cell(2, 3))
+  tab.double_click(cell(2, "Subsystem"))
   type_keys(tab, "Power", then: ["tab", "right", "right", "right"])
   type_keys(tab, "80", then: ["enter"])
   expect tab.attribute(heading("Power"), "aria-expanded") == "true"
@@ -46,11 +46,11 @@ test "a folded group opens when the cursor's part is moved into it" {
 }
 
 fn part_at_cursor(tab: BrowserTab) -> List<Text> {
-  tab.texts(css(".sheet tr:has(.is-current) td[data-label=Part]"))
+  tab.texts(css(".sheet tr:has(.is-current) {under("Part")}"))
 }
 
 fn cell_of(part: Str, column: Str) -> Text {
-  css(".sheet tr:has([aria-label='Select {part}']) td[data-label='{column}']")
+  css(".sheet tr:has([aria-label='Select {part}']) {under(column)}")
 }
 
 // However they're grouped, Arm and Boom share a group, and Cell is in another.
@@ -115,7 +115,7 @@ test "every part that a block edits stays in a search, and no other joins it" {
   tab = open_tab("/")
   tab.type("Subtotals", "No subtotals")
   tab.type("Search parts", "estimated stays")
-  tab.click(cell(1, 4))
+  tab.click(cell(1, "Maturity"))
   paste_cells(tab, "Layout\nWeighed")
   expect listed(tab) == ["Harness", "Blankets and heaters"]
   tab.click("Burns")
@@ -138,7 +138,7 @@ test "Enter goes to the row that was below, when the entry moves its own row" {
   tab = open_tab("/")
   tab.resize(1280, 1400)
   tab.click(heading("Power"))
-  tab.click(cell(2, 3))
+  tab.click(cell(2, "Subsystem"))
   type_keys(tab, "Power", then: ["enter"])
   expect part_at_cursor(tab) == ["Landing leg"] and listed(tab).has("Primary structure")
 }
@@ -148,7 +148,7 @@ test "all 2,000 parts can be edited out of a search at once, and stay listed" {
   largest = largest_lander(Part { id: 0, name: "Bolt", unit_mass: 0.1 }, 2000, [], some_stay: true)
   tab = open_lander(largest)
   tab.type("Search parts", "est")
-  tab.click(cell(2, 4))
+  tab.click(cell(2, "Maturity"))
   tab.press("control+shift+down")
   paste_cells(tab, "Weighed")
   tab.press("control+up")

@@ -1,7 +1,7 @@
 import test_tabs { BrowserTab, css, open_tab }
 import ../testing/acting { enter_cell, finish_cell, paste_cells }
 import ../testing/odd_landers { open_with }
-import ../testing/reading { cell, example_headlines, headlines, line_text, masses }
+import ../testing/reading { cell, example_headlines, headlines, line_text, masses, under }
 
 with test_tabs
 
@@ -32,9 +32,9 @@ test "the drawn subtotals add up to the whole, however they're grouped" {
     ("By release", "3.000 20.700 55.200 32.960 368.483"),
   ] {
     tab.type("Subtotals", grouping)
-    expect tab.texts(css("{headings} td:nth-last-child(2)")).join(" ") == dry_masses
-    expect masses(tab, "{headings} td:nth-last-child(3)").sum() == masses(tab, ".dry-sum")[1]
-    expect masses(tab, "{headings} td:nth-last-child(2)").sum() == masses(tab, ".dry-sum")[2]
+    expect tab.texts(css("{headings} {under("Dry mass")}")).join(" ") == dry_masses
+    expect masses(tab, "{headings} {under("Growth")}").sum() == masses(tab, ".dry-sum")[1]
+    expect masses(tab, "{headings} {under("Dry mass")}").sum() == masses(tab, ".dry-sum")[2]
   }
 }
 
@@ -58,23 +58,23 @@ test "subtotals by release cover the rows that are found, and keep namesake phas
 test "a heavier part eats every margin, and entering it again adds no more growth" {
   tab = open_tab("/")
   for _ in 0..2 {
-    enter_cell(tab, 3, 7, "12")
+    enter_cell(tab, 3, "Each, kg", "12")
     expect headlines(tab) == ["137.456 kg", "71.916 kg", "70.533 kg"]
   }
 }
 
 test "a new maturity replaces the allowance" {
   tab = open_tab("/")
-  enter_cell(tab, 3, 4, "Estimated")
+  enter_cell(tab, 3, "Maturity", "Estimated")
   expect dry_sum(tab) == "434.340 kg as typed + 49.843 kg of growth = 484.183 kg dry"
-  enter_cell(tab, 3, 4, "Layout")
+  enter_cell(tab, 3, "Maturity", "Layout")
   expect headlines(tab) == example_headlines
 }
 
 test "a part or the payload costs more the longer it's kept" {
   tab = open_tab("/")
   tab.type("Search parts", "relay")
-  enter_cell(tab, 2, 5, "Braking")
+  enter_cell(tab, 2, "Leaves after", "Braking")
   expect headlines(tab) == ["126.614 kg", "33.023 kg", "42.680 kg"]
   tab.click("Undo")
   tab.type("It leaves after", "Orbit capture")
@@ -83,17 +83,17 @@ test "a part or the payload costs more the longer it's kept" {
 
 fn rename_phase(tab: BrowserTab, line: Int, name: Str) {
   tab.click("Burns")
-  enter_cell(tab, line, 1, name)
+  enter_cell(tab, line, "Phase", name)
   tab.click("Parts")
 }
 
 test "a part keeps its phase when it's edited after that has been renamed" {
   tab = open_tab("/")
   rename_phase(tab, 1, "Spring-off")
-  enter_cell(tab, 4, 7, "40")
+  enter_cell(tab, 4, "Each, kg", "40")
   expect line_text(tab, 4)
     == "Launch adapter Structure Existing +3% Spring-off 1 40.000 1.200 41.200 41.20"
-  enter_cell(tab, 3, 5, "Spring-off")
+  enter_cell(tab, 3, "Leaves after", "Spring-off")
   expect line_text(tab, 3)
     == "Landing leg Structure Layout +15% Spring-off 4 9.600 5.760 44.160 44.16"
 }
@@ -103,11 +103,12 @@ test "phases that share a name aren't mixed up, for a part or for the payload" {
   rename_phase(tab, 1, "Orbit capture")
   expect tab.value("It leaves after") == "6. Touchdown"
   tab.type("Search parts", "relay")
-  enter_cell(tab, 2, 2, "Relay")
-  expect tab.texts(cell(2, 5)) == ["3. Orbit capture"] and headlines(tab) == example_headlines
-  enter_cell(tab, 2, 5, "1. Orbit capture")
+  enter_cell(tab, 2, "Part", "Relay")
+  expect tab.texts(cell(2, "Leaves after")) == ["3. Orbit capture"]
+    and headlines(tab) == example_headlines
+  enter_cell(tab, 2, "Leaves after", "1. Orbit capture")
   expect line_text(tab, 2) == "Relay Other Layout +15% 1. Orbit capture 1 48.000 7.200 55.200 55.20"
-  enter_cell(tab, 2, 5, "3. Orbit capture")
+  enter_cell(tab, 2, "Leaves after", "3. Orbit capture")
   expect headlines(tab) == example_headlines
   tab.type("It leaves after", "3. Orbit capture")
   expect headlines(tab)[0] == "281.813 kg"
@@ -123,15 +124,16 @@ test "phases whose names differ only in their spaces can be told apart" {
 test "a phase that's called “Stays aboard” still releases its parts" {
   tab = open_tab("/")
   rename_phase(tab, 1, "Stays aboard")
-  enter_cell(tab, 4, 2, "Adapter")
-  expect tab.texts(cell(4, 5)) == ["1. Stays aboard"] and headlines(tab) == example_headlines
+  enter_cell(tab, 4, "Part", "Adapter")
+  expect tab.texts(cell(4, "Leaves after")) == ["1. Stays aboard"]
+    and headlines(tab) == example_headlines
 }
 
 test "a pasted phase has to exist, and only a cleared one means that the part stays aboard" {
   tab = open_tab("/")
-  tab.click(cell(4, 5))
+  tab.click(cell(4, "Leaves after"))
   paste_cells(tab, "Ascent")
-  expect tab.texts(cell(4, 5)) == ["Separation"] and tab.is_disabled("Undo")
+  expect tab.texts(cell(4, "Leaves after")) == ["Separation"] and tab.is_disabled("Undo")
   tab.press("delete")
   expect line_text(tab, 4)
     == "Launch adapter Structure Existing +3% Stays aboard 1 32.000 0.960 32.960 84.67"
@@ -139,9 +141,9 @@ test "a pasted phase has to exist, and only a cleared one means that the part st
 
 test "an open cell doesn't undo what another tab does to its part, or to that part's phase" {
   (tab, other) = (open_tab("/"), open_tab("/"))
-  tab.double_click(cell(4, 7))
+  tab.double_click(cell(4, "Each, kg"))
   rename_phase(other, 1, "Spring-off")
-  enter_cell(other, 4, 6, "2")
+  enter_cell(other, 4, "Qty", "2")
   finish_cell(tab, "40")
   expect line_text(tab, 4)
     == "Launch adapter Structure Existing +3% Spring-off 2 40.000 2.400 82.400 82.40"
@@ -150,17 +152,21 @@ test "an open cell doesn't undo what another tab does to its part, or to that pa
 
 test "choosing a phase that another tab has just renamed is refused" {
   (tab, other) = (open_tab("/"), open_tab("/"))
-  tab.double_click(cell(4, 5))
+  tab.double_click(cell(4, "Leaves after"))
   rename_phase(other, 5, "Slowing")
   finish_cell(tab, "Braking")
-  expect tab.texts(cell(4, 5)) == ["Separation"] and headlines(tab) == example_headlines
+  expect tab.texts(cell(4, "Leaves after")) == ["Separation"]
+    and headlines(tab) == example_headlines
   expect tab.is_visible("That phase has been renamed or removed.")
   expect not tab.has_text(css(".workbook"), "Changed")
 }
 
 test "a cell that isn't valid changes nothing" {
   tab = open_tab("/")
-  for (column, text) in [(7, "-1"), (7, "heavy"), (7, "0.0001"), (6, "1.5"), (2, " ")] {
+  for (column, text) in [
+    ("Each, kg", "-1"), ("Each, kg", "heavy"), ("Each, kg", "0.0001"), ("Qty", "1.5"),
+    ("Part", " "),
+  ] {
     enter_cell(tab, 3, column, text)
     expect tab.count(css(".sheet [aria-invalid=true]")) == 1
     tab.press("escape")
@@ -170,7 +176,7 @@ test "a cell that isn't valid changes nothing" {
 
 test "a pasted block is one step, and a bad one is refused whole" {
   tab = open_tab("/")
-  tab.click(cell(2, 6))
+  tab.click(cell(2, "Qty"))
   paste_cells(tab, "1\t100\n3\tx")
   expect tab.is_disabled("Undo")
   paste_cells(tab, "1\t100\n3\t10")
@@ -182,7 +188,7 @@ test "a pasted block is one step, and a bad one is refused whole" {
 test "every cell of a pasted row is kept" {
   tab = open_tab("/")
   tab.type("Subtotals", "No subtotals")
-  tab.click(cell(1, 2))
+  tab.click(cell(1, "Part"))
   paste_cells(tab, "Latch\tMechanisms\tEstimated\tSeparation\t3\t2")
   expect line_text(tab, 1) == "Latch Mechanisms Estimated +25% Separation 3 2.000 1.500 7.500 7.50"
 }
@@ -194,7 +200,7 @@ test "a new part is ready to be named, even during a search" {
   expect tab.is_focused(css(".sheet input:not([type=checkbox])"))
   tab.type(css(".sheet input:not([type=checkbox])"), "Ladder")
   tab.press("enter")
-  enter_cell(tab, 5, 7, "4")
+  enter_cell(tab, 5, "Each, kg", "4")
   expect line_text(tab, 5)
     == "Ladder Structure Estimated +25% Stays aboard 1 4.000 1.000 5.000 12.84"
 }
@@ -216,7 +222,7 @@ test "a line's true cost is the launch margin that removing it frees" {
   tab.type("Subtotals", "No subtotals")
   before = masses(tab, "#launch")[0]
   for at, name in ["Frame", "Bolt", "Cell", "Tank", "Spare"] {
-    quoted = tab.texts(cell(at + 1, 10))[0].to_float() else panic("it's on the scale")
+    quoted = tab.texts(cell(at + 1, "True cost"))[0].to_float() else panic("it's on the scale")
     tab.click("Select {name}")
     tab.click("Remove 1 part")
 
@@ -229,7 +235,7 @@ test "a line's true cost is the launch margin that removing it frees" {
 
 test "a row stays under the pointer when the grid is partly below the window" {
   tab = open_tab("/")
-  before = tab.bounding_box(cell(3, 7))
-  tab.double_click(cell(3, 7))
-  expect tab.bounding_box(cell(3, 7)).y == before.y
+  before = tab.bounding_box(cell(3, "Each, kg"))
+  tab.double_click(cell(3, "Each, kg"))
+  expect tab.bounding_box(cell(3, "Each, kg")).y == before.y
 }

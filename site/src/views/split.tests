@@ -12,16 +12,18 @@ import ../testing/reading { cell, example_headlines, headlines, toasts_text }
 with test_tabs
 
 fn split_line(tab: BrowserTab, line: Int) {
-  tab.click(cell(line, 1))
+  tab.click(cell(line, "Phase"))
   tab.click("Split")
 }
 
 // A phase's name, Δv, Isp and tank.
 fn typed(tab: BrowserTab, line: Int) -> Text {
-  [1, 2, 3, 4].flat_map(column => tab.texts(cell(line, column))).join(" ")
+  ["Phase", "Δv, m/s", "Isp, s", "Draws on"]
+    .flat_map(column => tab.texts(cell(line, column)))
+    .join(" ")
 }
 
-fn burned(tab: BrowserTab, line: Int) -> Text { tab.texts(cell(line, 7)).join("") }
+fn burned(tab: BrowserTab, line: Int) -> Text { tab.texts(cell(line, "Burned")).join("") }
 
 // The chart has every phase, and the grid only those that are in view.
 fn phase_names(tab: BrowserTab) -> List<Text> { tab.texts(css(".chart .phase b")) }
@@ -57,7 +59,7 @@ test "a phase becomes two halves in its place, which outlast a reload and are in
 
 test "the first half gets the odd tenth, and a split is one step for Undo and Redo" {
   tab = open_sheet("Burns")
-  enter_cell(tab, 4, 2, "25.1")
+  enter_cell(tab, 4, "Δv, m/s", "25.1")
   whole = headlines(tab)
   expect whole == ["148.479 kg", "89.196 kg", "98.853 kg"]
   for button in ["Split", "Redo"] {
@@ -95,12 +97,12 @@ test "a first half can draw on a tank that leaves after it" {
   expect headlines(tab) == ["34.092 kg", "117.156 kg", "21.603 kg", "116.819 kg"]
   tab.click("Tanks")
   add_tank(tab, "Drop tank")
-  enter_cell(tab, 3, 2, "400")
-  enter_cell(tab, 3, 3, "5")
+  enter_cell(tab, 3, "Size", "400")
+  enter_cell(tab, 3, "Unusable propellant", "5")
   tab.click("Burns")
-  enter_cell(tab, 2, 4, "Drop tank")
+  enter_cell(tab, 2, "Draws on", "Drop tank")
   tab.click("Tanks")
-  enter_cell(tab, 3, 4, "Orbit capture 1")
+  enter_cell(tab, 3, "Leaves after", "Orbit capture 1")
   expect headlines(tab) == ["34.092 kg", "474.973 kg", "21.603 kg", "36.377 kg", "111.013 kg"]
 }
 
@@ -112,7 +114,7 @@ test "a phase with no Δv can be split, and a half is numbered if it has a names
   expect typed(tab, 7) == "Surface 1 0.0 310.0 Main tank"
   expect typed(tab, 8) == "Surface 2 0.0 310.0 Main tank"
   expect headlines(tab) == example_headlines
-  enter_cell(tab, 8, 1, "Deorbit 2")
+  enter_cell(tab, 8, "Phase", "Deorbit 2")
   split_line(tab, 4)
   expect tab.texts(css(".summary option")) == [
     "1. Separation", "2. Course trims", "3. Orbit capture", "4. Deorbit 1", "5. Deorbit 2",
@@ -138,8 +140,8 @@ test "the thirtieth phase can come from a split, and then a split is refused" {
 
 test "a split goes by what another tab has done" {
   (tab, other) = (open_sheet("Burns"), open_sheet("Burns"))
-  tab.click(cell(4, 1))
-  enter_cell(other, 4, 2, "40")
+  tab.click(cell(4, "Phase"))
+  enter_cell(other, 4, "Δv, m/s", "40")
   tab.click("Split")
   for shown in [tab, other] {
     expect typed(shown, 4) == "Deorbit 1 20.0 318.0 Main tank"
@@ -150,8 +152,8 @@ test "a split goes by what another tab has done" {
 
 test "a phase that another tab has moved is split where it is now" {
   (tab, other) = (open_sheet("Burns"), open_sheet("Burns"))
-  tab.click(cell(4, 1))
-  other.click(cell(4, 1))
+  tab.click(cell(4, "Phase"))
+  other.click(cell(4, "Phase"))
   other.click("Earlier")
   tab.click("Split")
   expect phase_names(tab)[2..5] == ["Deorbit 1", "Deorbit 2", "Orbit capture"]
@@ -163,7 +165,8 @@ test "the parts, tank and payload that left after a phase are aboard for both ha
   tab.type("It leaves after", "Landing")
   split_line(tab, 3)
   expect tab.value("It leaves after") == "Landing 2"
-  expect tab.texts(cell(3, 9)) == ["0.000"] and tab.texts(cell(4, 9)) == ["563.770"]
+  expect tab.texts(cell(3, "Then released")) == ["0.000"]
+    and tab.texts(cell(4, "Then released")) == ["563.770"]
   expect headlines(tab) == ["96.619 kg", "164.424 kg", "52.263 kg", "194.747 kg"]
   expect refusal_of(tab, 4)
     .starts_with("Landing 2 can't be removed while Customer payload, Descent")
@@ -172,7 +175,7 @@ test "the parts, tank and payload that left after a phase are aboard for both ha
 
 test "a half-typed Δv is kept, and then split" {
   tab = open_sheet("Burns")
-  tab.double_click(cell(4, 2))
+  tab.double_click(cell(4, "Δv, m/s"))
   tab.type(css(".sheet input"), "40")
   tab.click("Split")
   expect typed(tab, 4) == "Deorbit 1 20.0 318.0 Main tank"
@@ -181,7 +184,7 @@ test "a half-typed Δv is kept, and then split" {
 
 test "a cell that's open while another tab splits its phase is saved to the second half" {
   (tab, other) = (open_sheet("Burns"), open_sheet("Burns"))
-  tab.double_click(cell(4, 3))
+  tab.double_click(cell(4, "Isp, s"))
   split_line(other, 4)
   finish_cell(tab, "300")
   expect typed(other, 4) == "Deorbit 1 12.5 318.0 Main tank"
@@ -198,18 +201,19 @@ test "the largest lander's last phase is split, far down the grid" {
 
   tab = open_sheet("Burns")
   store_lander(tab, largest)
-  tab.click(cell(1, 1))
+  tab.click(cell(1, "Phase"))
   tab.press("control+down")
   tab.click("Split")
   expect typed(tab, 29) == "Hop 1 25.1 310.0 1. Main tank" and phase_at_cursor(tab) == "Hop 1"
 
   // It releases 68 bolts of 127 g each.
-  expect typed(tab, 30) == "Hop 2 25.0 310.0 1. Main tank" and tab.texts(cell(30, 9)) == ["8.636"]
+  expect typed(tab, 30) == "Hop 2 25.0 310.0 1. Main tank"
+    and tab.texts(cell(30, "Then released")) == ["8.636"]
 }
 
 test "a Δv that was turned down isn't left open on a half" {
   tab = open_sheet("Burns")
-  enter_cell(tab, 4, 2, "9000")
+  enter_cell(tab, 4, "Δv, m/s", "9000")
   tab.click("Split")
   expect tab.count(css(".sheet input")) == 0 and phase_at_cursor(tab) == "Deorbit 1"
   expect typed(tab, 5) == "Deorbit 2 12.5 318.0 Main tank"
@@ -221,7 +225,7 @@ test "a phase is split by a tap on a phone, where the buttons share a line" {
   tab.resize(each(320, 390), 800)
   tab.visit("/")
   tab.tap("Burns")
-  tab.tap(cell(4, 1))
+  tab.tap(cell(4, "Phase"))
   for _ in 0..2 { tab.tap("Split") }
   expect phase_names(tab)[3..6] == ["Deorbit 1 1", "Deorbit 1 2", "Deorbit 2"]
   expect tab.bounding_box("Remove").y == tab.bounding_box("Earlier").y

@@ -4,7 +4,7 @@ import ../testing/acting { add_list, type_keys }
 import ../testing/odd_landers { open_with }
 import ../testing/opening { open_sheet, stored_save }
 import ../testing/reading {
-  cell, cursor_place, editor, grid_news, headlines, line_text, toasts_text,
+  cell, columns_of, cursor_place, editor, grid_news, headlines, line_text, toasts_text,
 }
 
 with test_tabs
@@ -12,33 +12,34 @@ with test_tabs
 test "Down keeps a typed entry, and the next goes in the row below" {
   tab = open_tab("/")
   tab.resize(1280, 1400)
-  tab.click(cell(14, 7))
+  tab.click(cell(14, "Each, kg"))
   type_keys(tab, "4.2", then: ["down"])
   type_keys(tab, "35", then: ["enter"])
-  expect tab.texts(cell(14, 7)) == ["4.200"] and tab.texts(cell(15, 7)) == ["35.000"]
+  expect tab.texts(cell(14, "Each, kg")) == ["4.200"]
+    and tab.texts(cell(15, "Each, kg")) == ["35.000"]
   expect headlines(tab) == ["131.026 kg", "61.829 kg", "54.016 kg"]
 }
 
 test "Right keeps an entry that was begun by typing, but after F2 the arrows move in the text" {
   tab = open_tab("/")
   tab.resize(1280, 1400)
-  tab.click(cell(14, 6))
+  tab.click(cell(14, "Qty"))
   type_keys(tab, "3", then: ["right"])
   type_keys(tab, "4", then: ["enter"])
-  expect tab.texts(cell(14, 6)) == ["3"] and tab.texts(cell(14, 7)) == ["4.000"]
+  expect tab.texts(cell(14, "Qty")) == ["3"] and tab.texts(cell(14, "Each, kg")) == ["4.000"]
   expect headlines(tab) == ["144.926 kg", "83.635 kg", "89.722 kg"]
   for _ in 0..2 { tab.click("Undo") }
-  tab.click(cell(14, 7))
+  tab.click(cell(14, "Each, kg"))
   for key in ["f2", "end", "left", "left", "backspace", "5", "enter"] { tab.press(key) }
-  expect tab.texts(cell(14, 7)) == ["4.515"]
+  expect tab.texts(cell(14, "Each, kg")) == ["4.515"]
   expect headlines(tab) == ["147.896 kg", "88.296 kg", "97.353 kg"]
 }
 
 test "an arrow leaves an entry that isn't valid open, with its message" {
   tab = open_tab("/")
   for (column, text, message) in [
-    (7, "-1", "must be from 0 to 1,000,000 kg"),
-    (4, "E", "This isn't one of the choices."),
+    ("Each, kg", "-1", "must be from 0 to 1,000,000 kg"),
+    ("Maturity", "E", "This isn't one of the choices."),
   ] {
     for key in ["up", "down", "left", "right"] {
       tab.click(cell(3, column))
@@ -54,24 +55,24 @@ test "an arrow leaves an entry that isn't valid open, with its message" {
 
 test "in an opened list Up and Down choose, and after a typed choice they move" {
   tab = open_tab("/")
-  tab.double_click(cell(2, 4))
+  tab.double_click(cell(2, "Maturity"))
   for key in ["down", "down", "up"] { tab.press(key) }
   expect tab.count(css(".sheet select")) == 1
   tab.press("enter")
   type_keys(tab, "w", then: ["down"])
   type_keys(tab, "l", then: ["right"])
   type_keys(tab, "b", then: ["up"])
-  expect [2, 3, 4].flat_map(line => tab.texts(cell(line, 4)))
+  expect [2, 3, 4].flat_map(line => tab.texts(cell(line, "Maturity")))
     == ["Existing +3%", "Weighed +0%", "Layout +15%"]
-  expect tab.texts(cell(4, 5)) == ["Braking"]
+  expect tab.texts(cell(4, "Leaves after")) == ["Braking"]
 }
 
 test "Tab from a phase's name goes to its Δv, and not to the reserve" {
   tab = open_sheet("Burns")
-  tab.click(cell(4, 1))
+  tab.click(cell(4, "Phase"))
   tab.press("tab")
   type_keys(tab, "20", then: ["enter"])
-  expect tab.texts(cell(4, 2)) == ["20.0"] and tab.value("Δv reserve") == "2.0"
+  expect tab.texts(cell(4, "Δv, m/s")) == ["20.0"] and tab.value("Δv reserve") == "2.0"
   expect headlines(tab) == ["149.370 kg", "91.316 kg", "100.973 kg"]
 }
 
@@ -86,8 +87,9 @@ test "a new part is filled in with Tab, passing over cells that are right alread
 }
 
 // A cell of each grid that takes a number from 16 to 24, and has a neighbor on every side.
-const number_cells: List<(Text, Int, Int)> = [
-  ("Parts", 2, 6), ("Burns", 2, 2), ("Tanks", 2, 2), ("Allowances", 2, 2),
+const number_cells: List<(Text, Int, Text)> = [
+  ("Parts", 2, "Qty"), ("Burns", 2, "Δv, m/s"), ("Tanks", 2, "Size"),
+  ("Allowances", 2, "Allowance, %"),
 ]
 
 // Each of its grids has at least three rows, and no headings.
@@ -103,6 +105,7 @@ test "however an entry is begun and ended, it's saved in its own cell and the cu
   set_time_limit(3m)
   (sheet, line, column) = each(number_cells)
   tab = open_three_rows(sheet)
+  place = columns_of(sheet).find(column) else panic("the grid has that column")
   var number = 16
   for (key, lines, columns) in [
     ("enter", 1, 0), ("down", 1, 0), ("up", -1, 0), ("left", 0, -1), ("right", 0, 1),
@@ -123,7 +126,8 @@ test "however an entry is begun and ended, it's saved in its own cell and the cu
         expect tab.value(editor()) == "{number}" and cursor_place(tab) == (line, column)
         tab.press("enter")
       } else {
-        expect tab.count(editor()) == 0 and cursor_place(tab) == (line + lines, column + columns)
+        expect tab.count(editor()) == 0
+        expect cursor_place(tab) == (line + lines, columns_of(sheet)[place + columns])
       }
 
       expect tab.texts(cell(line, column))[0].to_float() == F64(number)
@@ -133,15 +137,17 @@ test "however an entry is begun and ended, it's saved in its own cell and the cu
 
 test "Tab and Shift+Tab go through every cell of a row, open or not, and leave only at its ends" {
   set_time_limit(3m)
-  (sheet, first, last) =
-    each(("Parts", 2, 10), ("Burns", 1, 9), ("Tanks", 1, 6), ("Allowances", 1, 5))
+  sheet = each("Parts", "Burns", "Tanks", "Allowances")
   tab = open_three_rows(sheet)
   before = stored_save(tab)
   for opens in [false, true] {
-    for (key, from, to, step) in [("tab", first, last, 1), ("shift+tab", last, first, -1)] {
-      tab.click(cell(2, from))
-      for taken in 0..=(to - from).abs() {
-        expect cursor_place(tab) == (2, from + taken * step)
+    for (key, columns) in [
+      ("tab", columns_of(sheet)),
+      ("shift+tab", columns_of(sheet).reversed()),
+    ] {
+      tab.click(cell(2, columns[0]))
+      for column in columns {
+        expect cursor_place(tab) == (2, column)
         if opens { tab.press("f2") }
         tab.press(key)
       }
@@ -177,7 +183,7 @@ test "a key that's typed in any cell begins an entry there, or is refused with a
 
 test "Tab still goes through the buttons that sort" {
   tab = open_tab("/")
-  tab.click(cell(2, 2))
+  tab.click(cell(2, "Part"))
   tab.press_in("Select all rows shown", "tab")
   expect tab.is_focused(css("th button", text: "Part"))
 }

@@ -1,9 +1,10 @@
-import test_tabs { css }
+import test_tabs
 import ../testing/acting { add_tank, enter, enter_cell, finish_cell, paste_cells, refusal_of }
 import ../testing/odd_landers { open_with }
 import ../testing/opening { open_sheet }
 import ../testing/reading {
-  cell, example_headlines, headlines, limit_note, line_text, round_trip_headlines, toasts_text,
+  cell, column_texts, example_headlines, headlines, limit_note, line_text, round_trip_headlines,
+  toasts_text,
 }
 
 with test_tabs
@@ -39,7 +40,10 @@ test "a tank holds back the phase that it leaves after, until it's removed" {
   with_spare: List<Text> = ["145.840 kg", "87.413 kg", "0.000 kg", "92.070 kg"]
   tab = open_sheet("Tanks")
   add_tank(tab, "Spare")
-  for (column, text) in [(2, "5"), (3, "5"), (4, "Deorbit")] { enter_cell(tab, 2, column, text) }
+  for (column, text) in [("Size", "5"), ("Unusable propellant", "5"), ("Leaves after", "Deorbit")] {
+    enter_cell(tab, 2, column, text)
+  }
+
   expect headlines(tab) == with_spare
   tab.click("Burns")
   expect refusal_of(tab, 4).starts_with("Deorbit can't be removed while Spare leaves after it.")
@@ -56,17 +60,17 @@ test "a tank holds back the phase that it leaves after, until it's removed" {
 
 test "a tank can't leave before a burn that draws on it" {
   tab = open_with(:round_trip, sheet: "Tanks")
-  enter_cell(tab, 1, 4, "Orbit capture")
+  enter_cell(tab, 1, "Leaves after", "Orbit capture")
   expect toasts_text(tab)
     .starts_with("Landing would draw on Descent stage after that tank has left.")
   expect headlines(tab) == round_trip_headlines and tab.is_disabled("Undo")
-  expect tab.texts(cell(1, 4)) == ["Landing"]
+  expect tab.texts(cell(1, "Leaves after")) == ["Landing"]
 }
 
 test "a refused paste changes nothing, names the first phase, and isn't reported as a change" {
   tab = open_with(:staged, sheet: "Tanks")
   before = headlines(tab)
-  tab.click(cell(1, 1))
+  tab.click(cell(1, "Tank"))
   paste_cells(tab, "Big\t500\t1\tCapture\nSmall\t50\t1\tCapture")
   expect toasts_text(tab).starts_with("Trim would draw on Total after")
   expect headlines(tab) == before
@@ -81,7 +85,7 @@ test "a refused paste changes nothing, names the first phase, and isn't reported
 
 test "clearing a release keeps the tank aboard, with its unusable propellant" {
   tab = open_with(:round_trip, sheet: "Tanks")
-  tab.click(cell(2, 4))
+  tab.click(cell(2, "Leaves after"))
   tab.press("delete")
   expect line_text(tab, 2) == "Ascent stage 310.000 4.000 Stays aboard 288.397 21.603"
 }
@@ -94,8 +98,7 @@ test "namesake tanks are numbered, and there can be eight" {
     tab.press("escape")
   }
 
-  expect tab.texts(css(".sheet td:first-child"))[..3]
-    == ["1. Main tank", "2. New tank", "3. New tank"]
+  expect column_texts(tab, "Tank")[..3] == ["1. Main tank", "2. New tank", "3. New tank"]
   tab.click("Add tank")
   expect toasts_text(tab) == "A lander can have up to 8 tanks." and headlines(tab).size == 10
   enter(tab, "3. New tank size", "7")
@@ -104,8 +107,8 @@ test "namesake tanks are numbered, and there can be eight" {
 
 test "an open cell doesn't undo what another tab does to its tank" {
   (tab, other) = (open_sheet("Tanks"), open_sheet("Tanks"))
-  tab.double_click(cell(1, 2))
-  enter_cell(other, 1, 3, "0")
+  tab.double_click(cell(1, "Size"))
+  enter_cell(other, 1, "Unusable propellant", "0")
   finish_cell(tab, "950")
   expect line_text(tab, 1).starts_with("Main tank 950.000 0.000 Stays aboard")
   expect line_text(other, 1) == line_text(tab, 1)

@@ -13,46 +13,46 @@ with test_tabs
 
 test "a typed choice is the one that it spells out, or the only one that begins that way" {
   tab = open_tab("/")
-  tab.click(cell(2, 5))
+  tab.click(cell(2, "Leaves after"))
   type_keys(tab, "Touchdown", then: ["enter"])
-  expect tab.texts(cell(2, 5)) == ["Touchdown"]
+  expect tab.texts(cell(2, "Leaves after")) == ["Touchdown"]
   expect headlines(tab) == ["148.496 kg", "89.237 kg", "98.894 kg"]
-  tab.click(cell(2, 4))
+  tab.click(cell(2, "Maturity"))
   type_keys(tab, "weighed", then: ["enter"])
-  expect tab.texts(cell(2, 4)) == ["Weighed +0%"]
+  expect tab.texts(cell(2, "Maturity")) == ["Weighed +0%"]
   expect headlines(tab) == ["154.736 kg", "99.028 kg", "114.925 kg"]
-  tab.click(cell(2, 4))
+  tab.click(cell(2, "Maturity"))
   type_keys(tab, "Ex", then: ["enter"])
   for refused in ["E", "Zebra"] {
-    tab.click(cell(2, 4))
+    tab.click(cell(2, "Maturity"))
     type_keys(tab, refused, then: ["enter"])
     expect tab.value(editor()) == refused
     expect grid_news(tab) == "Maturity: This isn't one of the choices."
     tab.press("escape")
-    expect tab.texts(cell(2, 4)) == ["Existing +3%"]
+    expect tab.texts(cell(2, "Maturity")) == ["Existing +3%"]
     expect headlines(tab) == ["152.396 kg", "95.355 kg", "108.912 kg"]
   }
 }
 
 test "a choice of two words is typed whole, under Parts or Burns" {
   tab = open_tab("/")
-  tab.click(cell(4, 5))
+  tab.click(cell(4, "Leaves after"))
   type_keys(tab, "Stays aboard", then: ["enter"])
-  expect tab.texts(cell(4, 5)) == ["Stays aboard"]
+  expect tab.texts(cell(4, "Leaves after")) == ["Stays aboard"]
   expect headlines(tab) == ["128.366 kg", "37.526 kg", "47.183 kg"]
   tab.click("Undo")
   tab.click("Tanks")
   add_tank(tab, "Aux")
   tab.click("Burns")
-  tab.click(cell(2, 4))
+  tab.click(cell(2, "Draws on"))
   type_keys(tab, "Main tank", then: ["enter"])
-  expect tab.texts(cell(2, 4)) == ["Main tank"]
+  expect tab.texts(cell(2, "Draws on")) == ["Main tank"]
   expect headlines(tab) == ["148.496 kg", "89.237 kg", "0.000 kg", "98.894 kg"]
 }
 
 test "a double click opens the list, where a word that isn't a choice is refused too" {
   tab = open_tab("/")
-  tab.double_click(cell(6, 3))
+  tab.double_click(cell(6, "Subsystem"))
   expect tab.count(css(".sheet option")) == 9
   type_keys(tab, "Software", then: ["enter"])
   expect grid_news(tab) == "Subsystem: This isn't one of the choices." and tab.is_disabled("Undo")
@@ -60,21 +60,21 @@ test "a double click opens the list, where a word that isn't a choice is refused
 
 test "a typed choice can be corrected, and one that's rubbed out doesn't clear the cell" {
   tab = open_tab("/")
-  tab.click(cell(4, 5))
+  tab.click(cell(4, "Leaves after"))
   type_keys(tab, "T", then: ["backspace", "enter"])
   expect grid_news(tab) == "Leaves after: This isn't one of the choices."
   type_keys(tab, "raking", then: ["home", "b", "enter"])
-  expect tab.texts(cell(4, 5)) == ["Braking"]
+  expect tab.texts(cell(4, "Leaves after")) == ["Braking"]
 }
 
 test "a typed choice that another tab has just renamed is refused" {
   (tab, other) = (open_tab("/"), open_tab("/"))
-  tab.click(cell(4, 5))
+  tab.click(cell(4, "Leaves after"))
   type_keys(tab, "Bra")
   other.click("Burns")
-  enter_cell(other, 5, 1, "Slowing")
+  enter_cell(other, 5, "Phase", "Slowing")
   type_keys(tab, "king", then: ["enter"])
-  expect tab.texts(cell(4, 5)) == ["Separation"]
+  expect tab.texts(cell(4, "Leaves after")) == ["Separation"]
   expect tab.is_visible("That phase has been renamed or removed.")
 }
 
@@ -104,14 +104,21 @@ fn choice_meant(labels: [Text], typed: Str) -> Text? {
 
 test "whatever is typed in any list's cell saves the choice that was meant, or is refused" {
   set_time_limit(3m)
-  (sheet, column) = each(("Parts", 3), ("Parts", 4), ("Parts", 5), ("Burns", 4), ("Tanks", 4))
+  (sheet, column, seed) = each(
+    ("Parts", "Subsystem", 88),
+    ("Parts", "Maturity", 89),
+    ("Parts", "Leaves after", 90),
+    ("Burns", "Draws on", 75),
+    ("Tanks", "Leaves after", 93),
+  )
+
   tab = open_with_close_labels()
   tab.click(sheet)
   tab.double_click(cell(1, column))
   labels = tab.texts(css(".sheet option"))
   tab.press("escape")
 
-  var rng = random.new(column + sheet.size + sheet[0])
+  var rng = random.new(seed)
   for label in labels {
     for text in [label, label.first_bytes(1 + rng.below(3)), "{label.first_bytes(2)}q"] {
       typed = if rng.below(2) == 0 { text.trim().lower_ascii() } else { text.trim().upper_ascii() }
