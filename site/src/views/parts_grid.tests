@@ -1,6 +1,9 @@
 import test_tabs { BrowserTab, css, open_tab }
-import ../testing/acting { enter_cell, finish_cell, paste_cells }
-import ../testing/odd_landers { open_with }
+import ../rules/lander { Phase }
+import ../rules/tanks { Tank }
+import ../testing/acting { add_list, enter_cell, finish_cell, paste_cells }
+import ../testing/odd_landers { largest_lander, open_with }
+import ../testing/opening { open_lander }
 import ../testing/reading { cell, example_headlines, headlines, line_text, masses, under }
 
 with test_tabs
@@ -238,4 +241,37 @@ test "a row stays under the pointer when the grid is partly below the window" {
   before = tab.bounding_box(cell(3, "Each, kg"))
   tab.double_click(cell(3, "Each, kg"))
   expect tab.bounding_box(cell(3, "Each, kg")).y == before.y
+}
+
+test "the largest lander takes its last part, far down the grid, and then no more" {
+  set_time_limit(120s)
+  hops = List.filled(30, Phase { id: 0, name: "Hop", delta_v: 50 })
+  var largest = largest_lander(Part { id: 0, name: "Bolt", unit_mass: 0.101 }, 1999, hops)
+  for at in 1..8 {
+    tank_id = largest.add_tank(Tank {
+      id: 0,
+      name: "Tank",
+      size: 50,
+      unusable: 1,
+      leaves_after: largest.phases[at * 4].id,
+    })
+
+    for place in at * 4 - 3..=at * 4 {
+      largest.replace_phase(Phase { ..largest.phases[place], tank_id })
+    }
+  }
+
+  tab = open_lander(largest)
+  expect tab.texts(css(".dry-sum"))
+    == ["201.899 kg as typed + 51.974 kg of growth = 253.873 kg dry"]
+
+  // A list that only partly fits adds nothing, so there's still room for one part.
+  add_list(tab, "Nut, Other, Weighed, , 1, 1\nWasher, Other, Weighed, , 1, 1")
+  tab.click("Cancel")
+  expect tab.has_text(css(".dry-sum"), "= 253.873 kg dry")
+  tab.click("Add part")
+  expect tab.is_focused(css(".sheet input:not([type=checkbox])"))
+  tab.press("escape")
+  tab.click("Add part")
+  expect tab.is_visible("A lander can have up to 2,000 parts.")
 }

@@ -1,11 +1,56 @@
-import test_tabs { css }
+import test_tabs { css, open_tab }
 import ../rules/lander { Lander }
 import ../testing/acting { enter }
 import ../testing/odd_landers { open_with }
 import ../testing/opening { open_lander }
-import ../testing/reading { headlines, limit_note, round_trip_headlines }
+import ../testing/reading { example_headlines, headlines, limit_note, round_trip_headlines }
 
 with test_tabs
+
+test "the example's capacity and margins show at once" {
+  tab = open_tab("/")
+  expect headlines(tab) == example_headlines
+  expect tab.texts(css(":is(#capacity, #tank, #launch) .note"))
+    == ["The launch limit is reached first.", "810.763 kg of propellant", "1,401.106 kg at launch"]
+  expect tab.is_visible("Fits, with 38.496 kg to spare")
+}
+
+test "the reported capacity fits, and one more gram doesn't" {
+  tab = open_tab("/")
+  enter(tab, "Booked payload", "148.496")
+  expect tab.is_visible("Fits, with 0.000 kg to spare") and tab.count(css(".summary .over")) == 0
+  enter(tab, "Booked payload", "148.497")
+  expect tab.is_visible("Overbooked by 0.001 kg") and tab.count(css("#launch .over")) == 1
+  enter(tab, "Booked payload", "150")
+  expect headlines(tab) == ["148.496 kg", "26.478 kg", "−3.865 kg"]
+}
+
+test "a smaller tank becomes the bottleneck, and a small launcher leaves no room at all" {
+  tab = open_tab("/")
+  enter(tab, "Tank size", "800")
+  expect headlines(tab) == ["103.139 kg", "−10.763 kg", "98.894 kg"]
+  expect tab.is_visible("The tank fills up first.")
+  enter(tab, "Launch limit", "0")
+  expect headlines(tab) == ["None", "−10.763 kg", "−1,401.106 kg"]
+}
+
+test "a gauge shows how much of its limit is used, or where the limit was passed" {
+  tab = open_tab("/")
+  expect (tab.attribute(css("#tank .gauge div"), "style") else "").contains("90.08")
+  expect (tab.attribute(css("#launch .gauge div"), "style") else "").contains("93.40")
+  enter(tab, "Tank size", "800")
+  expect (tab.attribute(css("#tank .gauge.over div"), "style") else "").contains("98.67")
+}
+
+test "a limit that isn't a mass is turned down" {
+  tab = open_tab("/")
+  for text in ["lots", "", "900.0001", "1000000.001", "-3"] {
+    enter(tab, "Tank size", text)
+    expect tab.value("Tank size") == "900.000" and tab.is_disabled("Undo")
+  }
+
+  expect tab.has_text(css(".toasts"), "Tank size must be from 0 to 1,000,000 kg.")
+}
 
 test "each of several tanks has its own named margin and size, and nothing is pooled" {
   tab = open_with(:round_trip)
