@@ -56,6 +56,9 @@ pub fn column_masses(tab: BrowserTab, column: Str) -> List<Int> {
   masses(tab, ".sheet {under(column)}")
 }
 
+// The lines of Parts that have subtotals, which are the ones with no maturity.
+pub const subtotal_lines = ".sheet tr:has(.kg):not(:has(.maturity))"
+
 pub fn line_text(tab: BrowserTab, line: Int) -> Text { tab.texts(css(grid_line(line))).join("") }
 
 // The line and the column of the cell that the next key would go to.

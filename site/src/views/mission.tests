@@ -1,7 +1,8 @@
-import test_tabs { css, open_tab }
-import ../testing/acting { enter, set_release }
+import test_tabs { BrowserTab, css, open_tab }
+import ../testing/acting { enter, refusal_of, set_release }
 import ../testing/odd_landers { open_with }
-import ../testing/reading { cell }
+import ../testing/opening { open_sheet }
+import ../testing/reading { cell, headlines }
 
 with test_tabs
 
@@ -66,4 +67,23 @@ test "the drawing has the payload only while it's aboard" {
   expect tab.attribute(css(".close-up rect"), "class") == some("payload")
   tab.click("Show Deorbit")
   expect tab.attribute(css(".close-up rect"), "class") == some("payload gone")
+}
+
+fn close_up(tab: BrowserTab) -> Text { tab.texts(css(".caption p")).join("") }
+
+test "the close-up names the payload last, and a refusal names it first" {
+  tab = open_sheet("Burns")
+  tab.type("It leaves after", "Braking")
+  tab.click("Show Braking")
+  expect close_up(tab).ends_with("Then releases Drop camera and Customer payload.")
+  expect refusal_of(tab, 5)
+    == "Braking can't be removed while Customer payload and Drop camera leave after it. "
+      + "Give them another phase, or let them stay aboard, first."
+  expect headlines(tab) == ["160.823 kg", "110.898 kg", "120.555 kg"]
+
+  set_release(tab, "Primary structure", "Braking")
+  expect close_up(tab).ends_with("Then releases Primary structure and 2 more.")
+  expect refusal_of(tab, 5)
+    .contains("while Customer payload, Primary structure and Drop camera leave after it.")
+  expect headlines(tab) == ["167.815 kg", "127.482 kg", "137.139 kg"]
 }

@@ -5,7 +5,7 @@ import ../rules/parts { Part }
 import ../testing/acting { paste_cells, type_keys }
 import ../testing/odd_landers { largest_lander }
 import ../testing/opening { open_lander, store_lander }
-import ../testing/reading { cell, column_texts, headlines, line_text, under }
+import ../testing/reading { cell, column_texts, headlines, line_text, subtotal_lines, under }
 
 with test_tabs
 
@@ -153,4 +153,22 @@ test "all 2,000 parts can be edited out of a search at once, and stay listed" {
   paste_cells(tab, "Weighed")
   tab.press("control+up")
   expect line_text(tab, 1) == "Structure 2,000 0.000 200.000"
+}
+
+test "a kept part has its own subtotal, which follows Undo and Redo, and an export has every part" {
+  tab = open_tab("/")
+  tab.type("Search parts", "Estimated")
+  tab.type("Subtotals", "By maturity")
+  tab.click(cell_of("Harness", "Maturity"))
+  type_keys(tab, "w", then: ["tab"])
+  both: List<Text> = ["Estimated 2 4.600 23.000", "Weighed 1 0.000 21.000"]
+  expect tab.texts(css(subtotal_lines)) == both
+  expect listed(tab) == ["Blankets and heaters", "Drop camera", "Harness"]
+  expect headlines(tab) == ["153.746 kg", "97.476 kg", "112.383 kg"]
+  tab.press("control+z")
+  expect tab.texts(css(subtotal_lines)) == ["Estimated 3 9.850 49.250"]
+  tab.press("control+y")
+  expect tab.texts(css(subtotal_lines)) == both and part_at_cursor(tab) == ["Harness"]
+  tab.click("Export CSV")
+  expect tab.downloads()[0].text().lines().size == 1 + 16
 }

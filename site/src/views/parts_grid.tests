@@ -4,7 +4,9 @@ import ../rules/tanks { Tank }
 import ../testing/acting { add_list, enter_cell, finish_cell, paste_cells }
 import ../testing/odd_landers { largest_lander, open_with }
 import ../testing/opening { open_lander }
-import ../testing/reading { cell, example_headlines, headlines, line_text, masses, under }
+import ../testing/reading {
+  cell, example_headlines, headlines, line_text, masses, subtotal_lines, under,
+}
 
 with test_tabs
 
@@ -23,9 +25,6 @@ test "each line, its subtotal and the whole are shown to the gram" {
   expect line_text(tab, 1) == "Estimated 3 9.850 49.250"
 }
 
-// The lines that have subtotals, which are the ones with no maturity.
-const headings = ".sheet tr:has(.kg):not(:has(.maturity))"
-
 test "the drawn subtotals add up to the whole, however they're grouped" {
   tab = open_tab("/")
   tab.resize(1440, 2400)
@@ -35,9 +34,9 @@ test "the drawn subtotals add up to the whole, however they're grouped" {
     ("By release", "3.000 20.700 55.200 32.960 368.483"),
   ] {
     tab.type("Subtotals", grouping)
-    expect tab.texts(css("{headings} {under("Dry mass")}")).join(" ") == dry_masses
-    expect masses(tab, "{headings} {under("Growth")}").sum() == masses(tab, ".dry-sum")[1]
-    expect masses(tab, "{headings} {under("Dry mass")}").sum() == masses(tab, ".dry-sum")[2]
+    expect tab.texts(css("{subtotal_lines} {under("Dry mass")}")).join(" ") == dry_masses
+    expect masses(tab, "{subtotal_lines} {under("Growth")}").sum() == masses(tab, ".dry-sum")[1]
+    expect masses(tab, "{subtotal_lines} {under("Dry mass")}").sum() == masses(tab, ".dry-sum")[2]
   }
 }
 
@@ -45,13 +44,13 @@ test "subtotals by release cover the rows that are found, and keep namesake phas
   tab = open_tab("/")
   tab.type("Subtotals", "By release")
   tab.type("Search parts", "layout")
-  expect tab.texts(css(headings)) == [
+  expect tab.texts(css(subtotal_lines)) == [
     "Course trims 1 2.700 20.700",
     "Orbit capture 1 7.200 55.200",
     "Stays aboard 3 13.035 99.935",
   ]
   rename_phase(tab, 3, "Course trims")
-  expect tab.texts(css(headings)) == [
+  expect tab.texts(css(subtotal_lines)) == [
     "2. Course trims 1 2.700 20.700",
     "3. Course trims 1 7.200 55.200",
     "Stays aboard 3 13.035 99.935",

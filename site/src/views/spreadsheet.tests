@@ -35,6 +35,29 @@ test "Right keeps an entry that was begun by typing, but after F2 the arrows mov
   expect headlines(tab) == ["147.896 kg", "88.296 kg", "97.353 kg"]
 }
 
+test "at a grid's edge, an arrow keeps the entry and the cursor stays" {
+  tab = open_sheet("Burns")
+  tab.click(cell(1, "Δv, m/s"))
+  type_keys(tab, "5", then: ["up"])
+  expect tab.texts(cell(1, "Δv, m/s")) == ["5.0"] and cursor_place(tab) == (1, "Δv, m/s")
+  type_keys(tab, "7", then: ["enter"])
+  expect tab.texts(cell(1, "Δv, m/s")) == ["7.0"]
+  tab.click(cell(4, "Phase"))
+  type_keys(tab, "Dip", then: ["left", "right"])
+  type_keys(tab, "20", then: ["enter"])
+  expect line_text(tab, 4).starts_with("Dip 20.0 ")
+  expect headlines(tab) == ["148.032 kg", "88.109 kg", "97.766 kg"]
+}
+
+test "a tank is filled in with Right, ending with a typed choice" {
+  tab = open_sheet("Tanks")
+  tab.click(cell(1, "Size"))
+  for text in ["800", "10"] { type_keys(tab, text, then: ["right"]) }
+  type_keys(tab, "to", then: ["enter"])
+  expect line_text(tab, 1) == "Main tank 800.000 10.000 Touchdown 800.486 −0.486"
+  expect headlines(tab) == ["109.690 kg", "−0.486 kg", "109.171 kg"]
+}
+
 test "an arrow leaves an entry that isn't valid open, with its message" {
   tab = open_tab("/")
   for (column, text, message) in [

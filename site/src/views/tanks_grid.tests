@@ -113,3 +113,15 @@ test "an open cell doesn't undo what another tab does to its tank" {
   expect line_text(tab, 1).starts_with("Main tank 950.000 0.000 Stays aboard")
   expect line_text(other, 1) == line_text(tab, 1)
 }
+
+test "a tank can't be removed while even one phase draws on it" {
+  tab = open_sheet("Tanks")
+  add_tank(tab, "Aux")
+  enter_cell(tab, 2, "Size", "50")
+  tab.click("Burns")
+  enter_cell(tab, 2, "Draws on", "Aux")
+  expect headlines(tab) == ["148.496 kg", "118.365 kg", "20.872 kg", "98.894 kg"]
+  tab.click("Tanks")
+  expect refusal_of(tab, 2)
+    == "Aux can't be removed while Course trims draws on it. Give that phase another tank first."
+}

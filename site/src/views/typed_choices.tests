@@ -5,9 +5,9 @@ import ../rules/lander { Lander, Phase }
 import ../rules/parts { Part }
 import ../rules/tanks { Tank }
 import ../rules/units { Name }
-import ../testing/acting { add_tank, enter_cell, type_keys }
-import ../testing/opening { open_lander, stored_save }
-import ../testing/reading { cell, editor, grid_news, headlines }
+import ../testing/acting { add_list, add_tank, enter_cell, paste_cells, paste_list, type_keys }
+import ../testing/opening { open_lander, open_sheet, stored_save }
+import ../testing/reading { cell, editor, example_headlines, grid_news, headlines }
 
 with test_tabs
 
@@ -76,6 +76,41 @@ test "a typed choice that another tab has just renamed is refused" {
   type_keys(tab, "king", then: ["enter"])
   expect tab.texts(cell(4, "Leaves after")) == ["Separation"]
   expect tab.is_visible("That phase has been renamed or removed.")
+}
+
+test "only a typed choice may be cut short, and not one that's pasted in a cell or a list" {
+  tab = open_tab("/")
+  tab.click(cell(2, "Maturity"))
+  paste_cells(tab, "Wei")
+  expect headlines(tab) == example_headlines and tab.is_disabled("Undo")
+  paste_cells(tab, "weighed")
+  expect headlines(tab) == ["154.736 kg", "99.028 kg", "114.925 kg"]
+  tab.click("Undo")
+
+  for (row, unknown) in [
+    ("Drill, Mech, Estimated, orbit capture, 1, 8", "Mech"),
+    ("Drill, mechanisms, Estimated, orbit  capture, 1, 8", "orbit capture"),
+  ] {
+    paste_list(tab, row)
+    expect tab.has_text(css("dialog"), "Row 1: “{unknown}” isn't one of")
+    expect tab.is_disabled("Add to the lander")
+    tab.click("Cancel")
+  }
+
+  add_list(tab, "Drill, mechanisms, Estimated, orbit capture, 1, 8")
+  expect headlines(tab) == ["143.227 kg", "85.700 kg", "85.357 kg"]
+}
+
+test "a numbered phase is typed by its number, and not by its name" {
+  tab = open_sheet("Burns")
+  enter_cell(tab, 4, "Phase", "Braking")
+  tab.click("Parts")
+  tab.click(cell(2, "Leaves after"))
+  type_keys(tab, "Braking", then: ["enter"])
+  expect grid_news(tab) == "Leaves after: This isn't one of the choices."
+  for key in ["escape", "4", "enter"] { tab.press(key) }
+  expect tab.texts(cell(2, "Leaves after")) == ["4. Braking"]
+  expect headlines(tab) == ["187.983 kg", "190.676 kg", "200.333 kg"]
 }
 
 // Some of its labels begin alike, and some are the whole beginning of an earlier one.
