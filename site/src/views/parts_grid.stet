@@ -1,7 +1,7 @@
 // The first grid: every part, with its allowance and what it comes to at launch.
 import fields
 import icons { Icon }
-import extra/data_table { Column, FilterOption, Query, column }
+import extra/data_table { Column, FilterOption, column }
 import extra/data_table/grid
 import ../design
 import ../rules/releases { release_after }
@@ -13,11 +13,12 @@ import ../rules/units { Kg, Mass, Name }
 import ../wording { rounded, trimmed }
 import ./new_row { name_last_row }
 import ./numbers { Kilograms }
+import ./parts_cursor
 import ./parts_transfer { PartsTransfer }
 import ./release_cell { ReleaseCell, phase_labeled }
-import ./spreadsheet { Spreadsheet, stay_with_row }
+import ./spreadsheet { Spreadsheet }
 
-// `release` is the label of one of `design.choices`. `kept_by` is searched, but isn't drawn.
+// `release` is the label of one of `design.choices`.
 data PartRow is fields.Fields {
   id: Int,
   name: Name,
@@ -29,6 +30,7 @@ data PartRow is fields.Fields {
   growth: Kg,
   predicted: Kg,
   at_launch: Kg?,
+  // This is searched but never drawn, so that an edited part stays in a search.
   kept_by: Text,
 }
 
@@ -48,7 +50,7 @@ fn row_of(part: Part) -> PartRow {
     growth: Kg.units(part.growth(terms.allowances)),
     predicted: Kg.units(predicted),
     at_launch: saved.map(grams => Kg.units(grams)),
-    kept_by: @kept.get(part.id) else "",
+    kept_by: parts_cursor.kept_by(part.id),
   }
 }
 
@@ -72,12 +74,6 @@ fn apply(edit lander: Lander, edited: grid.Edit<PartRow>) {
   lander.replace_part(part)
 }
 
-fn save(edits: [grid.Edit<PartRow>]) {
-  if design.change(lander => for each in edits { apply(edit lander, each) }) {
-    for each in edits { keep_listed(each.after.id) }
-  }
-}
-
 const subsystems = Subsystem.all.map(each => FilterOption { value: each.name, label: each.label })
 const maturities = Maturity.all.map(each => FilterOption { value: each.name, label: each.label })
 
@@ -93,40 +89,29 @@ live columns: List<Column> = [
   column("at_launch", "True cost", width: 92, cell_class: "derived"),
 ]
 
-// These outlast a visit to another tab of the page.
+// This outlasts a visit to another grid.
 var group_by = "subsystem"
-var query = Query {}
-var kept = Map<Int, Text>()
+
 live rows = design.current.parts.map(part => row_of(part))
 
 live table = data_table.table(
   @rows,
   row => "{row.id}",
   @columns,
-  @query,
+  parts_cursor.query,
   is_paged: false,
   selectable: true,
-  on.query: @query = value,
+  on.query: parts_cursor.set_query(value),
 )
 
-// The part's row is given the search's own words, so the search finds it however it's edited.
-fn keep_listed(id: Int) {
-  if not @query.search.is_empty() and not @kept.has(id) { @kept[id] = @query.search }
-}
-
-task forget_kept {
-  restart on @query.search
-
-  if not @kept.is_empty() { @kept.clear() }
-}
-
-// The parts that the search finds. A row's position is that of its part.
-live found = @table.positions.map(at => design.current.parts[at])
+// The parts that the search finds, and those that are kept in it. A row's position is that of its
+// part.
+live listed_parts = @table.positions.map(at => design.current.parts[at])
 
 fn subtotals_of(heading: data_table.Group) -> Totals {
   grouping = Grouping.from_name(@group_by) else panic("only a grouped grid has headings")
   first = design.current.parts[heading.positions[0]]
-  subtotals(@found, first.group(grouping), design.current.terms.allowances)
+  subtotals(@listed_parts, first.group(grouping), design.current.terms.allowances)
 }
 
 pub fn clear_search() { @table.show(@table.shown_query.unfiltered()) }
@@ -139,39 +124,14 @@ pub view PartsGrid() {
     on.edit: take_edits(value),
   )
 
+  live follower = parts_cursor.follower(@cursor)
+
   fn take_edits(edits: [grid.Edit<PartRow>]) {
-    save(edits)
-    show_followed()
-    if @followed_at is some(at) { stay_with_row(@cursor, at) }
-  }
-
-  live position_at_cursor = @cursor.cell.map(cell => @cursor.lines[cell.line].position()) else none
-  live id_at_cursor = @position_at_cursor.map(at => @rows[at].id)
-
-  // This is the id of the part that the cursor was in when the grid was last drawn.
-  var followed: Int? = none
-  live followed_at = @rows.find_where(row => row.id == @followed)
-
-  // If that part were hidden, the cursor would fall on another.
-  fn show_followed() {
-    at = @followed_at else return
-    keep_listed(@rows[at].id)
-    for group in @cursor.groups {
-      if group.is_folded and group.positions.has(at) { @cursor.set_folded(group, false) }
+    if design.change(lander => for each in edits { apply(edit lander, each) }) {
+      for each in edits { parts_cursor.keep_listed(each.after.id) }
     }
-  }
 
-  // Undo and other tabs change parts too. Tasks run in order, so this comes before the next.
-  task show_after_any_change {
-    restart on design.current
-
-    show_followed()
-  }
-
-  task follow_cursor {
-    restart on @id_at_cursor
-
-    @followed = @id_at_cursor
+    @follower.after_edit()
   }
 
   // The new part is named straight away, so it mustn't be hidden by a search or in a folded group.
