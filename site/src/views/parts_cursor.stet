@@ -48,8 +48,8 @@ pub helper follower<T: fields.Fields + Owned + Copy>(cursor: grid.cursor<T>) {
     }
   }
 
-  // The grid's own edits can't wait for the task below. The key that ends an entry moves the cursor
-  // on before any task runs, so by then the part has to be in sight, with the cursor in it.
+  // The grid's own edits can't wait for the task below. Page Up and Page Down save an entry and
+  // move before any task runs, and they have to count the lines of the group that opens.
   pub fn after_edit() {
     show_followed()
     if @followed_position is some(at) { stay_with_row(cursor, at) }

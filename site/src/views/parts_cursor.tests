@@ -5,7 +5,9 @@ import ../rules/parts { Part }
 import ../testing/acting { paste_cells, type_keys }
 import ../testing/odd_landers { largest_lander }
 import ../testing/opening { open_lander, store_lander }
-import ../testing/reading { cell, column_texts, headlines, line_text, subtotal_lines, under }
+import ../testing/reading {
+  cell, column_texts, cursor_place, headlines, line_text, subtotal_lines, under,
+}
 
 with test_tabs
 
@@ -141,6 +143,19 @@ test "Enter goes to the row that was below, when the entry moves its own row" {
   tab.click(cell(2, "Subsystem"))
   type_keys(tab, "Power", then: ["enter"])
   expect part_at_cursor(tab) == ["Landing leg"] and listed(tab).has("Primary structure")
+}
+
+test "Page Down goes as many lines as ever when its entry opens a group on the way" {
+  tab = open_tab("/")
+  tab.resize(1280, 1600)
+  tab.click(heading("Power"))
+  tab.click(cell_of("Primary structure", "Subsystem"))
+  tab.press("pagedown")
+  (line, _) = cursor_place(tab) else panic("the cursor is in the grid")
+  tab.press("pageup")
+  expect part_at_cursor(tab) == ["Primary structure"]
+  type_keys(tab, "Power", then: ["pagedown"])
+  expect cursor_place(tab)?.0 == line
 }
 
 test "all 2,000 parts can be edited out of a search at once, and stay listed" {
