@@ -61,7 +61,8 @@ pub const subtotal_lines = ".sheet tr:has(.kg):not(:has(.maturity))"
 
 pub fn line_text(tab: BrowserTab, line: Int) -> Text { tab.texts(css(grid_line(line))).join("") }
 
-// The line and the column of the cell that the next key would go to. A group's heading has no column.
+// The line and the column of the cell that the next key would go to. On a group's heading, the
+// column is blank.
 pub fn cursor_place(tab: BrowserTab) -> (Int, Text)? {
   if tab.count(css("[role=grid]:focus, .sheet .is-edited:focus-within")) == 0 { return none }
   index = try tab.attribute(css(".sheet tr:has(.is-current)"), "aria-rowindex")?.to_int()

@@ -4,8 +4,10 @@ import extra/data_table { Column, column }
 import extra/data_table/grid
 import ../design
 import ../rules/growth { Maturity }
+import ../rules/lander { Lander }
 import ../rules/parts { subtotals }
 import ../rules/units { Kg, Percent }
+import ./editing { derived, saving_sheet }
 import ./numbers { Kilograms }
 import ./spreadsheet { Spreadsheet }
 
@@ -33,37 +35,28 @@ fn row_of(maturity: Maturity) -> AllowanceRow {
 
 // A paste can move several allowances past each other's old values. Raising from the top and then
 // lowering from the bottom keeps them in order on the way, so only the outcome can be refused.
-fn save(edits: [grid.Edit<AllowanceRow>]) -> Bool {
+fn apply(edit lander: Lander, edits: [grid.Edit<AllowanceRow>]) {
   raised = edits.filter(each => each.after.percent > each.before.percent)
   lowered = edits.filter(each => each.after.percent < each.before.percent)
-  design.change(
-    lander => for each in raised + lowered.reversed() {
-      lander.set_allowance(each.after.maturity, each.after.percent)
-    }
-  )
+  for each in raised + lowered.reversed() {
+    lander.set_allowance(each.after.maturity, each.after.percent)
+  }
 }
 
 live columns: List<Column> = [
-  column("label", "Maturity", sortable: false, width: 110, cell_class: "derived"),
+  derived("label", "Maturity", width: 110),
   column("percent", "Allowance, %", sortable: false, width: 110),
-  column("basic", "As typed, kg", sortable: false, width: 110, cell_class: "derived"),
-  column("growth", "Growth, kg", sortable: false, width: 110, cell_class: "derived"),
-  column("meaning", "Use it for", sortable: false, width: 300, cell_class: "derived meaning"),
+  derived("basic", "As typed, kg", width: 110),
+  derived("growth", "Growth, kg", width: 110),
+  Column { ..derived("meaning", "Use it for", width: 300), cell_class: "derived meaning" },
 ]
 
 pub view AllowancesGrid() {
   live rows = Maturity.all.map(maturity => row_of(maturity))
   live table = data_table.table(@rows, row => row.label, @columns, is_paged: false)
-  live cursor = grid.cursor(
-    @table,
-    can_edit: (_, field) => field == "percent",
-    on.edit: if not save(value) { take_back_news() },
-  )
+  live sheet = saving_sheet(@table, apply)
 
-  // The grid says that a paste changed its cells, even if the lander refused it.
-  fn take_back_news() { @cursor.cancel() }
-
-  <Spreadsheet table={@table} cursor={@cursor} label="Growth allowances">
+  <Spreadsheet table={@table} cursor={@sheet.cursor} label="Growth allowances">
     view cell(row, field) {
       match field {
         "basic" => <Kilograms grams={row.basic.units}/>

@@ -12,6 +12,7 @@ import ../rules/rocket { DeltaV, Isp, Reserve }
 import ../rules/tanks { tank_labels }
 import ../rules/timeline { left_in_tank }
 import ../rules/units { Kg, Name, Tenths }
+import ./editing { derived, saving_sheet, with_edit }
 import ./new_row { name_last_row }
 import ./numbers { Field, MassCell, MassField }
 import ./spreadsheet { Spreadsheet, stay_with_row }
@@ -54,26 +55,21 @@ fn tank_labeled(lander: Lander, label: Str) -> Int {
   lander.tanks[place].id
 }
 
-// Another tab may have changed the rest of the row since the cell was opened, so only the fields
-// that were edited are taken.
-fn apply(edit lander: Lander, edited: grid.Edit<BurnRow>) {
-  row = edited.after
-  var phase = lander.phases.first_where(each => each.id == row.id) else return
-  for field in edited.fields {
-    match field {
-      "name" => phase.name = row.name
-      "delta_v" => phase.delta_v = row.delta_v
-      "isp" => phase.isp = row.isp
-      "tank" => phase.tank_id = tank_labeled(lander, row.tank)
-      else => panic("the other columns can't be edited")
-    }
+fn take_field(edit phase: Phase, field: Str, row: BurnRow, lander: Lander) {
+  match field {
+    "name" => phase.name = row.name
+    "delta_v" => phase.delta_v = row.delta_v
+    "isp" => phase.isp = row.isp
+    "tank" => phase.tank_id = tank_labeled(lander, row.tank)
+    else => panic("the other columns can't be edited")
   }
-
-  lander.replace_phase(phase)
 }
 
-fn save(edits: [grid.Edit<BurnRow>]) -> Bool {
-  design.change(lander => for each in edits { apply(edit lander, each) })
+fn apply(edit lander: Lander, edits: [grid.Edit<BurnRow>]) {
+  for edited in edits {
+    phase = lander.phases.first_where(each => each.id == edited.after.id) else continue
+    lander.replace_phase(with_edit(phase, edited, lander, take_field))
+  }
 }
 
 fn set_reserve(typed: Tenths) {
@@ -84,53 +80,42 @@ fn set_reserve(typed: Tenths) {
 
 live tank_options = design.tank_choices.map(label => FilterOption { value: label, label })
 
-fn derived(field: Str, label: Str, width: data_table.Width = 106) -> Column {
-  column(field, label, sortable: false, width: width, numeric: true, cell_class: "derived")
-}
-
 // The rows are in the order of the mission, so no column sorts.
 live columns: List<Column> = [
   column("name", "Phase", sortable: false),
   column("delta_v", "Δv, m/s", sortable: false, width: 72),
   column("isp", "Isp, s", sortable: false, width: 72),
   column("tank", "Draws on", sortable: false, options: @tank_options, width: 120),
-  derived("ratio", "Mass ratio", width: 88),
-  derived("ignition", "At ignition"),
-  derived("burned", "Burned"),
-  derived("left", "Left in tank"),
-  derived("released", "Then released"),
+  derived("ratio", "Mass ratio", width: 88, numeric: true),
+  derived("ignition", "At ignition", width: 106),
+  derived("burned", "Burned", width: 106),
+  derived("left", "Left in tank", width: 106),
+  derived("released", "Then released", width: 106),
 ]
 
 pub view BurnsGrid() {
   live rows = List.filled_by(design.current.phases.size, at => row_at(at))
   live table = data_table.table(@rows, row => "{row.id}", @columns, is_paged: false)
-  live cursor = grid.cursor(
-    @table,
-    can_edit: (_, field) => field is "name" | "delta_v" | "isp" | "tank",
-    on.edit: if not save(value) { take_back_news() },
-  )
-
-  // The grid says that a paste changed its cells, even if the lander refused it.
-  fn take_back_news() { @cursor.cancel() }
+  live sheet = saving_sheet(@table, apply)
 
   fn add_phase() {
     if not design.change(lander => { lander.add_phase(Phase { id: 0, name: "New phase" }) }) {
       return
     }
 
-    await name_last_row(@cursor, @rows.size)
+    await name_last_row(@sheet.cursor, @rows.size)
   }
 
   fn move_phase(id: Int, step: Int) {
     design.change(lander => lander.move_phase(id, step))
-    if @rows.find_where(row => row.id == id) is some(at) { stay_with_row(@cursor, at) }
+    if @rows.find_where(row => row.id == id) is some(at) { stay_with_row(@sheet.cursor, at) }
   }
 
   // The cursor would stay with the phase's id, which goes to the second half.
   fn split_phase(id: Int, column: Size) {
     var line: Size = 0
     if design.change(lander => line = lander.split_phase(id)) {
-      @cursor.go_to(Cell { line, column })
+      @sheet.cursor.go_to(Cell { line, column })
     }
   }
 
@@ -138,7 +123,7 @@ pub view BurnsGrid() {
     <button class="primary" on.click={await add_phase()}>
       <Icon name={icons.plus}/>"Add phase"
     </button>
-    if @cursor.cell is some(cell) {
+    if @sheet.cursor.cell is some(cell) {
       <PhaseButtons
         at={cell.line}
         on.move={move_phase(value.0, value.1)}
@@ -148,7 +133,7 @@ pub view BurnsGrid() {
   </div>
   <Spreadsheet
     table={@table}
-    cursor={@cursor}
+    cursor={@sheet.cursor}
     label="Phases"
     empty="There are no phases yet. Add one for each burn."
   >

@@ -11,6 +11,7 @@ import ../rules/lander { Lander }
 import ../rules/parts { Grouping, Part, Quantity, Subsystem, Totals, subtotals }
 import ../rules/units { Kg, Mass, Name }
 import ../wording { rounded, trimmed }
+import ./editing { derived, is_typed_in, with_edit }
 import ./new_row { name_last_row }
 import ./numbers { Kilograms }
 import ./parts_cursor
@@ -54,24 +55,23 @@ fn row_of(part: Part) -> PartRow {
   }
 }
 
-// Another tab may have changed the rest of the row since the cell was opened, so only the fields
-// that were edited are taken.
-fn apply(edit lander: Lander, edited: grid.Edit<PartRow>) {
-  row = edited.after
-  var part = lander.parts.first_where(each => each.id == row.id) else return
-  for field in edited.fields {
-    match field {
-      "name" => part.name = row.name
-      "subsystem" => part.subsystem = row.subsystem
-      "maturity" => part.maturity = row.maturity
-      "release" => part.leaves_after = phase_labeled(lander, row.release)
-      "quantity" => part.quantity = row.quantity
-      "unit_mass" => part.unit_mass = row.unit_mass
-      else => panic("the other columns can't be edited")
-    }
+fn take_field(edit part: Part, field: Str, row: PartRow, lander: Lander) {
+  match field {
+    "name" => part.name = row.name
+    "subsystem" => part.subsystem = row.subsystem
+    "maturity" => part.maturity = row.maturity
+    "release" => part.leaves_after = phase_labeled(lander, row.release)
+    "quantity" => part.quantity = row.quantity
+    "unit_mass" => part.unit_mass = row.unit_mass
+    else => panic("the other columns can't be edited")
   }
+}
 
-  lander.replace_part(part)
+fn apply(edit lander: Lander, edits: [grid.Edit<PartRow>]) {
+  for edited in edits {
+    part = lander.parts.first_where(each => each.id == edited.after.id) else continue
+    lander.replace_part(with_edit(part, edited, lander, take_field))
+  }
 }
 
 const subsystems = Subsystem.all.map(each => FilterOption { value: each.name, label: each.label })
@@ -84,9 +84,9 @@ live columns: List<Column> = [
   column("release", "Leaves after", options: release_cell.options, width: 112),
   column("quantity", "Qty", width: 56),
   column("unit_mass", "Each, kg", width: 84),
-  column("growth", "Growth", width: 80, cell_class: "derived"),
-  column("predicted", "Dry mass", width: 92, cell_class: "derived"),
-  column("at_launch", "True cost", width: 92, cell_class: "derived"),
+  derived("growth", "Growth", width: 80, sortable: true),
+  derived("predicted", "Dry mass", width: 92, sortable: true),
+  derived("at_launch", "True cost", width: 92, sortable: true),
 ]
 
 // This outlasts a visit to another grid.
@@ -119,15 +119,18 @@ pub fn clear_search() { @table.show(@table.shown_query.unfiltered()) }
 pub view PartsGrid() {
   live cursor = grid.cursor(
     @table,
-    can_edit: (_, field) => field is not "growth" | "predicted" | "at_launch",
+    can_edit: (_, field) => is_typed_in(@columns, field),
     group_by: @group_by,
     on.edit: take_edits(value),
   )
 
   live follower = parts_cursor.follower(@cursor)
 
+  // Unlike a `saving_sheet`, this doesn't take back the grid's news. The lander accepts any paste
+  // of parts that the grid does, except in the instant before it hears that a phase has changed in
+  // another tab.
   fn take_edits(edits: [grid.Edit<PartRow>]) {
-    if design.change(lander => for each in edits { apply(edit lander, each) }) {
+    if design.change(lander => apply(edit lander, edits)) {
       for each in edits { parts_cursor.keep_listed(each.after.id) }
     }
 

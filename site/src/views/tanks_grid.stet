@@ -8,6 +8,7 @@ import ../rules/lander { Lander }
 import ../rules/releases { release_after }
 import ../rules/tanks { Tank }
 import ../rules/units { Kg, Mass, Name }
+import ./editing { derived, saving_sheet, with_edit }
 import ./new_row { name_last_row }
 import ./numbers { MassCell }
 import ./release_cell { ReleaseCell, phase_labeled }
@@ -39,26 +40,24 @@ fn row_at(at: Size) -> TankRow {
   }
 }
 
-// Another tab may have changed the rest of the row since the cell was opened, so only the fields
-// that were edited are taken. Returns none if the tank has gone.
-fn tank_after(lander: Lander, edited: grid.Edit<TankRow>) -> Tank? {
-  row = edited.after
-  var tank = try lander.tanks.first_where(each => each.id == row.id)
-  for field in edited.fields {
-    match field {
-      "name" => tank.name = row.name
-      "size" => tank.size = row.size
-      "unusable" => tank.unusable = row.unusable
-      "release" => tank.leaves_after = phase_labeled(lander, row.release)
-      else => panic("the other columns can't be edited")
-    }
+fn take_field(edit tank: Tank, field: Str, row: TankRow, lander: Lander) {
+  match field {
+    "name" => tank.name = row.name
+    "size" => tank.size = row.size
+    "unusable" => tank.unusable = row.unusable
+    "release" => tank.leaves_after = phase_labeled(lander, row.release)
+    else => panic("the other columns can't be edited")
   }
-
-  tank
 }
 
-fn save(edits: [grid.Edit<TankRow>]) -> Bool {
-  design.change(lander => lander.replace_tanks(edits.filter_map(each => tank_after(lander, each))))
+fn apply(edit lander: Lander, edits: [grid.Edit<TankRow>]) {
+  var changed = List<Tank>()
+  for edited in edits {
+    tank = lander.tanks.first_where(each => each.id == edited.after.id) else continue
+    changed.push(with_edit(tank, edited, lander, take_field))
+  }
+
+  lander.replace_tanks(changed)
 }
 
 live columns: List<Column> = [
@@ -66,32 +65,25 @@ live columns: List<Column> = [
   column("size", "Size", sortable: false, width: 116),
   column("unusable", "Unusable propellant", sortable: false, width: 148),
   column("release", "Leaves after", sortable: false, options: release_cell.options, width: 132),
-  column("load", "Load", sortable: false, width: 116, numeric: true, cell_class: "derived"),
-  column("margin", "Margin", sortable: false, width: 116, numeric: true, cell_class: "derived"),
+  derived("load", "Load", width: 116),
+  derived("margin", "Margin", width: 116),
 ]
 
 pub view TanksGrid() {
   live rows = List.filled_by(design.current.tanks.size, at => row_at(at))
   live table = data_table.table(@rows, row => "{row.id}", @columns, is_paged: false)
-  live cursor = grid.cursor(
-    @table,
-    can_edit: (_, field) => field is not "load" | "margin",
-    on.edit: if not save(value) { take_back_news() },
-  )
-
-  // The grid says that a paste changed its cells, even if the lander refused it.
-  fn take_back_news() { @cursor.cancel() }
+  live sheet = saving_sheet(@table, apply)
 
   fn add_tank() {
     if not design.change(lander => { lander.add_tank(Tank { id: 0, name: "New tank" }) }) { return }
-    await name_last_row(@cursor, @rows.size)
+    await name_last_row(@sheet.cursor, @rows.size)
   }
 
   <div class="toolbar">
     <button class="primary" on.click={await add_tank()}><Icon name={icons.plus}/>"Add tank"</button>
-    if @cursor.cell is some(cell) { <RemoveTank at={cell.line}/> }
+    if @sheet.cursor.cell is some(cell) { <RemoveTank at={cell.line}/> }
   </div>
-  <Spreadsheet table={@table} cursor={@cursor} label="Propellant tanks">
+  <Spreadsheet table={@table} cursor={@sheet.cursor} label="Propellant tanks">
     view cell(row, field) {
       match field {
         "name" => <TankName id={row.id}/>
