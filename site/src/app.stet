@@ -29,7 +29,7 @@ view Page() {
     }}
   >
     <TopBar/>
-    if design.has_unreadable { <UnreadableSave/> }
+    if design.unreadable.has_any { <UnreadableSave/> }
     <Summary/>
     <main>
       <Mission/>

@@ -1,16 +1,16 @@
-// A save that can't be read may need only a small repair, so it's kept until its owner lets it go.
+// The notice that offers a save that can't be read.
 import browser
 import widgets/dialog
 import ../design
 
 fn download() {
-  Files.download(File([design.unreadable_text()], "Unreadable lander.json"))
+  Files.download(File([design.unreadable.latest_text()], "Unreadable lander.json"))
 }
 
 fn discard() {
   question = "Discard the lander that can't be read?"
   if await dialog.confirm(question, accept: "Discard", is_destructive: true) {
-    design.discard_unreadable()
+    design.unreadable.discard_all()
   }
 }
 
