@@ -9,7 +9,7 @@ import ./rules/manifest { route_of }
 import ./rules/parts { totals }
 import ./rules/releases { releases_of }
 import ./rules/timeline { timeline_of }
-import ./rules/tanks { Tank, tank_labels }
+import ./rules/tanks { Tank }
 import ./samples
 import ./unreadable { unreadable_saves }
 
@@ -24,13 +24,16 @@ live saved =
 pub live unreadable = unreadable_saves(@saved, lander_key)
 
 pub live current: Lander = @saved.value
-pub live dry = totals(@current.parts, @current.terms.allowances)
-pub live choices = releases_of(@current.phases)
-pub live tank_choices = tank_labels(@current.tanks)
+pub live dry_totals = totals(@current.parts, @current.terms.allowances)
+
+// When a thing may leave, and what each tank is called. Namesakes are numbered in both.
+pub live releases = releases_of(@current.phases)
+pub live tank_labels = tanks.tank_labels(@current.tanks)
 pub live has_several_tanks = @current.tanks.size > 1
+
 pub live route = route_of(@current)
-pub live figures = budget_of(@route, @current.terms)
-pub live states = @figures.loaded.map(loaded => timeline_of(@current, loaded.flight))
+pub live budget = budget_of(@route, @current.terms)
+pub live timeline = @budget.loaded.map(loaded => timeline_of(@current, loaded.flight))
 
 pub live can_undo = @history.can_undo()
 pub live can_redo = @history.can_redo()

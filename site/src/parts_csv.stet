@@ -1,7 +1,7 @@
 // The parts list as rows for a spreadsheet, and back.
 import csv
 import unicode
-import ./rules/releases { Release, release_after, releases_of }
+import ./rules/releases { Release, release_after, releases_of, stays_aboard }
 import ./rules/growth { Maturity }
 import ./rules/lander { Lander }
 import ./rules/parts { Part, Quantity, Subsystem }
@@ -15,7 +15,7 @@ pub const headings: List<Text> = [
 const export_headings: List<Text> = headings + ["Growth (kg)", "Dry mass (kg)"]
 
 pub fn write(lander: Lander) -> Text {
-  choices = releases_of(lander.phases)
+  releases = releases_of(lander.phases)
   var out = csv.Writer.for_people(',')
   out.write_row(export_headings)
   for part in lander.parts {
@@ -23,7 +23,7 @@ pub fn write(lander: Lander) -> Text {
       part.name,
       part.subsystem.label,
       part.maturity.label,
-      release_after(choices, part.leaves_after).label,
+      release_after(releases, part.leaves_after).label,
       "{part.quantity}",
       "{part.unit_mass}",
       "{Kg.units(part.growth(lander.terms.allowances))}",
@@ -40,7 +40,7 @@ pub type Reading = parts(List<Part>) | problem(Text)
 data BadCell { reason: Text }
 
 // The cells may be separated by tabs, commas or semicolons, and the headings may be left out.
-pub fn read_parts(text: Str, choices: [Release]) -> Reading {
+pub fn read_parts(text: Str, releases: [Release]) -> Reading {
   is_export = unicode.trim(text).starts_with(export_headings.join(","))
   separator = if is_export { ',' } else { guess_separator(text) }
   repaired = csv.repair(text, separator, leniency: csv.Leniency { quotes: :allow_bare })
@@ -51,7 +51,7 @@ pub fn read_parts(text: Str, choices: [Release]) -> Reading {
     cells = row.map(cell => "{unicode.trim(csv.unescape_formula(cell))}")
     if cells.all(cell => cell.is_empty()) or cells.starts_with(headings) { continue }
     typed = typed_cells(cells, may_be_cut: separator == ',' and not is_export)
-    part = read_part(typed, choices) catch bad { return :problem("Row {at + 1}: {bad.reason}") }
+    part = read_part(typed, releases) catch bad { return :problem("Row {at + 1}: {bad.reason}") }
     found.push(part)
   }
 
@@ -70,17 +70,17 @@ fn typed_cells(cells: [Text], may_be_cut: Bool) -> [Text] {
   cells[..headings.size]
 }
 
-fn read_part(cells: [Text], choices: [Release]) -> Part {
+fn read_part(cells: [Text], releases: [Release]) -> Part {
   [name, subsystem, maturity, release, quantity, mass] = cells
     else fail BadCell { reason: "it needs six cells, and has {cells.size}." }
-  leaves = if release.is_empty() { releases.stays_aboard } else { release[..] }
+  leaves = if release.is_empty() { stays_aboard } else { release[..] }
 
   Part {
     id: 0,
     name: Name.of(name) else fail BadCell { reason: "the part has no name." },
     subsystem: Subsystem.all[choose(subsystem, Subsystem.all.map(each => "{each.label}"))],
     maturity: Maturity.all[choose(maturity, Maturity.all.map(each => "{each.label}"))],
-    leaves_after: choices[choose(leaves, choices.map(each => each.label))].phase_id,
+    leaves_after: releases[choose(leaves, releases.map(each => each.label))].phase_id,
     quantity: read_quantity(quantity)
       else fail BadCell { reason: "“{quantity}” isn't a quantity from 0 to 9999." },
     unit_mass: read_mass(mass)

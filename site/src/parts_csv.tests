@@ -1,7 +1,7 @@
 import ./rules/lander { Phase }
 import ./samples
 
-const choices = releases_of(samples.cargo.phases)
+const cargo_releases = releases_of(samples.cargo.phases)
 
 test "exported parts read back as they were typed, with no growth in them" {
   var lander = copy samples.cargo
@@ -9,7 +9,7 @@ test "exported parts read back as they were typed, with no growth in them" {
     lander.add_part(Part { id: 0, name, unit_mass: 0.001 })
   }
 
-  expect read_parts(write(lander), choices)
+  expect read_parts(write(lander), cargo_releases)
     == :parts(lander.parts.map(part => Part { ..part, id: 0 }))
 }
 
@@ -53,7 +53,7 @@ test "pasted cells can be in any case, have an inch mark, and leave the release 
     maturity: :layout,
   }
 
-  expect read_parts("12\" dish\tCOMMS\t layout\t\t2\t1.5\n\t\t\n", choices) == :parts([dish])
+  expect read_parts("12\" dish\tCOMMS\t layout\t\t2\t1.5\n\t\t\n", cargo_releases) == :parts([dish])
 }
 
 test "a bad row is named, with what's wrong" {
@@ -65,12 +65,13 @@ test "a bad row is named, with what's wrong" {
     ("A,Power,Layout,,1.5,1", "“1.5” isn't a quantity from 0 to 9999."),
     ("A,Power,Layout,,1,-2", "“-2” isn't a mass in kg, such as 12.5 or 0.655."),
   ] {
-    expect read_parts("B,Power,Layout,Braking,1,1\n{row}", choices) == :problem("Row 2: {problem}")
+    expect read_parts("B,Power,Layout,Braking,1,1\n{row}", cargo_releases)
+      == :problem("Row 2: {problem}")
   }
 }
 
 test "a tank of 1,250 kg with a remark after it isn't read as 1 kg" {
-  expect read_parts("Tank,Power,Layout,,1,1,250,spare", choices)
+  expect read_parts("Tank,Power,Layout,,1,1,250,spare", cargo_releases)
     == :problem("Row 1: it needs six cells, and has 8.")
 }
 
@@ -93,7 +94,7 @@ test "a row's numbers are read as they were meant, or the row is refused" {
   (mass, meant_mass) = each(written_masses)
   for rest in ["", "|", "||", "|spare", "|spare|", "|3.5", "|0.150|1.150"] {
     row = "Tank|Power|Layout||{quantity}|{mass}{rest}".replace("|", separator)
-    if read_parts(row, choices) is :parts(found) {
+    if read_parts(row, cargo_releases) is :parts(found) {
       expect found.size == 1
       expect found[0].quantity == meant_quantity and found[0].unit_mass == meant_mass
     } else {
@@ -109,7 +110,7 @@ test "an export's rows are read on their own, or after a spreadsheet has changed
     "{write(Lander("Empty"))}Tank,Power,Layout,,1,80,15,115",
     "{write(Lander("Empty"))}Tank,Power,Layout,,1,80,,",
   ] {
-    expect read_parts(text, choices) is :parts([tank]) and tank.unit_mass == 80
+    expect read_parts(text, cargo_releases) is :parts([tank]) and tank.unit_mass == 80
   }
 }
 

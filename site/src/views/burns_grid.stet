@@ -17,7 +17,7 @@ import ./new_row { name_last_row }
 import ./numbers { Field, MassCell, MassField }
 import ./spreadsheet { Spreadsheet, stay_with_row }
 
-// `tank` is one of `design.tank_choices`. The masses that depend on the propellant are none if
+// `tank` is one of `design.tank_labels`. The masses that depend on the propellant are none if
 // that's off the scale.
 data BurnRow is fields.Fields {
   id: Int,
@@ -34,17 +34,17 @@ data BurnRow is fields.Fields {
 
 fn row_at(at: Size) -> BurnRow {
   phase = design.current.phases[at]
-  burn = design.figures.loaded.map(loaded => loaded.flight.burns[at])
+  burn = design.budget.loaded.map(loaded => loaded.flight.burns[at])
   BurnRow {
     id: phase.id,
     name: phase.name,
     delta_v: phase.delta_v,
     isp: phase.isp,
-    tank: design.tank_choices[design.current.tank_place(phase.tank_id)],
+    tank: design.tank_labels[design.current.tank_place(phase.tank_id)],
     ratio: (F64(design.route.legs[at].ratio) / 1e9).to_fixed(4),
     ignition: burn.map(it => Kg.units(it.mass_before())),
     burned: burn.map(it => Kg.units(it.burned)),
-    left: design.figures.loaded.map(it => Kg.units(left_in_tank(design.current, it.flight, at))),
+    left: design.budget.loaded.map(it => Kg.units(left_in_tank(design.current, it.flight, at))),
     released: Kg.units(mass_released(design.current, phase.id)),
   }
 }
@@ -78,7 +78,7 @@ fn set_reserve(typed: Tenths) {
   design.change(lander => lander.terms.reserve = reserve)
 }
 
-live tank_options = design.tank_choices.map(label => FilterOption { value: label, label })
+live tank_options = design.tank_labels.map(label => FilterOption { value: label, label })
 
 // The rows are in the order of the mission, so no column sorts.
 live columns: List<Column> = [

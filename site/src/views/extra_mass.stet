@@ -65,7 +65,7 @@ fn row_of(release: Release, extra: Size) -> CostRow? {
     label: release.label,
     burned: found.burned,
     launch_mass: found.launch_mass,
-    payload_lost: difference(design.figures.capacity?.payload, after),
+    payload_lost: difference(design.budget.capacity?.payload, after),
     margin_left: difference(after, terms.payload.units),
   }
 }
@@ -82,7 +82,7 @@ live columns: List<Column> = [
 
 // The bar is full when all of today's payload margin is left.
 view MarginLeft(left: Grams) {
-  today = design.figures.capacity?.margin else return
+  today = design.budget.capacity?.margin else return
 
   <span class="margin-left">
     <span class="track"><span style.width="{share(max(left, 0), today.abs())}%"></span></span>
@@ -93,7 +93,7 @@ view MarginLeft(left: Grams) {
 pub view ExtraMass() {
   var kilograms = 1
   live extra = @kilograms * kilogram
-  live rows = design.choices.filter_map(release => row_of(release, @extra))
+  live rows = design.releases.filter_map(release => row_of(release, @extra))
   live full_scale = @rows.map(row => row.launch_mass).max() else 0
   live table = data_table.table(@rows, row => row.label, @columns, is_paged: false)
 

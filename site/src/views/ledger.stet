@@ -32,9 +32,9 @@ fn subsystem_lines() -> List<Line> {
 fn tank_lines() -> List<Line> {
   if not design.has_several_tanks { return [] }
   lander = design.current
-  loaded = design.figures.loaded else return []
+  loaded = design.budget.loaded else return []
   List.filled_by(lander.tanks.size, place => Line {
-    label: design.tank_choices[place],
+    label: design.tank_labels[place],
     masses: List.filled_by(
       lander.phases.size + 1,
       at => held_in(lander, loaded.flight, lander.tanks[place], at),
@@ -62,7 +62,7 @@ fn lines_of(states: [Aboard]) -> List<Line> {
 fn columns() -> List<Column> {
   width = if design.has_several_tanks { 132 } else { 104 }
   var all: List<Column> = [column("label", "Mass, kg", sortable: false, width: width)]
-  for release in design.choices {
+  for release in design.releases {
     heading = if release.phase_id is none { "At the end" } else { release.label[..] }
     all.push(column("{release.place}", heading, width: 104, numeric: true, has_data: false))
   }
@@ -71,7 +71,7 @@ fn columns() -> List<Column> {
 }
 
 pub view Ledger() {
-  live lines = design.states.map(states => lines_of(states)) else []
+  live lines = design.timeline.map(states => lines_of(states)) else []
   live table = data_table.table(@lines, line => line.id(), columns(), is_paged: false)
 
   <data_table.Table

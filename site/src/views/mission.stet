@@ -16,7 +16,7 @@ pub view Mission() {
   <section class="panel mission dark" aria-label="Flight">
     if design.current.phases.is_empty() {
       <p class="blank">"Add a phase under Burns to see the lander fly."</p>
-    } else if design.figures.loaded is some(loaded) and design.states is some(states) {
+    } else if design.budget.loaded is some(loaded) and design.timeline is some(states) {
       burns = loaded.flight.burns
       chosen =
         design.current.phases.find_where(phase => some(phase.id) == @chosen_id) else largest(burns)
@@ -49,7 +49,7 @@ fn largest(burns: [Burn]) -> Size {
 view CloseUp(phase: Phase, burn: Burn, left: Grams) {
   place = design.current.tank_place(phase.tank_id)
   size = design.current.tanks[place].size.units
-  tank = if design.has_several_tanks { design.tank_choices[place][..] } else { "the tank" }
+  tank = if design.has_several_tanks { design.tank_labels[place][..] } else { "the tank" }
   leaving = departures(design.current, phase.id).map(departure => departure.name)
 
   <div class="close-up">

@@ -19,7 +19,7 @@ import ./parts_transfer { PartsTransfer }
 import ./release_cell { ReleaseCell, phase_labeled }
 import ./spreadsheet { Spreadsheet }
 
-// `release` is the label of one of `design.choices`.
+// `release` is the label of one of `design.releases`.
 data PartRow is fields.Fields {
   id: Int,
   name: Name,
@@ -37,7 +37,7 @@ data PartRow is fields.Fields {
 
 fn row_of(part: Part) -> PartRow {
   terms = design.current.terms
-  release = release_after(design.choices, part.leaves_after)
+  release = release_after(design.releases, part.leaves_after)
   predicted = part.predicted(terms.allowances)
   saved = saved_without(design.route, terms.payload.units, predicted, release.leg_count)
   PartRow {
@@ -189,9 +189,9 @@ pub view PartsGrid() {
 
 view DrySum() {
   <p class="dry-sum">
-    <b><Kilograms grams={design.dry.basic}/></b>" kg as typed + "
-    <b><Kilograms grams={design.dry.growth}/></b>" kg of growth = "
-    <b><Kilograms grams={design.dry.predicted}/></b>" kg dry"
+    <b><Kilograms grams={design.dry_totals.basic}/></b>" kg as typed + "
+    <b><Kilograms grams={design.dry_totals.growth}/></b>" kg of growth = "
+    <b><Kilograms grams={design.dry_totals.predicted}/></b>" kg dry"
   </p>
 }
 

@@ -23,7 +23,7 @@ fn export_parts() {
 var pasted = ""
 
 view ImportDialog(on.close) {
-  live reading = parts_csv.read_parts(@pasted, design.choices)
+  live reading = parts_csv.read_parts(@pasted, design.releases)
 
   fn add_all() {
     :parts(found) = copy @reading else return

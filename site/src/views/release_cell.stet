@@ -4,7 +4,8 @@ import ../design
 import ../rules/lander { Lander, Refusal }
 import ../rules/releases { release_labeled, releases_of, stays_aboard }
 
-pub live options = design.choices.map(each => FilterOption { value: each.label, label: each.label })
+pub live options =
+  design.releases.map(each => FilterOption { value: each.label, label: each.label })
 
 // A cell that's been cleared means that the thing stays aboard.
 pub fn phase_labeled(lander: Lander, label: Str) -> Int? {

@@ -11,7 +11,7 @@ import ./numbers { Kilograms, MassField }
 
 pub view Summary() {
   terms = design.current.terms
-  loaded = design.figures.loaded
+  loaded = design.budget.loaded
 
   <aside class="summary" aria-label="Margins">
     <section id="capacity">
@@ -28,7 +28,7 @@ pub view Summary() {
       for at, tank in design.current.tanks {
         <TankMargin
           tank={tank}
-          name={if design.has_several_tanks { design.tank_choices[at][..] } else { "Tank" }}
+          name={if design.has_several_tanks { design.tank_labels[at][..] } else { "Tank" }}
           spare={loaded.map(it => it.tank_margins[at])}
         />
       }
@@ -98,9 +98,9 @@ test "the note names every limit that a gram more would break" {
 
 view Capacity() {
   <h2>"Largest payload that fits"</h2>
-  if design.figures.capacity is some(capacity) {
+  if design.budget.capacity is some(capacity) {
     <p class="figure headline"><Kilograms grams={capacity.payload}/><small>" kg"</small></p>
-    <p class="note">{describe(capacity.bottleneck, design.tank_choices)}</p>
+    <p class="note">{describe(capacity.bottleneck, design.tank_labels)}</p>
   } else {
     <p class="figure headline negative">"None"</p>
     <p class="note">"Even an empty lander is too heavy."</p>
@@ -109,16 +109,16 @@ view Capacity() {
 
 view PayloadRelease() {
   fn choose(label: Str) {
-    chosen = release_labeled(design.choices, label) else return
+    chosen = release_labeled(design.releases, label) else return
     design.change(lander => lander.release_payload_after(chosen.phase_id))
   }
 
-  current = release_after(design.choices, design.current.payload_leaves_after)
+  current = release_after(design.releases, design.current.payload_leaves_after)
 
   <label class="field">
     "It leaves after"
     <select value={current.label} on.change={choose(value)}>
-      for release in design.choices { <option value={release.label}>{release.label}</option> }
+      for release in design.releases { <option value={release.label}>{release.label}</option> }
     </select>
   </label>
 }
@@ -130,11 +130,11 @@ fn verdict(budget: Budget) -> Text {
 }
 
 view Verdict() {
-  does_fit = design.figures.capacity is some(capacity) and capacity.margin >= 0
+  does_fit = design.budget.capacity is some(capacity) and capacity.margin >= 0
 
   <p class="verdict" class.over={not does_fit} role="status">
     <Icon name={if does_fit { icons.circle_check } else { icons.triangle_alert }}/>
-    {verdict(design.figures)}
+    {verdict(design.budget)}
   </p>
 }
 

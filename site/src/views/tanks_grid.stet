@@ -14,7 +14,7 @@ import ./numbers { MassCell }
 import ./release_cell { ReleaseCell, phase_labeled }
 import ./spreadsheet { Spreadsheet }
 
-// `release` is the label of one of `design.choices`. The load and the margin are none if the
+// `release` is the label of one of `design.releases`. The load and the margin are none if the
 // propellant is off the scale.
 data TankRow is fields.Fields {
   id: Int,
@@ -28,13 +28,13 @@ data TankRow is fields.Fields {
 
 fn row_at(at: Size) -> TankRow {
   tank = design.current.tanks[at]
-  loaded = design.figures.loaded
+  loaded = design.budget.loaded
   TankRow {
     id: tank.id,
     name: tank.name,
     size: tank.size,
     unusable: tank.unusable,
-    release: release_after(design.choices, tank.leaves_after).label,
+    release: release_after(design.releases, tank.leaves_after).label,
     load: loaded.map(it => Kg.units(it.flight.load(tank))),
     margin: loaded.map(it => Kg.units(it.tank_margins[at])),
   }
@@ -106,14 +106,14 @@ pub view TanksGrid() {
 view TankName(id: Int) {
   at = design.current.tanks.find_where(tank => tank.id == id) else return
 
-  {design.tank_choices[at]}
+  {design.tank_labels[at]}
 }
 
 // This acts on the tank that the cursor is in.
 view RemoveTank(at: Size) {
   tank = design.current.tanks.get(at) else return
 
-  <span class="end muted row-name">{design.tank_choices[at]}</span>
+  <span class="end muted row-name">{design.tank_labels[at]}</span>
   <button on.click={design.change(lander => lander.remove_tank(tank.id))}>
     <Icon name={icons.trash_2}/>"Remove"
   </button>
