@@ -1,6 +1,7 @@
 // What the page says when the lander refuses a change.
+import ./rules/departures { departures_after }
 import ./rules/lander { Lander, Refusal, most_parts, most_phases, most_tanks }
-import ./rules/releases { names_leaving, release_after, releases_of }
+import ./rules/releases { release_after, releases_of }
 import ./rules/tanks { tank_labels }
 import ./wording { up_to_three }
 
@@ -41,7 +42,8 @@ fn explain_draws(lander: Lander, tank_id: Int) -> Text {
 
 fn explain_releases(lander: Lander, phase_id: Int) -> Text {
   phase = phase_label(lander, phase_id)
-  names = names_leaving(lander, phase_id)
+  payload_first = departures_after(lander, phase_id).sorted_by(each => not each.is_payload)
+  names = payload_first.map(departure => departure.name)
   (leave, them) = if names.size == 1 { ("leaves", "it") } else { ("leave", "them") }
   "{phase} can't be removed while {up_to_three(names)} {leave} after it. "
     + "Give {them} another phase, or let {them} stay aboard, first."

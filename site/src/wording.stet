@@ -47,10 +47,16 @@ pub fn list_all(names: [Text]) -> Text {
   "{names[..names.size - 1].join(", ")} and {names[names.size - 1]}"
 }
 
-// The first three names, and then how many more there are.
+// For a message: the first three names, and then how many more there are.
 pub fn up_to_three(names: [Text]) -> Text {
   if names.size <= 3 { return list_all(names) }
-  "{names[..3].join(", ")} and {(names.size - 3).with_commas()} more"
+  list_all(names[..3] + ["{(names.size - 3).with_commas()} more"])
+}
+
+// For a caption, where the count takes the second name's place.
+pub fn up_to_two(names: [Text]) -> Text {
+  if names.size <= 2 { return list_all(names) }
+  list_all([names[0], "{names.size - 1} more"])
 }
 
 test up_to_three {
@@ -58,4 +64,16 @@ test up_to_three {
   ["Leg", "Arm"]                 => "Leg and Arm"
   ["Leg", "Arm", "Tank"]         => "Leg, Arm and Tank"
   ["Leg", "Arm", "Tank", "Dish"] => "Leg, Arm, Tank and 1 more"
+}
+
+test up_to_two {
+  ["Leg"]                => "Leg"
+  ["Leg", "Arm"]         => "Leg and Arm"
+  ["Leg", "Arm", "Tank"] => "Leg and 2 more"
+}
+
+test "only a message's count has a comma" {
+  bolts: List<Text> = List.filled(2000, "Bolt")
+  expect up_to_three(bolts) == "Bolt, Bolt, Bolt and 1,997 more"
+  expect up_to_two(bolts) == "Bolt and 1999 more"
 }

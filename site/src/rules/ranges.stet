@@ -2,9 +2,10 @@
 // page makes never overflow or panic. They leave out the exponential, which is only tested.
 import ./budget { budget_of }
 import ./cost { capacity_with, cost_of, saved_without }
+import ./departures { mass_released }
 import ./lander { Lander }
 import ./manifest { route_of }
-import ./releases { mass_released, release_after, releases_of }
+import ./releases { release_after, releases_of }
 import ./rocket
 import ./timeline { held_in, left_in_tank, subsystem_masses, timeline_of }
 import ./units { Mass }

@@ -1,15 +1,12 @@
 // The choices for when something leaves the lander: after each phase in turn, and then never.
 import unicode
 import ./labels { can_be_told_apart, with_number }
-import ./lander { Lander, Phase }
-import ./tanks { tank_labels }
-import ./units { Grams }
+import ./lander { Phase }
 
 // `leg_count` is how many burns it's aboard for.
 pub data Release { key place: Size, label: Text, phase_id: Int?, leg_count: Size }
 
 pub const stays_aboard = "Stays aboard"
-const payload_name = "Customer payload"
 
 pub fn releases_of(phases: [Phase]) -> List<Release> {
   claim result.size == phases.size + 1
@@ -65,74 +62,6 @@ pub fn release_labeled(releases: [Release], label: Str) -> Release? {
 pub proof fn labels_read_back(phases: [Phase]) {
   spec choices = releases_of(phases)
   claim every choice in choices { release_labeled(choices, choice.label) == some(choice) }
-}
-
-pub data Departure { name: Text, mass: Grams }
-
-// A tank takes its unusable propellant with it. Its hardware is among the parts.
-fn tanks_leaving(lander: Lander, phase_id: Int) -> List<Departure> {
-  claim result.sum(departure => departure.mass) == unusable_released(lander, phase_id)
-  claim result.size <= lander.tanks.size
-  claim every departure in result { 0 <= departure.mass <= 1_000_000_000 }
-
-  labels = tank_labels(lander.tanks)
-  var found = List<Departure>()
-  for at, tank in lander.tanks {
-    if tank.leaves_after == some(phase_id) {
-      found.push(Departure { name: labels[at], mass: tank.unusable.units })
-    }
-  }
-
-  found
-}
-
-// What leaves the lander after one phase's burn.
-pub fn departures(lander: Lander, phase_id: Int) -> List<Departure> {
-  var found = tanks_leaving(lander, phase_id)
-    + lander.parts
-      .filter(part => part.leaves_after == some(phase_id))
-      .map(part => Departure { name: part.name, mass: part.predicted(lander.terms.allowances) })
-  if lander.payload_leaves_after == some(phase_id) {
-    found.push(Departure { name: payload_name, mass: lander.terms.payload.units })
-  }
-
-  found
-}
-
-// The names of what leaves after a phase: the payload, then tanks, and then parts.
-pub fn names_leaving(lander: Lander, phase_id: Int) -> List<Text> {
-  var names = tanks_leaving(lander, phase_id).map(departure => departure.name)
-    + lander.parts.filter(part => part.leaves_after == some(phase_id)).map(part => part.name)
-  if lander.payload_leaves_after == some(phase_id) { names.insert(0, payload_name) }
-  names
-}
-
-pub spec fn unusable_released(lander: Lander, phase_id: Int) -> Grams {
-  lander.tanks.sum(tank => if tank.leaves_after == some(phase_id) {
-    tank.unusable.units
-  } else {
-    0
-  })
-}
-
-pub fn mass_released(lander: Lander, phase_id: Int) -> Grams {
-  spec leaving = lander.parts.filter(part => part.leaves_after == some(phase_id))
-  spec payload = if lander.payload_leaves_after == some(phase_id) {
-    lander.terms.payload.units
-  } else {
-    0
-  }
-
-  claim result
-    == leaving.sum(part => part.predicted(lander.terms.allowances))
-      + payload
-      + unusable_released(lander, phase_id)
-
-  found = departures(lander, phase_id)
-
-  // No line is over twenty billion kilograms, so the sum can't overflow.
-  proof sum_bounds(found, departure => departure.mass, 0, 20_000_000_000_000)
-  found.sum(departure => departure.mass)
 }
 
 test "phases are numbered only if their names don't tell them apart" {

@@ -1,10 +1,10 @@
 // Follows the lander's mass from launch to the end of the mission.
 import ./budget { Loaded, budget_of }
+import ./departures { mass_released, unusable_released }
 import ./flight { Flight }
 import ./lander { Lander, is_aboard }
 import ./manifest { hardware_aboard, parts_aboard, route_of, unusable_aboard }
 import ./parts { Group, Subsystem, subtotals, totals }
-import ./releases { mass_released, unusable_released }
 import ./tanks { Tank }
 import ./units { Grams }
 

@@ -6,7 +6,7 @@ import extra/data_table/cells { Cell }
 import extra/data_table/grid
 import widgets/toasts
 import ../design
-import ../rules/releases { mass_released }
+import ../rules/departures { mass_released }
 import ../rules/lander { Lander, Phase, Refusal }
 import ../rules/rocket { DeltaV, Isp, Reserve }
 import ../rules/tanks { tank_labels }

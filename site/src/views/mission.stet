@@ -1,12 +1,12 @@
 // The flight at a glance, and a closer look at one phase of it.
 import ../design
 import ../profile { Layer }
-import ../rules/releases { departures }
+import ../rules/departures { departures_after }
 import ../rules/flight { Burn }
 import ../rules/lander { Phase }
 import ../rules/timeline { left_in_tank }
 import ../rules/units { Grams }
-import ../wording { rounded, share, trimmed }
+import ../wording { rounded, share, trimmed, up_to_two }
 import ./flight_chart { FlightChart }
 import ./portrait { Portrait }
 
@@ -50,7 +50,7 @@ view CloseUp(phase: Phase, burn: Burn, left: Grams) {
   place = design.current.tank_place(phase.tank_id)
   size = design.current.tanks[place].size.units
   tank = if design.has_several_tanks { design.tank_labels[place][..] } else { "the tank" }
-  leaving = departures(design.current, phase.id).map(departure => departure.name)
+  leaving = departures_after(design.current, phase.id).map(departure => departure.name)
 
   <div class="close-up">
     <Portrait
@@ -68,12 +68,8 @@ view CloseUp(phase: Phase, burn: Burn, left: Grams) {
         } else {
           "Coasts with {rounded(left)} kg in {tank}."
         }
-        if not leaving.is_empty() { " Then releases {list_briefly(leaving)}." }
+        if not leaving.is_empty() { " Then releases {up_to_two(leaving)}." }
       </p>
     </div>
   </div>
-}
-
-fn list_briefly(names: [Text]) -> Text {
-  if names.size <= 2 { names.join(" and ") } else { "{names[0]} and {names.size - 1} more" }
 }
