@@ -3,6 +3,7 @@ import csv
 import unicode
 import ./rules/releases { Release, release_after, releases_of, stays_aboard }
 import ./rules/growth { Maturity }
+import ./rules/labels { label_imported }
 import ./rules/lander { Lander }
 import ./rules/parts { Part, Quantity, Subsystem }
 import ./rules/units { Kg, Mass, Name }
@@ -78,9 +79,9 @@ fn read_part(cells: [Text], releases: [Release]) -> Part {
   Part {
     id: 0,
     name: Name.of(name) else fail BadCell { reason: "the part has no name." },
-    subsystem: Subsystem.all[choose(subsystem, Subsystem.all.map(each => "{each.label}"))],
-    maturity: Maturity.all[choose(maturity, Maturity.all.map(each => "{each.label}"))],
-    leaves_after: releases[choose(leaves, releases.map(each => each.label))].phase_id,
+    subsystem: Subsystem.all[read_choice(subsystem, Subsystem.all.map(each => "{each.label}"))],
+    maturity: Maturity.all[read_choice(maturity, Maturity.all.map(each => "{each.label}"))],
+    leaves_after: releases[read_choice(leaves, releases.map(each => each.label))].phase_id,
     quantity: read_quantity(quantity)
       else fail BadCell { reason: "“{quantity}” isn't a quantity from 0 to 9999." },
     unit_mass: read_mass(mass)
@@ -88,9 +89,9 @@ fn read_part(cells: [Text], releases: [Release]) -> Part {
   }
 }
 
-fn choose(typed: Str, labels: [Text]) -> Size {
-  labels.find_where(label => unicode.name_key(label) == unicode.name_key(typed))
-    else fail BadCell { reason: "“{typed}” isn't one of {labels.join(", ")}." }
+fn read_choice(cell: Str, labels: [Text]) -> Size {
+  label_imported(labels, cell)
+    else fail BadCell { reason: "“{cell}” isn't one of {labels.join(", ")}." }
 }
 
 fn read_quantity(text: Str) -> Quantity? { Quantity.of(try text.to_int()) }

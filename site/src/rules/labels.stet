@@ -1,5 +1,12 @@
-// A label has to tell its phase or tank apart in a list or a pasted cell, so if any two would be
-// alike, they're all numbered.
+// The labels that phases, tanks and other choices go by. A label has to tell its phase or tank
+// apart, so if any two would be alike, they're all numbered.
+//
+// A label is found again by one of three rules, which each return its place:
+// - `label_offered` is for one that the page itself offered in a list, so it has to be exact.
+// - `label_imported` is for a cell of Paste a list. It has to be whole, but may be in any case.
+// - `label_typed` is for keys that are typed in a grid, and is the only one that may be cut short.
+//
+// Stet's grid matches a cell that's pasted into it, and hands on the label that it had offered.
 import unicode
 
 pub fn can_be_told_apart(labels: [Text]) -> Bool {
@@ -13,7 +20,20 @@ pub fn can_be_told_apart(labels: [Text]) -> Bool {
   Set.of(keys).size == keys.size
 }
 
-// Returns the place of the label that's spelled out, or else of the only one that begins that way.
+pub fn label_offered(labels: [Text], offered: Str) -> Size? {
+  claim (result is none) == every label in labels { label != offered }
+  claim if result is some(at) { at < labels.size and labels[at] == offered }
+
+  labels.find_where(label => label == offered)
+}
+
+// Spaces around a label don't count, but those within it do.
+pub fn label_imported(labels: [Text], cell: Str) -> Size? {
+  key = unicode.name_key(cell)
+  labels.find_where(label => unicode.name_key(label) == key)
+}
+
+// It's the label that's spelled out, or else the only one that begins that way.
 pub fn label_typed(labels: [Text], typed: Str) -> Size? {
   key = key_of(typed)
   if key.is_empty() { return none }
@@ -48,6 +68,21 @@ test "a label is typed in any case or spacing, and whole if it begins another" {
 
   for typed in ["ho", "hop 3", "finale", "e"] { expect label_typed(labels, typed) is none }
   expect label_typed(["Main tank"], " ") is none and label_typed([], "a") is none
+}
+
+test "each rule accepts more than the one before" {
+  labels: List<Text> = ["Deorbit", "Orbit capture"]
+  for (text, offered, imported) in [
+    ("Orbit capture", true, true),
+    ("orbit CAPTURE", false, true),
+    (" Orbit capture ", false, true),
+    ("Orbit  capture", false, false),
+    ("Orbit", false, false),
+  ] {
+    expect (label_offered(labels, text) == 1) == offered
+    expect (label_imported(labels, text) == 1) == imported
+    expect label_typed(labels, text) == 1
+  }
 }
 
 fn key_of(label: Str) -> Text { as_seen(unicode.name_key(label)) }

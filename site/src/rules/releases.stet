@@ -1,6 +1,6 @@
 // The choices for when something leaves the lander: after each phase in turn, and then never.
 import unicode
-import ./labels { can_be_told_apart, with_number }
+import ./labels { can_be_told_apart, label_offered, with_number }
 import ./lander { Phase }
 
 // `leg_count` is how many burns it's aboard for.
@@ -55,7 +55,7 @@ pub fn release_after(releases: [Release], phase_id: Int?) -> Release {
 pub fn release_labeled(releases: [Release], label: Str) -> Release? {
   claim (result is none) == every release in releases { release.label != label }
 
-  releases.first_where(release => release.label == label)
+  releases[try label_offered(releases.map(release => release.label), label)]
 }
 
 // Whatever the phases are called, a label leads back to its own choice and to no other.

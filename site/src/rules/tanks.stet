@@ -1,7 +1,7 @@
 // A tank holds propellant that no other tank can use. Its hardware is listed with the parts.
 import json { Json }
 import unicode
-import ./labels { can_be_told_apart, with_number }
+import ./labels { can_be_told_apart, label_offered, with_number }
 import ./units { Mass, Name }
 
 pub data Tank {
@@ -30,6 +30,10 @@ pub fn tank_labels(tanks: [Tank]) -> List<Text> {
   names = tanks.map(tank => "{unicode.trim(tank.name)}")
   if can_be_told_apart(names) { return names }
   List.filled_by(names.size, at => with_number(at + 1, names[at]))
+}
+
+pub fn tank_labeled(tanks: [Tank], label: Str) -> Tank? {
+  tanks[try label_offered(tank_labels(tanks), label)]
 }
 
 test "tanks are numbered only if their names don't tell them apart" {

@@ -9,7 +9,7 @@ import ../design
 import ../rules/departures { mass_released }
 import ../rules/lander { Lander, Phase, Refusal }
 import ../rules/rocket { DeltaV, Isp, Reserve }
-import ../rules/tanks { tank_labels }
+import ../rules/tanks { tank_labeled }
 import ../rules/timeline { left_in_tank }
 import ../rules/units { Kg, Name, Tenths }
 import ./editing { derived, saving_sheet, with_edit }
@@ -49,10 +49,10 @@ fn row_at(at: Size) -> BurnRow {
   }
 }
 
-fn tank_labeled(lander: Lander, label: Str) -> Int {
-  place = tank_labels(lander.tanks).find_where(each => each == label)
+fn tank_id_labeled(lander: Lander, label: Str) -> Int {
+  tank = tank_labeled(lander.tanks, label)
     else fail if label.is_empty() { Refusal.needs_a_tank } else { Refusal.no_such_tank }
-  lander.tanks[place].id
+  tank.id
 }
 
 fn take_field(edit phase: Phase, field: Str, row: BurnRow, lander: Lander) {
@@ -60,7 +60,7 @@ fn take_field(edit phase: Phase, field: Str, row: BurnRow, lander: Lander) {
     "name" => phase.name = row.name
     "delta_v" => phase.delta_v = row.delta_v
     "isp" => phase.isp = row.isp
-    "tank" => phase.tank_id = tank_labeled(lander, row.tank)
+    "tank" => phase.tank_id = tank_id_labeled(lander, row.tank)
     else => panic("the other columns can't be edited")
   }
 }

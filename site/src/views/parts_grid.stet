@@ -16,7 +16,7 @@ import ./new_row { name_last_row }
 import ./numbers { Kilograms }
 import ./parts_cursor
 import ./parts_transfer { PartsTransfer }
-import ./release_cell { ReleaseCell, phase_labeled }
+import ./release_cell { ReleaseCell, phase_id_labeled }
 import ./spreadsheet { Spreadsheet }
 
 // `release` is the label of one of `design.releases`.
@@ -60,7 +60,7 @@ fn take_field(edit part: Part, field: Str, row: PartRow, lander: Lander) {
     "name" => part.name = row.name
     "subsystem" => part.subsystem = row.subsystem
     "maturity" => part.maturity = row.maturity
-    "release" => part.leaves_after = phase_labeled(lander, row.release)
+    "release" => part.leaves_after = phase_id_labeled(lander, row.release)
     "quantity" => part.quantity = row.quantity
     "unit_mass" => part.unit_mass = row.unit_mass
     else => panic("the other columns can't be edited")

@@ -8,7 +8,7 @@ pub live options =
   design.releases.map(each => FilterOption { value: each.label, label: each.label })
 
 // A cell that's been cleared means that the thing stays aboard.
-pub fn phase_labeled(lander: Lander, label: Str) -> Int? {
+pub fn phase_id_labeled(lander: Lander, label: Str) -> Int? {
   if label.is_empty() { return none }
   release = release_labeled(releases_of(lander.phases), label) else fail Refusal.no_such_phase
   release.phase_id

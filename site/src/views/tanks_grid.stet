@@ -11,7 +11,7 @@ import ../rules/units { Kg, Mass, Name }
 import ./editing { derived, saving_sheet, with_edit }
 import ./new_row { name_last_row }
 import ./numbers { MassCell }
-import ./release_cell { ReleaseCell, phase_labeled }
+import ./release_cell { ReleaseCell, phase_id_labeled }
 import ./spreadsheet { Spreadsheet }
 
 // `release` is the label of one of `design.releases`. The load and the margin are none if the
@@ -45,7 +45,7 @@ fn take_field(edit tank: Tank, field: Str, row: TankRow, lander: Lander) {
     "name" => tank.name = row.name
     "size" => tank.size = row.size
     "unusable" => tank.unusable = row.unusable
-    "release" => tank.leaves_after = phase_labeled(lander, row.release)
+    "release" => tank.leaves_after = phase_id_labeled(lander, row.release)
     else => panic("the other columns can't be edited")
   }
 }
