@@ -26,8 +26,8 @@ pub fn outline(layer: Layer, states: [Aboard], full_scale: Grams) -> Text {
   var path = "M0 100 V{depth(layer.top(states[0]), full_scale)}"
   for at in 0..states.size - 1 {
     x = at * 100
-    left = states[at].propellant - states[at].burned_until(states[at + 1])
-    burned_out = Aboard { ..states[at], propellant: left }
+    propellant_left = states[at].propellant - states[at].burned_until(states[at + 1])
+    burned_out = Aboard { ..states[at], propellant: propellant_left }
     start = depth(layer.top(states[at]), full_scale)
     cutoff = depth(layer.top(burned_out), full_scale)
     path.add(" H{x + 10} C{x + 45} {start} {x + 45} {cutoff} {x + 80} {cutoff}")

@@ -50,8 +50,8 @@ pub fn cost_of(route: Route, payload: Size, extra: Size, leg_count: Size) -> Cos
     extra_needs_more(heavier, route, extra, leg_count, payload, at + 1)
     spec (light, heavy) = (before.burns[at], after.burns[at])
     rocket.heavier_burns_more(
-      light.hardware + light.payload + light.left,
-      heavy.hardware + heavy.payload + heavy.left,
+      light.hardware + light.payload + light.propellant_left,
+      heavy.hardware + heavy.payload + heavy.propellant_left,
       route.legs[at].ratio,
     )
   }

@@ -18,18 +18,18 @@ pub data Leg {
 // `dry` is all the hardware at launch, and `unusable` is all the tanks' unusable propellant.
 pub data Route { dry: Size, unusable: Size, tanks: List<Tank>, legs: List<Leg> }
 
-// What's aboard for one leg. `left` is the propellant in all the tanks once `burned` has gone, and
-// `unusable` is part of that.
+// What's aboard for one leg. `propellant_left` is what's in all the tanks once `burned` has gone,
+// and `unusable` is part of that.
 pub data Burn {
   hardware: Grams,
   payload: Grams,
   tank_id: Int,
   burned: Grams,
-  left: Grams,
+  propellant_left: Grams,
   unusable: Size,
 }
 
-pub fn Burn.mass_after(self) -> Grams { @hardware + @payload + @left }
+pub fn Burn.mass_after(self) -> Grams { @hardware + @payload + @propellant_left }
 pub fn Burn.mass_before(self) -> Grams { @mass_after() + @burned }
 
 pub type Flight {
@@ -38,7 +38,7 @@ pub type Flight {
   pub readonly launch_mass: Grams,
 }
   claim every burn in @burns {
-    burn.burned >= 0 and 0 <= burn.left <= most_propellant + burn.unusable
+    burn.burned >= 0 and 0 <= burn.propellant_left <= most_propellant + burn.unusable
   }
   claim @burns.sum(burn => burn.burned) <= most_propellant
 
@@ -107,8 +107,8 @@ pub spec fn is_burn_at(burn: Burn, route: Route, payload: Size, at: Size) -> Boo
     and burn.payload == (if route.legs[at].has_payload { payload } else { 0 })
     and burn.tank_id == route.legs[at].tank_id
     and burn.unusable == route.legs[at].unusable
-    and burn.left == burned_from(route, payload, at + 1) + burn.unusable
-    and burn.left + burn.burned == burned_from(route, payload, at) + burn.unusable
+    and burn.propellant_left == burned_from(route, payload, at + 1) + burn.unusable
+    and burn.propellant_left + burn.burned == burned_from(route, payload, at) + burn.unusable
 }
 
 pub spec fn is_flight_of(flown: Flight, route: Route, payload: Size) -> Bool {
@@ -119,7 +119,7 @@ pub spec fn is_flight_of(flown: Flight, route: Route, payload: Size) -> Bool {
 }
 
 spec fn just_reaches(burn: Burn, ratio: Ratio) -> Bool {
-  after = burn.hardware + burn.payload + burn.left
+  after = burn.hardware + burn.payload + burn.propellant_left
   (after + burn.burned - 1) * billion < after * ratio <= (after + burn.burned) * billion
 }
 
@@ -130,7 +130,7 @@ pub fn fly(route: Route, payload: Size) -> Flight? {
 
   // The tanks never run dry, and every gram that's loaded is either burned or unusable.
   claim if result is some(flight) {
-    (every burn in flight.burns { burn.burned >= 0 and burn.left >= burn.unusable })
+    (every burn in flight.burns { burn.burned >= 0 and burn.propellant_left >= burn.unusable })
       and flight.propellant == flight.burns.sum(burn => burn.burned) + route.unusable
   }
 
@@ -152,15 +152,15 @@ pub fn fly(route: Route, payload: Size) -> Flight? {
     invariant every i, burn in burns { is_burn_at(burn, route, payload, at + i) }
 
     carried = if leg.has_payload { payload } else { 0 }
-    left = later + leg.unusable
-    burned = rocket.burn(leg.hardware + carried + left, leg.ratio)
+    propellant_left = later + leg.unusable
+    burned = rocket.burn(leg.hardware + carried + propellant_left, leg.ratio)
     if later + burned > most_propellant { return none }
     burns.insert(0, Burn {
       hardware: leg.hardware,
       payload: carried,
       tank_id: leg.tank_id,
       burned: Int(burned),
-      left,
+      propellant_left,
       unusable: leg.unusable,
     })
 

@@ -15,8 +15,15 @@ const two_legs = Route {
 test "an early burn carries the propellant for the later ones" {
   flight = fly(two_legs, 100) else panic("it's on the scale")
   expect flight.burns == [
-    Burn { hardware: 1000, payload: 100, tank_id: 0, burned: 1430, left: 330, unusable: 20 },
-    Burn { hardware: 600, payload: 0, tank_id: 0, burned: 310, left: 20, unusable: 20 },
+    Burn {
+      hardware: 1000,
+      payload: 100,
+      tank_id: 0,
+      burned: 1430,
+      propellant_left: 330,
+      unusable: 20,
+    },
+    Burn { hardware: 600, payload: 0, tank_id: 0, burned: 310, propellant_left: 20, unusable: 20 },
   ]
   expect flight.propellant == 1760 and flight.launch_mass == 2860
   expect flight.burns.map(burn => (burn.mass_before(), burn.mass_after()))

@@ -20,7 +20,7 @@ pub inline fn timeline_of(lander: Lander, flown: Flight) -> List<Aboard> {
   claim every at, burn in flown.burns {
     result[at].hardware == burn.hardware
       and result[at].payload == burn.payload
-      and result[at].propellant == burn.left + burn.burned
+      and result[at].propellant == burn.propellant_left + burn.burned
       and result[at].unusable == burn.unusable
   }
 
@@ -29,7 +29,7 @@ pub inline fn timeline_of(lander: Lander, flown: Flight) -> List<Aboard> {
   var timeline = flown.burns.map(burn => Aboard {
     hardware: burn.hardware,
     payload: burn.payload,
-    propellant: burn.left + burn.burned,
+    propellant: burn.propellant_left + burn.burned,
     unusable: burn.unusable,
   })
 
@@ -123,7 +123,7 @@ pub proof fn every_gram_is_followed(lander: Lander, loaded: Loaded) {
     released = mass_released(lander, phase.id)
     from.total() == burn.mass_before()
       and from.burned_until(to) == burn.burned
-      and to.propellant == burn.left - unusable_released(lander, phase.id)
+      and to.propellant == burn.propellant_left - unusable_released(lander, phase.id)
       and from.released_until(to) == released
       and from.total() - burn.burned - released == to.total()
   } by {

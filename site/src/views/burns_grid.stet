@@ -28,7 +28,7 @@ data BurnRow is fields.Fields {
   ratio: Text,
   ignition: Kg?,
   burned: Kg?,
-  left: Kg?,
+  left_in_tank: Kg?,
   released: Kg,
 }
 
@@ -44,7 +44,9 @@ fn row_at(at: Size) -> BurnRow {
     ratio: (F64(design.route.legs[at].ratio) / 1e9).to_fixed(4),
     ignition: burn.map(it => Kg.units(it.mass_before())),
     burned: burn.map(it => Kg.units(it.burned)),
-    left: design.budget.loaded.map(it => Kg.units(left_in_tank(design.current, it.flight, at))),
+    left_in_tank: design.budget.loaded.map(
+      it => Kg.units(left_in_tank(design.current, it.flight, at))
+    ),
     released: Kg.units(mass_released(design.current, phase.id)),
   }
 }
@@ -89,7 +91,7 @@ live columns: List<Column> = [
   derived("ratio", "Mass ratio", width: 88, numeric: true),
   derived("ignition", "At ignition", width: 106),
   derived("burned", "Burned", width: 106),
-  derived("left", "Left in tank", width: 106),
+  derived("left_in_tank", "Left in tank", width: 106),
   derived("released", "Then released", width: 106),
 ]
 
@@ -141,7 +143,7 @@ pub view BurnsGrid() {
       match field {
         "ignition" => <MassCell mass={row.ignition}/>
         "burned" => <b><MassCell mass={row.burned}/></b>
-        "left" => <MassCell mass={row.left}/>
+        "left_in_tank" => <MassCell mass={row.left_in_tank}/>
         "released" => <MassCell mass={row.released}/>
         else => "{@table.cell_text(row, field)}"
       }

@@ -4,7 +4,7 @@ import ../profile { Layer }
 import ../rules/departures { departures_after }
 import ../rules/flight { Burn }
 import ../rules/lander { Phase }
-import ../rules/timeline { left_in_tank }
+import ../rules/timeline
 import ../rules/units { Grams }
 import ../wording { rounded, share, trimmed, up_to_two }
 import ./flight_chart { FlightChart }
@@ -30,7 +30,7 @@ pub view Mission() {
       <CloseUp
         phase={design.current.phases[chosen]}
         burn={burns[chosen]}
-        left={left_in_tank(design.current, loaded.flight, chosen)}
+        left_in_tank={timeline.left_in_tank(design.current, loaded.flight, chosen)}
       />
     } else {
       <p class="blank">
@@ -45,8 +45,8 @@ fn largest(burns: [Burn]) -> Size {
   burns.find_where(burn => some(burn.burned) == most) else panic("there's at least one burn")
 }
 
-// `left` is what the burn leaves in the phase's own tank.
-view CloseUp(phase: Phase, burn: Burn, left: Grams) {
+// `left_in_tank` is what the burn leaves in the phase's own tank.
+view CloseUp(phase: Phase, burn: Burn, left_in_tank: Grams) {
   place = design.current.tank_place(phase.tank_id)
   size = design.current.tanks[place].size.units
   tank = if design.has_several_tanks { design.tank_labels[place][..] } else { "the tank" }
@@ -54,8 +54,8 @@ view CloseUp(phase: Phase, burn: Burn, left: Grams) {
 
   <div class="close-up">
     <Portrait
-      percent_before={min(share(left + burn.burned, size), 100.0)}
-      percent_after={min(share(left, size), 100.0)}
+      percent_before={min(share(left_in_tank + burn.burned, size), 100.0)}
+      percent_after={min(share(left_in_tank, size), 100.0)}
       percent_burned={share(burn.burned, burn.mass_before())}
       has_payload={burn.payload > 0}
     />
@@ -64,9 +64,9 @@ view CloseUp(phase: Phase, burn: Burn, left: Grams) {
       <p>
         if burn.burned > 0 {
           "Burns {rounded(burn.burned)} kg for {trimmed("{phase.delta_v}")} m/s, "
-          "leaving {rounded(left)} kg in {tank}."
+          "leaving {rounded(left_in_tank)} kg in {tank}."
         } else {
-          "Coasts with {rounded(left)} kg in {tank}."
+          "Coasts with {rounded(left_in_tank)} kg in {tank}."
         }
         if not leaving.is_empty() { " Then releases {up_to_two(leaving)}." }
       </p>
