@@ -39,8 +39,8 @@ pub fn outline(layer: Layer, states: [Aboard], full_scale: Grams) -> Text {
 
 test "a burn lowers only the propellant, and a release lowers all that's above it" {
   states = [
-    Aboard { hardware: 30, payload: 10, propellant: 50 },
-    Aboard { hardware: 25, payload: 0, propellant: 5 },
+    Aboard { hardware: 30, payload: 10, propellant: 50, unusable: 0 },
+    Aboard { hardware: 25, payload: 0, propellant: 5, unusable: 0 },
   ]
   expect Layer.all.map(layer => outline(layer, states, 100)) == [
     "M0 100 V10.0 H10 C45 10.0 45 55.0 80 55.0 H88 V70.0 H100 V100 Z",

@@ -10,7 +10,9 @@ const doubling = Route {
   dry: 100_000,
   unusable: 0,
   tanks: [main_tank(130)],
-  legs: [Leg { ratio: 2_000_000_000, hardware: 100_000, has_payload: true }],
+  legs: [
+    Leg { ratio: 2_000_000_000, hardware: 100_000, has_payload: true, tank_id: 0, unusable: 0 },
+  ],
 }
 
 test "the margins are those of the booked payload" {
@@ -29,7 +31,7 @@ test "the bottleneck is the limit that one more gram would break" {
 }
 
 test "a tank with room isn't named, even if a gram more would be off the scale" {
-  gentle = Leg { ratio: 1_000_001_000, hardware: 0, has_payload: true }
+  gentle = Leg { ratio: 1_000_001_000, hardware: 0, has_payload: true, tank_id: 0, unusable: 0 }
   hopeless = Leg { ..gentle, ratio: 700_000_000_000_000_000 }
   route = Route {
     dry: 0,

@@ -2,7 +2,13 @@ import ./flight { Leg }
 import ./tanks { main_tank }
 
 // One burn that halves the mass, so the propellant equals the 100 kg of hardware and the payload.
-const doubling = Leg { ratio: 2_000_000_000, hardware: 100_000, has_payload: true }
+const doubling = Leg {
+  ratio: 2_000_000_000,
+  hardware: 100_000,
+  has_payload: true,
+  tank_id: 0,
+  unusable: 0,
+}
 
 fn one_leg(tank_size: Mass) -> Route {
   Route { dry: 100_000, unusable: 0, tanks: [main_tank(tank_size)], legs: [doubling] }

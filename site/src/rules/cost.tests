@@ -7,8 +7,8 @@ const two_legs = Route {
   unusable: 0,
   tanks: [main_tank(1000)],
   legs: [
-    Leg { ratio: 2_000_000_000, hardware: 10_000, has_payload: true },
-    Leg { ratio: 1_500_000_000, hardware: 10_000, has_payload: true },
+    Leg { ratio: 2_000_000_000, hardware: 10_000, has_payload: true, tank_id: 0, unusable: 0 },
+    Leg { ratio: 1_500_000_000, hardware: 10_000, has_payload: true, tank_id: 0, unusable: 0 },
   ],
 }
 

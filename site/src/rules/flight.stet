@@ -7,13 +7,7 @@ import ./units { Grams }
 pub const most_propellant: Grams = 1_000_000_000_000
 
 // One burn, the tank that it draws on, and what's aboard for it that will never be burned.
-pub data Leg {
-  ratio: Ratio,
-  hardware: Size,
-  has_payload: Bool,
-  tank_id: Int = 0,
-  unusable: Size = 0,
-}
+pub data Leg { ratio: Ratio, hardware: Size, has_payload: Bool, tank_id: Int, unusable: Size }
 
 // `dry` is all the hardware at launch, and `unusable` is all the tanks' unusable propellant.
 pub data Route { dry: Size, unusable: Size, tanks: List<Tank>, legs: List<Leg> }

@@ -7,8 +7,8 @@ const two_legs = Route {
   unusable: 20,
   tanks: [main_tank(2, unusable: 0.02)],
   legs: [
-    Leg { ratio: 2_000_000_000, hardware: 1000, has_payload: true, unusable: 20 },
-    Leg { ratio: 1_500_000_000, hardware: 600, has_payload: false, unusable: 20 },
+    Leg { ratio: 2_000_000_000, hardware: 1000, has_payload: true, tank_id: 0, unusable: 20 },
+    Leg { ratio: 1_500_000_000, hardware: 600, has_payload: false, tank_id: 0, unusable: 20 },
   ],
 }
 
@@ -54,13 +54,20 @@ test "with no legs, only the unusable propellant is loaded" {
 }
 
 test "the scale ends at a million tonnes of propellant" {
-  leg = Leg { ratio: 2_000_000_000, hardware: 0, has_payload: true }
+  leg = Leg { ratio: 2_000_000_000, hardware: 0, has_payload: true, tank_id: 0, unusable: 0 }
   doubling = Route { dry: 0, unusable: 0, tanks: [main_tank(0)], legs: [leg] }
   expect fly(doubling, 1_000_000_000_000) is not none and fly(doubling, 1_000_000_000_001) is none
 }
 
 test "a runaway route is off the scale, and doesn't overflow" {
-  leg = Leg { ratio: 1_000_000_000_000_000_000, hardware: 1_000_000_000_000_000, has_payload: true }
+  leg = Leg {
+    ratio: 1_000_000_000_000_000_000,
+    hardware: 1_000_000_000_000_000,
+    has_payload: true,
+    tank_id: 0,
+    unusable: 0,
+  }
+
   expect fly(
     Route { dry: leg.hardware, unusable: 0, tanks: [main_tank(0)], legs: [leg, leg, leg] },
     1,

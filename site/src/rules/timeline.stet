@@ -9,7 +9,7 @@ import ./tanks { Tank }
 import ./units { Grams }
 
 // `unusable` is part of `propellant`.
-pub data Aboard { hardware: Grams, payload: Grams, propellant: Grams, unusable: Grams = 0 }
+pub data Aboard { hardware: Grams, payload: Grams, propellant: Grams, unusable: Grams }
 
 pub fn Aboard.total(self) -> Grams { @hardware + @payload + @propellant }
 
