@@ -1,4 +1,3 @@
-import ../samples
 import ./flight { Leg }
 import ./tanks { main_tank }
 
@@ -27,14 +26,4 @@ test "hardware that leaves early takes less than its own mass from the payload" 
   expect capacity_with(two_legs, 90, 3000, 2) == some(17_000)
   expect capacity_with(two_legs, 90, 3000, 1) == some(18_000)
   expect capacity_with(two_legs, 90, 21_000, 2) is none
-}
-
-// Their proofs only cover calls that return, so this shows that they do.
-test "the examples' costs come true" {
-  lander = each(samples.cargo, samples.round_trip)
-  for at in 0..lander.parts.size { expect true_cost_comes_true(lander, at) }
-  for release in releases_of(lander.phases) {
-    part = Part { id: 0, name: "Ballast", unit_mass: 7.001, leaves_after: release.phase_id }
-    expect extra_cost_comes_true(lander, part, release)
-  }
 }

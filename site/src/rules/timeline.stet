@@ -14,7 +14,7 @@ pub data Aboard { hardware: Grams, payload: Grams, propellant: Grams, unusable: 
 pub fn Aboard.total(self) -> Grams { @hardware + @payload + @propellant }
 
 // What's aboard as each phase begins, and then once the last is over. It's inline so that
-// ranges.stet can prove, from the flight that it's given, that its sums don't overflow.
+// claims/ranges.stet can prove, from the flight that it's given, that its sums don't overflow.
 pub inline fn timeline_of(lander: Lander, flown: Flight) -> List<Aboard> {
   claim result.size == flown.burns.size + 1
   claim every at, burn in flown.burns {

@@ -1,14 +1,15 @@
 // The other claims only cover calls that return. These say that, for any lander, the calls that the
 // page makes never overflow or panic. They leave out the exponential, which is only tested.
-import ./budget { budget_of }
-import ./cost { capacity_with, cost_of, saved_without }
-import ./departures { mass_released }
-import ./lander { Lander }
-import ./manifest { route_of }
-import ./releases { release_after, releases_of }
-import ./rocket
-import ./timeline { held_in, left_in_tank, subsystem_masses, timeline_of }
-import ./units { Mass }
+// The page never calls these.
+import ../budget { budget_of }
+import ../cost { capacity_with, cost_of, saved_without }
+import ../departures { mass_released }
+import ../lander { Lander }
+import ../manifest { route_of }
+import ../releases { release_after, releases_of }
+import ../rocket
+import ../timeline { held_in, left_in_tank, subsystem_masses, timeline_of }
+import ../units { Mass }
 
 pub fn budget_has_an_answer(lander: Lander) {
   claim never panics except [rocket.mass_ratio]

@@ -1,12 +1,12 @@
 // Claims that follow each tank's propellant through the mission. The page never calls these.
-import ./budget { Loaded, budget_of }
-import ./flight { Route, burned_from, drawn_from, is_flight_of, needed, needed_in }
-import ./lander { Lander, is_aboard }
-import ./manifest { route_of, unusable_aboard }
-import ./rocket
-import ./tanks { Tank }
-import ./timeline { held_in, left_in_tank, timeline_of }
-import ./units { Grams }
+import ../budget { Loaded, budget_of }
+import ../flight { Route, burned_from, drawn_from, is_flight_of, needed, needed_in }
+import ../lander { Lander, is_aboard }
+import ../manifest { route_of, unusable_aboard }
+import ../rocket
+import ../tanks { Tank }
+import ../timeline { held_in, left_in_tank, timeline_of }
+import ../units { Grams }
 
 // What a tank has to hold as the phase at this place begins.
 spec fn held(lander: Lander, route: Route, payload: Size, tank: Tank, at: Size) -> Grams {
