@@ -3,10 +3,50 @@ import test_tabs { css, open_tab }
 import ./rules/lander { Lander, Phase }
 import ./rules/parts { Part }
 import ./samples
-import ./testing/opening { open_lander }
-import ./testing/reading { headlines }
+import ./testing/acting { add_list, type_keys }
+import ./testing/opening { open_lander, start_new }
+import ./testing/reading { cell, column_texts, headlines }
 
 with test_tabs
+
+// The figures were worked out apart from this code.
+test "README.md's worked example gives the figures that it prints" {
+  set_time_limit(120s)
+  tab = open_tab("/")
+  start_new(tab, "Empty lander")
+  expect tab.value("Tank size") == "1000.000" and tab.value("Launch limit") == "1500.000"
+
+  tab.click("Burns")
+  for (name, delta_v) in [("Orbit capture", "850"), ("Landing", "1900")] {
+    tab.click("Add phase")
+    type_keys(tab, name, then: ["tab"])
+    type_keys(tab, delta_v, then: ["enter"])
+  }
+
+  expect column_texts(tab, "Isp, s") == ["310.0", "310.0"]
+
+  tab.click("Parts")
+  rows = """
+    Frame, Structure, Layout, Stays aboard, 1, 200
+    Engine, Propulsion, Weighed, Stays aboard, 1, 100
+    Solar wing, Power, Estimated, Orbit capture, 2, 16
+    """
+  add_list(tab, rows)
+  expect tab.texts(css(".dry-sum"))
+    == ["332.000 kg as typed + 38.000 kg of growth = 370.000 kg dry"]
+
+  tab.type("Booked payload", "250")
+  tab.press("enter")
+  booked: List<Text> = ["255.652 kg", "133.967 kg", "13.967 kg"]
+  expect headlines(tab) == booked and tab.is_visible("Fits, with 5.652 kg to spare")
+
+  tab.click(cell(2, "Each, kg"))
+  type_keys(tab, "220", then: ["enter"])
+  expect headlines(tab) == ["232.652 kg", "100.135 kg", "−42.865 kg"]
+  expect tab.is_visible("Overbooked by 17.348 kg")
+  tab.click("Undo")
+  expect headlines(tab) == booked
+}
 
 test "the page fits a phone, and the grids that are typed in fit a laptop" {
   tab = open_tab("/")
